@@ -1,0 +1,17 @@
+# Notes
+
+## Open questions
+SPEC.md is a short brief, so these were decided without the owner.
+- **Which grid format?** Esri ASCII grids, which GIS tools and flood models read and write. Dikes are marked by a second grid over the same cells.
+- **What is "steepest", and what is the tie rule?** Water leaves by the largest drop over distance among eight neighbors, where a diagonal is √2 cells away. A tie goes to the first of E, S, W, N, SE, SW, NW, NE.
+- **Does water leave the grid, or cross a flat?** No. A cell with no lower neighbor is a sink, even on a flat, at the edge or beside a cell with no data.
+- **How many digits may a height have?** Heights are kept as exact decimals, and have to fit in 17 digits when they're all written to the same number of places. A grid that needs more, such as 32-bit floats printed to 20 digits, is refused: rounding it on the way in could change its drainage.
+
+## Rules that must always hold
+1. Every decoded cell drains to the same neighbor as before, or is still a sink.
+2. A marked crest has exactly the height that it had.
+3. No height moves by more than the tolerance, even after repairs.
+4. A cell with no data stays that way, and no other cell becomes one.
+5. Every grid that can be read can be compressed: the repairs always finish.
+6. A damaged file is refused, and doesn't turn into wrong land or a crash.
+7. A run that fails leaves no half-written file, and no run overwrites its input.
