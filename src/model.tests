@@ -1,0 +1,50 @@
+// Slow, plain versions of the spec's rules, and land to try them on. Nothing here calls the code
+// that it's compared with.
+import ./grid { Cell, Grid, max_height, no_data }
+
+// Returns the steps south and east to the neighbor that a cell drains to, or (0, 0) for a sink.
+pub fn way_down(land: Grid, row: Int, column: Int) -> (Int, Int) {
+  rows = land.cells.size / land.columns
+  here = land.cells[row * land.columns + column]
+  var best = (0, 0), best_drop = i128(0), best_distance_squared = i128(1)
+  if here == no_data { return best }
+  for (south, east) in [(0, 1), (1, 0), (0, -1), (-1, 0), (1, 1), (1, -1), (-1, -1), (-1, 1)] {
+    if not (0 <= row + south < rows and 0 <= column + east < land.columns) { continue }
+    there = land.cells[(row + south) * land.columns + column + east]
+    if there == no_data or there >= here { continue }
+    drop = i128(here - there)
+    distance_squared = i128(south * south + east * east)
+    if drop * drop * best_distance_squared > best_drop * best_drop * distance_squared {
+      (best, best_drop, best_distance_squared) = ((south, east), drop, distance_squared)
+    }
+  }
+
+  best
+}
+
+pub fn ways_down(land: Grid) -> List<(Int, Int)> {
+  List.filled_by(land.cells.size, at => way_down(land, at / land.columns, at % land.columns))
+}
+
+// Generated cells are mostly close together, so that there are many ties and near ties.
+pub type Spot = low(Small) | middling(i16) | anywhere(Cell) | top(Small) | bottom(Small) | hole
+pub type Small = Int where 0 <= it <= 12
+pub type Width = Int where 1 <= it <= 6
+
+pub fn Spot.cell(self) -> Cell {
+  match self {
+    :low(n) => n - 6
+    :middling(n) => Int(n)
+    :anywhere(cell) => cell
+    :top(n) => max_height - n
+    :bottom(n) => n - max_height
+    :hole => no_data
+  }
+}
+
+// Fills the last row with zeros, so there's always at least one.
+pub fn land_of(columns: Width, spots: [Spot]) -> Grid {
+  var cells = spots.map(spot => spot.cell())
+  cells.grow_to(max(cells.size, 1).round_up(columns), 0)
+  Grid { columns, cells }
+}
