@@ -1,0 +1,74 @@
+import ./model { Spot, Width }
+
+fn file_of(columns: Int, rows: Int, rest: Str) -> Text {
+  "ncols {columns}\nnrows {rows}\nxllcorner 0\nyllcorner 0\ncellsize 1\n{rest}"
+}
+
+fn text_of(raster: Raster, piece_cells: Size) -> Text {
+  var out = List<u8>()
+  write(raster, piece => out.extend(piece), piece_cells)
+  out.utf8_lossy()
+}
+
+test "heights are scaled to the finest place, however the file is cut up" {
+  raster = parse(file_of(3, 2, "1 -2.5\r\n-9999.00 1e2\t\t.125 7.0000000"), each(1..40))
+  expect raster.places == 3
+  expect raster.grid == Grid { columns: 3, cells: [1000, -2500, no_data, 100_000, 125, 7000] }
+  expect text_of(raster, 4)
+    == file_of(3, 2, "NODATA_value -9999\n1.000 -2.500 -9999\n100.000 0.125 7.000\n")
+}
+
+test "no data may be marked by any number, or by nan" {
+  (declared, used) = each(
+    ("0", "-0.0"),
+    ("0.125", "125e-3"),
+    ("nan", "NaN"),
+    ("-3.4028234663852886e+38", "-3.4028234663852885981e+38"),
+    ("-99999999999999999", "-99999999999999999.0"),
+  )
+
+  raster = parse(file_of(4, 1, "NODATA_value {declared}\n{used} 1.5 {used} -9999"))
+  expect raster.places == 1 and raster.grid.cells == [no_data, 15, no_data, -99990]
+}
+
+test "a mistake in the cells is refused, with its place" {
+  size = each(1, 100)
+  expect parse(file_of(2, 2, "1 2 3"), size) fails Problem.wrong_count(3, 2, 2)
+  expect parse(file_of(2, 2, "1 2 3 4 5"), size) fails Problem.wrong_count(5, 2, 2)
+  expect parse(file_of(1 << 50, 1 << 50, "1"), size) fails Problem.wrong_count(1, _, _)
+  expect parse(file_of(2, 2, "1 2 3,5 4"), size) fails Problem.bad_cell(2, 1, :not_a_number)
+  expect parse(file_of(2, 1, "1 nan"), size) fails Problem.bad_cell(1, 2, :not_a_number)
+  expect parse(file_of(1, 1, "12.340000152587890625"), size) fails Problem.bad_cell(
+    1,
+    1,
+    :too_many_digits,
+  )
+  expect parse(file_of(2, 1, "1234567890 1e-8"), size) fails Problem.too_many_digits
+  expect parse(file_of(2, 1, "1e-8 1234567890"), size) fails Problem.too_many_digits
+}
+
+table Piece | text: Str {
+  zero      | "0"
+  zeros     | "00000"
+  seven     | "7"
+  nines     | "99999999"
+  point     | "."
+  minus     | "-"
+  e         | "e"
+}
+
+test "the fast path agrees with the general one" (pieces: List<Piece>, places: Places) {
+  word = pieces.map(piece => piece.text).join("")
+  if plain_height("{word} 1", 0, places) is some((height, end)) {
+    value = number.parse(word)
+    expect end == word.size and number.scale(value.units, places - value.places) == height
+  }
+}
+
+test "what's written reads back the same" (columns: Width, spots: List<Spot>, places: Places) {
+  land = model.land_of(columns, spots)
+  (head, _) = header.parse(file_of(columns, land.rows(), "NODATA_value nan"))
+  var back = parse(text_of(Raster { header: head, places, grid: land }, 1), 20)
+  rescale(edit back.grid.cells, places - back.places)
+  expect back.header == head and back.grid == land
+}
