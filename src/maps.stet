@@ -1,0 +1,23 @@
+// Grids that describe the land's cells, and line up with it in a GIS.
+import ./ascii_grid { Raster }
+import ./drainage
+import ./grid { Cell, Grid, no_data }
+import ./header { Header }
+
+// Each cell has the code of the direction in which it drains, or 0 if it's a sink.
+pub fn drain_map(land: Raster) -> Raster {
+  drains = drainage.drains(land.grid)
+  map_of(land, at => Cell(drains[at].code))
+}
+
+// The land's own NODATA_value isn't kept, since it may be 0 or another value that the map uses.
+fn map_of(land: Raster, value_at: fn(Int) -> Cell) -> Raster {
+  heights = land.grid.cells
+  cells: List<Cell> =
+    List.filled_by(heights.size, at => if heights[at] == no_data { no_data } else { value_at(at) })
+  Raster {
+    header: Header { ..land.header, no_data_word: header.default_no_data },
+    places: 0,
+    grid: Grid { columns: land.grid.columns, cells },
+  }
+}
