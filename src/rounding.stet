@@ -1,0 +1,49 @@
+// Rounds heights to multiples of a power of two, as coarsely as the tolerance allows, and refines
+// them a step at a time. A rounded height's trailing zero bits say how coarse it is, so its
+// precision needn't be kept anywhere else.
+import ./grid { Height, max_height }
+
+// A step of 2^shift.
+pub type Shift = Int where 0 <= it <= max_shift
+pub const max_shift = 57
+
+pub type Tolerance = Int where 0 <= it <= max_height
+
+// No height may be rounded to `reserved`, because it would be read as a cell with no data.
+pub data Limits { tolerance: Tolerance, reserved: Height? = none }
+
+// The largest step that can't move a height by more than the tolerance.
+pub fn Limits.coarse_shift(self) -> Shift { u64(@tolerance).bit_width() }
+
+pub fn Limits.round(self, height: Height) -> Height {
+  claim (result - height).abs() <= @tolerance
+  claim result == height or result != @reserved
+
+  @coarsest_within(height, @coarse_shift(), @tolerance)
+}
+
+// Returns the coarsest rounding of `height` that's closer to it than `rounded` is.
+pub fn Limits.refine(self, height: Height, rounded: Height) -> Height {
+  require rounded != height
+  claim (result - height).abs() < (rounded - height).abs()
+  claim result == height or result != @reserved
+
+  @coarsest_within(height, shift_of(rounded, @coarse_shift()), (rounded - height).abs() - 1)
+}
+
+// Returns the largest step, up to the coarse one, that `rounded` is a multiple of.
+pub fn shift_of(rounded: Height, coarse_shift: Shift) -> Shift {
+  claim result <= coarse_shift
+
+  min(u64.wrap(rounded).trailing_zeros(), coarse_shift)
+}
+
+fn Limits.coarsest_within(self, height: Height, from: Shift, max_error: Int) -> Height {
+  for shift in reverse 1..from + 1 {
+    step = 1 << shift
+    some(nearest) = Height.of((height + step / 2) & -step) else continue
+    if (nearest - height).abs() <= max_error and nearest != @reserved { return nearest }
+  }
+
+  height
+}
