@@ -1,5 +1,6 @@
 // Slow, plain versions of the spec's rules, and land to try them on. Nothing here calls the code
 // that it's compared with.
+import random
 import ./grid { Cell, Grid, max_height, no_data }
 
 // Returns the steps south and east to the neighbor that a cell drains to, or (0, 0) for a sink.
@@ -47,4 +48,30 @@ pub fn land_of(columns: Width, spots: [Spot]) -> Grid {
   var cells = spots.map(spot => spot.cell())
   cells.grow_to(max(cells.size, 1).round_up(columns), 0)
   Grid { columns, cells }
+}
+
+// Fails the test unless `decoded` keeps every promise that the spec makes about `land`.
+pub fn expect_faithful(land: Grid, crests: [Bool], tolerance: Int, decoded: Grid) {
+  expect decoded.columns == land.columns and decoded.cells.size == land.cells.size
+  expect ways_down(decoded) == ways_down(land)
+  for at, height in land.cells {
+    expect (decoded.cells[at] == no_data) == (height == no_data)
+    expect (decoded.cells[at] - height).abs() <= if crests[at] { 0 } else { tolerance }
+  }
+}
+
+// A tilted plane with bumps of up to `roughness`, and a few holes.
+pub fn rough_land(columns: Int, rows: Int, roughness: Int, seed: Int) -> Grid {
+  var rng = random.new(seed)
+  (tilt_east, tilt_south) = (rng.between(-9, 9), rng.between(-9, 9))
+  cells: List<Cell> = List.filled_by(columns * rows, at => {
+    plane = tilt_east * (at % columns) + tilt_south * (at / columns)
+    if rng.below(40) == 0 { no_data } else { plane + rng.below(roughness + 1) }
+  })
+
+  Grid { columns, cells }
+}
+
+pub fn crests_at(land: Grid, marks: [u8]) -> List<Bool> {
+  List.filled_by(land.cells.size, at => marks.any(mark => Int(mark) % land.cells.size == at))
 }
