@@ -1,0 +1,132 @@
+// An entropy coder: rANS, with adaptive models of 16 symbols that each fit in one vector.
+//
+// Each symbol owns a span of the 2^15 slots, in proportion to how likely it is. A stream is the
+// coder's 64-bit state and then its 32-bit words, all little-endian.
+import arrays
+import masks
+
+const slot_bits = 15
+const slots = 1 << slot_bits
+
+// The state is at least this between symbols, and exactly this at the end of a stream.
+const least_state: u64 = 1 << 31
+
+// No symbol gets more than 32,753 slots, so each costs over 1/2,048 of a bit.
+pub const max_symbols_per_byte = 8 * 2048
+
+pub type Symbol = Int where 0 <= it <= max_symbol
+pub const max_symbol = 15
+
+pub type BitCount = Int where 0 <= it <= 63
+
+// The stream ended too soon, went on too long or held an impossible value.
+pub data Corrupt {}
+
+data Span { start: u16, size: u16 }
+
+// `starts` has each symbol's first slot. It always rises, so every symbol can be coded.
+pub type Model { starts: [i16; 16], seen: u8 }
+
+pub fn Model.new() -> Model {
+  Model { starts: arrays.filled_by(k => i16(k * slots / 16)), seen: 0 }
+}
+
+inline fn Model.span(self, symbol: Symbol) -> Span {
+  start = Int(@starts[symbol])
+  end = if symbol == max_symbol { slots } else { Int(@starts[symbol + 1]) }
+  Span { start: u16(start), size: u16(end - start) }
+}
+
+inline fn Model.symbol_at(self, slot: i16) -> Symbol {
+  masks.bitmask_x16(k => @starts[k] <= slot).count_ones() - 1
+}
+
+// Moves each start part of the way to where it would be if `symbol` had all the slots but one for
+// each of the others. A new model moves half the way, and a settled one 1/128 of it.
+inline fn Model.learn(edit self, symbol: Symbol) {
+  rate = Int(@seen.bit_width() & 7) + 1
+  @seen += u8(Int(@seen < 63))
+  var starts = @starts
+  for k in 0..16 {
+    target = if i16(k) > i16(symbol) { i16(slots - 16 + k) } else { i16(k) }
+    starts[k] +%= (target -% starts[k]) >> rate
+  }
+
+  @starts = starts
+}
+
+// rANS is read in the opposite order to how it's written, so the spans wait here for `finish`.
+pub type Encoder { spans: List<Span> }
+
+pub fn Encoder.new() -> Encoder { Encoder { spans: [] } }
+
+pub inline fn Encoder.put(edit self, edit model: Model, symbol: Symbol) {
+  @spans.push(model.span(symbol))
+  model.learn(symbol)
+}
+
+// Writes the lowest `count` bits of `value`, with no model.
+pub inline fn Encoder.put_bits(edit self, value: u64, count: BitCount) {
+  for done in 0..count by slot_bits {
+    spare = slot_bits - min(count - done, slot_bits)
+    start = ((value >> done) <<% spare) & (slots - 1)
+    @spans.push(Span { start: u16(start), size: u16(1) << spare })
+  }
+}
+
+pub fn Encoder.finish(self) -> List<u8> {
+  var state = least_state, words = List<u32>()
+  for span in reverse @spans {
+    size = u64(span.size)
+    if state >> (63 - slot_bits) >= size {
+      words.push(u32.wrap(state))
+      state >>= 32
+    }
+
+    state = ((state / size) << slot_bits) + state % size + u64(span.start)
+  }
+
+  var out = List<u8>()
+  out.put_le64(state)
+  for word in reverse words { out.put_le32(word) }
+  out
+}
+
+pub type Decoder { state: u64, rest: [u8] }
+
+pub fn Decoder.new(stream: [u8]) -> Decoder fails Corrupt {
+  state = stream.le64(0) else fail Corrupt {}
+  Decoder { state, rest: stream[8..] }
+}
+
+pub inline fn Decoder.get(edit self, edit model: Model) -> Symbol fails Corrupt {
+  symbol = model.symbol_at(i16(@state & (slots - 1)))
+  @consume(model.span(symbol))
+  model.learn(symbol)
+  symbol
+}
+
+pub inline fn Decoder.get_bits(edit self, count: BitCount) -> u64 fails Corrupt {
+  var value = u64(0)
+  for done in 0..count by slot_bits {
+    spare = slot_bits - min(count - done, slot_bits)
+    bits = (@state & (slots - 1)) >> spare
+    @consume(Span { start: u16(bits << spare), size: u16(1) << spare })
+    value |= bits << done
+  }
+
+  value
+}
+
+pub fn Decoder.finish(self) fails Corrupt {
+  if @state != least_state or not @rest.is_empty() { fail Corrupt {} }
+}
+
+inline fn Decoder.consume(edit self, span: Span) fails Corrupt {
+  @state = u64(span.size) * (@state >> slot_bits) + ((@state & (slots - 1)) - u64(span.start))
+  if @state < least_state {
+    word = @rest.le32(0) else fail Corrupt {}
+    @state = (@state << 32) | u64(word)
+    @rest = @rest[4..]
+  }
+}
