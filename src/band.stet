@@ -1,0 +1,209 @@
+// Codes a band of rows, in reading order. Bands share nothing, so each can have its own core.
+//
+// A cell is coded as its level and then its residual. Level 0 means no data, level 1 is a height on
+// the coarse step, and each level above halves the step. The residual counts from the predicted
+// height, through only those heights that have that level.
+import leb128
+import ./entropy { BitCount, Corrupt, Decoder, Encoder, Model, max_symbol }
+import ./grid { Cell, Height, Side, max_height, no_data }
+import ./rounding { Shift, max_shift }
+
+type Level = Int where 0 <= it <= max_shift + 1
+
+pub simd fn encode(cells: [Cell], columns: Side, coarse_shift: Shift) -> List<u8> {
+  var encoder = Encoder.new(), models = Models.new()
+  each_cell(cells.size, columns, (at, context) => {
+    cell = cells[at]
+    level = if cell == no_data {
+      0
+    } else {
+      1 + coarse_shift - rounding.shift_of(cell, coarse_shift)
+    }
+
+    put_count(
+      edit encoder,
+      edit models.level[context.level_class(coarse_shift)],
+      edit models.high_level,
+      level,
+    )
+    if level > 0 {
+      ladder = Ladder.of(context.prediction, level, coarse_shift)
+      put_residual(edit encoder, edit models, context.spread(ladder), ladder.code_of(cell))
+    }
+
+    (cell, level)
+  })
+
+  encoder.finish()
+}
+
+pub simd fn decode(stream: [u8], columns: Side, coarse_shift: Shift, edit cells: [Cell])
+    fails Corrupt {
+  var decoder = Decoder.new(stream), models = Models.new()
+  each_cell(cells.size, columns, (at, context) => {
+    level = get_count(
+      edit decoder,
+      edit models.level[context.level_class(coarse_shift)],
+      edit models.high_level,
+    )
+    if level > coarse_shift + 1 { fail Corrupt {} }
+    var cell: Cell = no_data
+    if level > 0 {
+      ladder = Ladder.of(context.prediction, level, coarse_shift)
+      code = get_residual(edit decoder, edit models, context.spread(ladder))
+      cell = ladder.height_of(code) else fail Corrupt {}
+    }
+
+    cells[at] = cell
+    (cell, level)
+  })
+
+  decoder.finish()
+}
+
+// What's remembered of a coded cell. One with no data takes the height that was predicted for it.
+data Seen { height: Height = 0, miss: Miss = 0, level: Level = 1 }
+type Miss = Int where 0 <= it <= 2 * max_height
+
+// What the coded neighbors say about the next cell.
+data Context { prediction: Height, west: Seen, north_west: Seen, north: Seen, north_east: Seen }
+
+// Calls `code` with each cell's position and context, and has it return the cell and its level.
+// The encoder and the decoder both go through here, so they can't disagree about a context.
+inline fn each_cell<E>(
+  count: Size,
+  columns: Side,
+  code: fn(Size, Context) -> (Cell, Level) fails E,
+) {
+  var row = List.filled(columns, Seen {})
+  for start in 0..count by columns {
+    var west = row[0], north_west = row[0]
+    for column in 0..columns {
+      north = if start == 0 { west } else { row[column] }
+      north_east = if start == 0 or column + 1 == columns { north } else { row[column + 1] }
+      prediction = predict(west.height, north_west.height, north.height, north_east.height)
+      (cell, level) =
+        code(start + column, Context { prediction, west, north_west, north, north_east })
+      height = if cell == no_data { prediction } else { cell }
+      west = Seen { height, miss: (height - prediction).abs(), level }
+      north_west = if start == 0 { west } else { north }
+      row[column] = west
+    }
+  }
+}
+
+// This is exact on a plane, and spreads its weight so that rounding errors partly cancel.
+fn predict(west: Height, north_west: Height, north: Height, north_east: Height) -> Height {
+  ((3 * west + 2 * (north - north_west) + north_east + 2) >> 2).clamp(-max_height, max_height)
+}
+
+// A cell is likelier to be refined if its neighbors were, and if they're nearly level.
+inline fn Context.level_class(self, coarse_shift: Shift) -> Int {
+  holes = Int(@west.level == 0) + Int(@north.level == 0) + Int(@north_east.level == 0)
+  if holes > 0 { return 16 * 8 + holes - 1 }
+  levels = @west.level + @north.level + (@north_west.level + @north_east.level) / 2
+  relief = (@west.height - @north.height).abs()
+    + (@north.height - @north_west.height).abs()
+    + (@north.height - @north_east.height).abs()
+  flatness = (coarse_shift + 3 - u64(relief).bit_width()).clamp(0, 7)
+  min(levels - 2, 15) * 8 + flatness
+}
+
+// How far off the prediction has been nearby, as the bit width of 12 times that many rungs.
+inline fn Context.spread(self, ladder: Ladder) -> Spread {
+  misses = 2 * (@west.miss + @north.miss) + @north_west.miss + @north_east.miss
+  (u64(2 * misses) >> ladder.shift).bit_width()
+}
+
+type Spread = Int where 0 <= it <= 62
+
+// The heights that have one level. They're 2^`shift` apart, and get the codes 0, 1, 2… in order of
+// their distance from the prediction. `sign` is the side that the second nearest is on, negated.
+data Ladder { nearest: Int, shift: Shift, sign: Int }
+
+inline fn Ladder.of(prediction: Height, level: Level, coarse_shift: Shift) -> Ladder {
+  require 1 <= level <= coarse_shift + 1
+
+  // An even multiple of a finer step has a coarser level, so only the odd ones are on the ladder.
+  shift = coarse_shift - max(level - 2, 0)
+  spacing = 1 << shift
+  offset = if level == 1 { 0 } else { spacing / 2 }
+  nearest = ((prediction - offset + spacing / 2) & -spacing) + offset
+  Ladder { nearest, shift, sign: if prediction > nearest { -1 } else { 1 } }
+}
+
+inline fn Ladder.code_of(self, height: Height) -> u64 {
+  leb128.zigzag(((height - @nearest) >> @shift) * @sign)
+}
+
+inline fn Ladder.height_of(self, code: u64) -> Height? {
+  distance = try leb128.from_zigzag(code).checked_mul(@sign * (1 << @shift))
+  Height.of(try @nearest.checked_add(distance))
+}
+
+data Models {
+  level: [Model; 16 * 8 + 3],
+  high_level: Model,
+  residual: [Model; 63],
+  outlier_width: Model,
+  high_width: Model,
+}
+
+fn Models.new() -> Models {
+  fresh = Model.new()
+  Models {
+    level: [fresh; 16 * 8 + 3],
+    high_level: fresh,
+    residual: [fresh; 63],
+    outlier_width: fresh,
+    high_width: fresh,
+  }
+}
+
+// The low bits of a large residual are noise, so they're written plainly, and the rest is a symbol.
+fn noise_bits(spread: Spread) -> BitCount { max(spread - 5, 0) }
+
+// The last symbol stands for an outlier, whose excess follows as its bit width and its bits.
+inline fn put_residual(edit encoder: Encoder, edit models: Models, spread: Spread, code: u64) {
+  high = code >> noise_bits(spread)
+  encoder.put(edit models.residual[spread], Int(min(high, max_symbol)))
+  if high >= max_symbol {
+    excess = high - max_symbol
+    put_count(edit encoder, edit models.outlier_width, edit models.high_width, excess.bit_width())
+    encoder.put_bits(excess, excess.bit_width())
+  }
+
+  encoder.put_bits(code, noise_bits(spread))
+}
+
+inline fn get_residual(edit decoder: Decoder, edit models: Models, spread: Spread) -> u64
+    fails Corrupt {
+  var high = u64(decoder.get(edit models.residual[spread]))
+  if high == max_symbol {
+    high += decoder.get_bits(
+      get_count(edit decoder, edit models.outlier_width, edit models.high_width)
+    )
+    if high.leading_zeros() < noise_bits(spread) { fail Corrupt {} }
+  }
+
+  (high << noise_bits(spread)) | decoder.get_bits(noise_bits(spread))
+}
+
+// A count is a sum of symbols, which ends with the first that isn't the largest.
+inline fn put_count(edit encoder: Encoder, edit first: Model, edit later: Model, count: BitCount) {
+  encoder.put(edit first, min(count, max_symbol))
+  for done in max_symbol..=count by max_symbol {
+    encoder.put(edit later, min(count - done, max_symbol))
+  }
+}
+
+inline fn get_count(edit decoder: Decoder, edit first: Model, edit later: Model) -> BitCount
+    fails Corrupt {
+  var symbol = decoder.get(edit first), count: BitCount = symbol
+  while symbol == max_symbol {
+    symbol = decoder.get(edit later)
+    count = BitCount.of(count + symbol) else fail Corrupt {}
+  }
+
+  count
+}
