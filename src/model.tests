@@ -1,7 +1,10 @@
 // Slow, plain versions of the spec's rules, and land to try them on. Nothing here calls the code
 // that it's compared with.
 import random
+import ./ascii_grid { Raster }
 import ./grid { Cell, Grid, max_height, no_data }
+import ./header
+import ./number { Places }
 
 // Returns the steps south and east to the neighbor that a cell drains to, or (0, 0) for a sink.
 pub fn way_down(land: Grid, row: Int, column: Int) -> (Int, Int) {
@@ -74,4 +77,13 @@ pub fn rough_land(columns: Int, rows: Int, roughness: Int, seed: Int) -> Grid {
 
 pub fn crests_at(land: Grid, marks: [u8]) -> List<Bool> {
   List.filled_by(land.cells.size, at => marks.any(mark => Int(mark) % land.cells.size == at))
+}
+
+pub fn raster_of(take land: Grid, places: Places = 2, no_data_word: Str = "nan") -> Raster {
+  (head, _) = header.parse(
+    "ncols {land.columns} nrows {land.rows()} xllcorner 0 yllcorner 0 cellsize 1 "
+      + "NODATA_value {no_data_word}"
+  )
+
+  Raster { header: head, places, grid: land }
 }
