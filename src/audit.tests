@@ -1,0 +1,24 @@
+import ./grid { Cell, max_height }
+
+fn accepts(take before: List<Cell>, take after: List<Cell>) -> Bool {
+  limits = Limits { tolerance: 5, reserved: 0 }
+  passes(Grid { columns: 3, cells: before }, [true, false, false], limits, Grid {
+    columns: 3,
+    cells: after,
+  })
+}
+
+test "changes within the tolerance pass" { expect accepts([90, 50, 20], [90, 55, 15]) }
+
+test "each broken promise is caught" {
+  expect not accepts([90, 50, 20], [89, 50, 20])  // a notch in the crest
+  expect not accepts([90, 50, 20], [90, 56, 20])  // too high
+  expect not accepts([90, 50, 20], [90, 50, 14])  // too low
+  expect not accepts([90, 50, 48], [90, 49, 50])  // a ditch that runs backward
+  expect not accepts([90, 50, 48], [90, 48, 48])  // a new sink
+  expect not accepts([90, 50, 50], [90, 50, 49])  // a lost sink
+  expect not accepts([90, 50, 2], [90, 50, 0])    // a height that would be read as no data
+  expect not accepts([9, no_data, max_height], [9, no_data, no_data])
+  expect not accepts([9, no_data, no_data], [9, no_data, max_height])
+  expect not accepts([90, 50, 20], [90, 50, 20, 90, 50, 20])
+}

@@ -1,0 +1,76 @@
+// Compresses a grid, and checks the very bytes that will be saved.
+import ./ascii_grid { Raster }
+import ./audit
+import ./grid { Side, max_height }
+import ./number { Number, Places }
+import ./packed { Contents }
+import ./repair
+import ./rounding { Limits, Tolerance }
+
+// How far a height may move, in the units that the grid's text uses.
+pub type Distance { pub readonly value: Number } where value.units >= 0
+
+pub Distance is Shown {
+  fn text(self) -> Text { "{@value}" }
+}
+
+pub Distance is FromText {
+  misfit = "must be a number that's 0 or more, such as 0.05"
+
+  fn read(text: Str) -> Distance? {
+    value = number.parse(text) catch _ { return none }
+    if value.units >= 0 { Distance { value } } else { none }
+  }
+}
+
+// Rounds down, so that the result never allows more than the distance does.
+pub fn Distance.in_units(self, places: Places) -> Tolerance {
+  if places < @value.places { return @value.units / 10.pow(@value.places - places) }
+
+  // A tolerance too large for a height is no use, since the coarse step has to be a height too.
+  number.scale(@value.units, places - @value.places) else max_height
+}
+
+pub fn limits_for(land: Raster, tolerance: Distance) -> Limits {
+  Limits {
+    tolerance: tolerance.in_units(land.places),
+    reserved: ascii_grid.reserved_height(land.header, land.places),
+  }
+}
+
+// `decoded` is what unpacking `file` gives.
+pub data Encoded { file: List<u8>, decoded: Contents }
+
+pub fn encode(land: Raster, crests: [Bool], tolerance: Distance) -> Encoded {
+  tested claim packed.unpack(result.file) == result.decoded
+  tested claim result.decoded.raster.header == land.header
+    and result.decoded.raster.places == land.places
+  tested claim audit.is_faithful(
+    land.grid,
+    crests,
+    limits_for(land, tolerance),
+    result.decoded.raster.grid,
+  )
+
+  limits = limits_for(land, tolerance)
+  file = compress(land, crests, limits)
+  decoded = packed.unpack(file) catch e { panic("the compressed grid {e.message}") }
+  back = decoded.raster
+  is_same_place = back.header == land.header and back.places == land.places
+  if not (is_same_place and audit.passes(land.grid, crests, limits, back.grid)) {
+    panic("the compressed grid failed its final check")
+  }
+
+  Encoded { file, decoded }
+}
+
+fn compress(land: Raster, crests: [Bool], limits: Limits) -> List<u8> {
+  rows = band_rows(land.grid.columns)
+  rounded = repair.round_safely(land.grid, crests, limits, rows)
+  raster = Raster { header: land.header, places: land.places, grid: rounded }
+  packed.pack(Contents { raster, coarse_shift: limits.coarse_shift() }, rows)
+}
+
+// A band has to be large enough to pay for training its models, and tall enough that few of its
+// rows are seams. It doesn't depend on the number of cores, so neither does the file.
+fn band_rows(columns: Side) -> Side { max((1 << 19) / columns, 32) }
