@@ -3,19 +3,34 @@ import cli
 import io
 import system
 import ./ascii_grid { Raster }
+import ./coder { Distance }
 import ./maps
+import ./packed { Contents }
 
 // Compresses land heights without changing where water runs, or the crests of marked dikes.
 data Options { command: Command }
 
 type Command =
-  | drains(grid: cli.File, Output)  // write the direction in which each cell drains
+  | encode(grid: cli.File, Encode)    // compress an Esri ASCII grid of heights
+  | decode(packed: cli.File, Output)  // turn a compressed grid back into an Esri ASCII grid
+  | drains(grid: cli.File, Output)    // map the direction in which each cell of a grid drains
+
+data Encode {
+  tolerance: Distance,  // how far a height may move, in the grid's own units
+  dikes: cli.File?,     // a grid of the same cells, which isn't 0 where the height must stay exact
+  out: cli.File,        // the file to write
+}
 
 data Output {
   out: cli.File,  // the file to write
 }
 
 Options is cli.Cli { command as "COMMAND" }
+
+Encode is cli.Cli {
+  tolerance as "-t --tolerance HEIGHT", dikes as "-d --dikes GRID", out as "-o --out FILE"
+}
+
 Output is cli.Cli { out as "-o --out FILE" }
 
 table Trouble | exit_code: u8 {
@@ -40,30 +55,55 @@ fn main() -> u8 {
 
 fn run(command: Command) fails Failure {
   match command {
-    :drains(file, output) => save_grid(maps.drain_map(read_grid(file, output.out)), output.out)
+    :encode(file, options) => encode(file, options)
+    :decode(file, output) =>
+      save_grid(read_packed(file, output.out.path()).raster, output.out.path())
+    :drains(file, output) =>
+      save_grid(maps.drain_map(read_grid(file, output.out.path())), output.out.path())
   }
 }
 
+fn encode(file: cli.File, options: Encode) fails Failure {
+  out = options.out.path()
+  land = read_grid(file, out)
+  crests = if options.dikes is some(dikes) {
+    maps.crests(land, read_grid(dikes, out))
+      else fail bad_input(dikes, "doesn't cover the same cells as {file.text()}")
+  } else {
+    List.filled(land.grid.cells.size, false)
+  }
+
+  encoded = coder.encode(land, crests, options.tolerance)
+  io.save_or_print(out, add => add(encoded.file)) catch e { fail cant_write(e.unquoted()) }
+}
+
 // Every input is read through here, so that none can be the file that the run will write.
-fn read_input(file: cli.File, out: cli.File) -> List<u8> fails Failure {
-  is_output = io.is_same_file(file.path(), out.path()) catch e { fail cant_start(e.unquoted()) }
+fn read_input(file: cli.File, out: Path) -> List<u8> fails Failure {
+  is_output = io.is_same_file(file.path(), out) catch e { fail cant_start(e.unquoted()) }
   if is_output {
-    fail cant_start("{out.text()}: the output would overwrite an input")
+    fail cant_start("{file.text()}: the output would overwrite this input")
   }
 
   io.read(file.path()) catch e { fail cant_start(e.unquoted()) }
 }
 
-fn read_grid(file: cli.File, out: cli.File) -> Raster fails Failure {
+fn read_grid(file: cli.File, out: Path) -> Raster fails Failure {
   bytes = read_input(file, out)
   ascii_grid.parse(bytes) catch e { fail bad_input(file, "{e}") }
 }
 
-fn save_grid(raster: Raster, out: cli.File) fails Failure {
-  io.save_or_print(out.path(), add => ascii_grid.write(raster, add)) catch e {
-    fail Failure { trouble: :cant_write, message: e.unquoted() }
+fn read_packed(file: cli.File, out: Path) -> Contents fails Failure {
+  bytes = read_input(file, out)
+  packed.unpack(bytes) catch e { fail bad_input(file, "{e.message}") }
+}
+
+fn save_grid(raster: Raster, out: Path) fails Failure {
+  io.save_or_print(out, add => ascii_grid.write(raster, add)) catch e {
+    fail cant_write(e.unquoted())
   }
 }
+
+fn cant_write(message: Str) -> Failure { Failure { trouble: :cant_write, message } }
 
 fn cant_start(message: Str) -> Failure { Failure { trouble: :cant_start, message } }
 

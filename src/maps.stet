@@ -4,6 +4,12 @@ import ./drainage
 import ./grid { Cell, Grid, no_data }
 import ./header { Header }
 
+// Returns whether `dikes` marks each cell of the land, or none if the two grids don't line up.
+pub fn crests(land: Raster, dikes: Raster) -> List<Bool>? {
+  if not land.header.has_same_cells(dikes.header) { return none }
+  dikes.grid.cells.map(mark => mark != 0 and mark != no_data)
+}
+
 // Each cell has the code of the direction in which it drains, or 0 if it's a sink.
 pub fn drain_map(land: Raster) -> Raster {
   drains = drainage.drains(land.grid)
