@@ -14,12 +14,7 @@ pub simd fn encode(cells: [Cell], columns: Side, coarse_shift: Shift) -> List<u8
   var encoder = Encoder.new(), models = Models.new()
   each_cell(cells.size, columns, (at, context) => {
     cell = cells[at]
-    level = if cell == no_data {
-      0
-    } else {
-      1 + coarse_shift - rounding.shift_of(cell, coarse_shift)
-    }
-
+    level = if cell == no_data { 0 } else { 1 + rounding.extra_bits(cell, coarse_shift) }
     put_count(
       edit encoder,
       edit models.level[context.level_class(coarse_shift)],

@@ -6,6 +6,7 @@ import ./ascii_grid { Raster }
 import ./coder { Distance }
 import ./maps
 import ./packed { Contents }
+import ./summary
 
 // Compresses land heights without changing where water runs, or the crests of marked dikes.
 data Options { command: Command }
@@ -13,6 +14,7 @@ data Options { command: Command }
 type Command =
   | encode(grid: cli.File, Encode)    // compress an Esri ASCII grid of heights
   | decode(packed: cli.File, Output)  // turn a compressed grid back into an Esri ASCII grid
+  | map(packed: cli.File, Output)     // map where a compressed grid has extra bits of precision
   | drains(grid: cli.File, Output)    // map the direction in which each cell of a grid drains
 
 data Encode {
@@ -56,10 +58,18 @@ fn main() -> u8 {
 fn run(command: Command) fails Failure {
   match command {
     :encode(file, options) => encode(file, options)
-    :decode(file, output) =>
-      save_grid(read_packed(file, output.out.path()).raster, output.out.path())
-    :drains(file, output) =>
-      save_grid(maps.drain_map(read_grid(file, output.out.path())), output.out.path())
+    :decode(file, output) => {
+      out = output.out.path()
+      save_grid(read_packed(file, out).raster, out)
+    }
+    :map(file, output) => {
+      out = output.out.path()
+      save_grid(maps.precision_map(read_packed(file, out)), out)
+    }
+    :drains(file, output) => {
+      out = output.out.path()
+      save_grid(maps.drain_map(read_grid(file, out)), out)
+    }
   }
 }
 
@@ -75,6 +85,8 @@ fn encode(file: cli.File, options: Encode) fails Failure {
 
   encoded = coder.encode(land, crests, options.tolerance)
   io.save_or_print(out, add => add(encoded.file)) catch e { fail cant_write(e.unquoted()) }
+
+  io.print_error(summary.of(land.grid, crests, encoded))
 }
 
 // Every input is read through here, so that none can be the file that the run will write.

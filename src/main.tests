@@ -32,11 +32,24 @@ const encode_land = "encode land.asc -t 0.25 -d dikes.asc -o land.dsh"
 
 test "the ditch keeps running, and the dike keeps its crest" with scenarios {
   with_tool(() => {
-    expect run_command(encode_land) == CommandResult {}
+    expect run_command(encode_land) == CommandResult {
+      stderr: "12 cells in 106 bytes, 70.67 bits for each\n"
+        + "3 crest cells kept exact, and 3 other cells refined\n"
+        + "the largest change in height is 0.11\n",
+    }
+
     expect run_command("decode land.dsh -o back.asc") == CommandResult {}
     expect read_file("back.asc")
       == placement + "NODATA_value 0\n1.44 3.07 0.32 0.96\n1.28 3.11 0.31 0.96\n0 3.02 0.30 0.96\n"
     expect run_command("drains back.asc -o /dev/stdout") == CommandResult { stdout: land_drains }
+  })
+}
+
+test "the map shows extra bits on the dike and in the ditch" with scenarios {
+  with_tool(() => {
+    expect run_command(encode_land).exit_code == 0
+    expect run_command("map land.dsh -o map.asc") == CommandResult {}
+    expect read_file("map.asc") == placement + "NODATA_value -9999\n1 5 0 0\n0 5 5 0\n-9999 4 4 0\n"
   })
 }
 

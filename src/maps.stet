@@ -3,6 +3,8 @@ import ./ascii_grid { Raster }
 import ./drainage
 import ./grid { Cell, Grid, no_data }
 import ./header { Header }
+import ./packed { Contents }
+import ./rounding { extra_bits }
 
 // Returns whether `dikes` marks each cell of the land, or none if the two grids don't line up.
 pub fn crests(land: Raster, dikes: Raster) -> List<Bool>? {
@@ -14,6 +16,11 @@ pub fn crests(land: Raster, dikes: Raster) -> List<Bool>? {
 pub fn drain_map(land: Raster) -> Raster {
   drains = drainage.drains(land.grid)
   map_of(land, at => Cell(drains[at].code))
+}
+
+// Each cell has how many bits finer than the coarse step its height is.
+pub fn precision_map(contents: Contents) -> Raster {
+  map_of(contents.raster, at => extra_bits(contents.raster.grid.cells[at], contents.coarse_shift))
 }
 
 // The land's own NODATA_value isn't kept, since it may be 0 or another value that the map uses.

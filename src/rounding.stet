@@ -32,10 +32,15 @@ pub fn Limits.refine(self, height: Height, rounded: Height) -> Height {
 }
 
 // Returns the largest step, up to the coarse one, that `rounded` is a multiple of.
-pub fn shift_of(rounded: Height, coarse_shift: Shift) -> Shift {
+fn shift_of(rounded: Height, coarse_shift: Shift) -> Shift {
   claim result <= coarse_shift
 
   min(u64.wrap(rounded).trailing_zeros(), coarse_shift)
+}
+
+// Returns how many times the coarse step has to be halved to reach `rounded`.
+pub fn extra_bits(rounded: Height, coarse_shift: Shift) -> Shift {
+  coarse_shift - shift_of(rounded, coarse_shift)
 }
 
 fn Limits.coarsest_within(self, height: Height, from: Shift, max_error: Int) -> Height {

@@ -1,0 +1,28 @@
+// What `encode` tells its user.
+import ./coder { Encoded }
+import ./grid { Grid, Height, no_data }
+import ./number { Number }
+import ./rounding
+
+pub fn of(land: Grid, crests: [Bool], encoded: Encoded) -> Text {
+  decoded = encoded.decoded
+  var crest_count = 0, refined_count = 0, largest_change = 0
+  for at, height in decoded.raster.grid.cells {
+    if height == no_data { continue }
+    crest_count += Int(crests[at])
+    refined_count += Int((rounding.extra_bits(height, decoded.coarse_shift) > 0) & (not crests[at]))
+    largest_change = max(largest_change, (height - land.cells[at]).abs())
+  }
+
+  bits = 8.0 * F64(encoded.file.size) / F64(land.cells.size)
+  change = Number { units: Height(largest_change), places: decoded.raster.places }
+  """
+    {counted(land.cells.size, "cell")} in {counted(encoded.file.size, "byte")}, {bits.to_fixed(2)} bits for each
+    {counted(crest_count, "crest cell")} kept exact, and {counted(refined_count, "other cell")} refined
+    the largest change in height is {change}
+    """
+}
+
+fn counted(count: Int, noun: Str) -> Text {
+  "{count.with_commas()} {noun}{if count == 1 { "" } else { "s" }}"
+}
