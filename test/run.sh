@@ -1,8 +1,15 @@
 #!/bin/sh
-# Tries the built program, $PROGRAM, on a small grid. It runs in an empty folder.
+# Tries the built program, $PROGRAM, as README.md does, and in a pipe. It runs in an empty folder.
 set -e
 
-printf 'ncols 3\nnrows 1\nxllcorner 0\nyllcorner 0\ncellsize 1\n0.33 0.31 0.30\n' > land.asc
-"$PROGRAM" drains land.asc -o drains.asc
-test "$(tail -n 1 drains.asc)" = "1 1 0"
+"$(dirname "$0")/../demo/polder.sh" 500
+"$PROGRAM" encode land.asc --dikes dikes.asc --tolerance 0.1 -o land.dsh
+"$PROGRAM" decode land.dsh -o decoded.asc
+"$PROGRAM" map land.dsh -o precision.asc
+"$PROGRAM" drains land.asc -o before.asc
+"$PROGRAM" drains decoded.asc -o after.asc
+cmp before.asc after.asc
+test "$(wc -w < precision.asc)" = "$(wc -w < land.asc)"
+
+cat land.asc | "$PROGRAM" encode /dev/stdin -d dikes.asc -t 0.1 -o /dev/stdout | cmp - land.dsh
 "$PROGRAM" --help | grep -q usage
