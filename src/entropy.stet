@@ -83,13 +83,24 @@ pub fn Encoder.finish(self) -> List<u8> {
       state >>= 32
     }
 
-    state = ((state / size) << slot_bits) + state % size + u64(span.start)
+    state += divide(state, span.size) * (slots - size) + u64(span.start)
   }
 
   var out = List<u8>()
   out.put_le64(state)
   for word in reverse words { out.put_le32(word) }
   out
+}
+
+const reciprocals: List<u64> = List.filled_by(slots, n => u64.max_value() / u64(n + 1))
+
+// Multiplying by a reciprocal is faster than dividing, and falls short by at most 1.
+inline fn divide(state: u64, size: u16) -> u64 {
+  require 1 <= size <= slots
+  tested claim result == state / size
+
+  estimate = state.mul_high(reciprocals[size - 1])
+  estimate + u64(Int(state - estimate * u64(size) >= size))
 }
 
 pub type Decoder { state: u64, rest: [u8] }
