@@ -22,7 +22,7 @@ pub spec fn is_faithful(land: Grid, crests: [Bool], limits: Limits, decoded: Gri
 }
 
 pub fn passes(land: Grid, crests: [Bool], limits: Limits, decoded: Grid) -> Bool {
-  tested claim result == is_faithful(land, crests, limits, decoded)
+  claim result == is_faithful(land, crests, limits, decoded)
 
   size = land.cells.size
   if decoded.columns != land.columns or decoded.cells.size != size or crests.size != size {

@@ -25,6 +25,8 @@ pub Distance is FromText {
 
 // Rounds down, so that the result never allows more than the distance does.
 pub fn Distance.in_units(self, places: Places) -> Tolerance {
+  claim result * 10.pow(@value.places) <= @value.units * 10.pow(places)
+
   if places < @value.places { return @value.units / 10.pow(@value.places - places) }
 
   // A tolerance too large for a height is no use, since the coarse step has to be a height too.
@@ -42,10 +44,9 @@ pub fn limits_for(land: Raster, tolerance: Distance) -> Limits {
 pub data Encoded { file: List<u8>, decoded: Contents }
 
 pub fn encode(land: Raster, crests: [Bool], tolerance: Distance) -> Encoded {
-  tested claim packed.unpack(result.file) == result.decoded
-  tested claim result.decoded.raster.header == land.header
-    and result.decoded.raster.places == land.places
-  tested claim audit.is_faithful(
+  claim packed.unpack(result.file) == result.decoded
+  claim result.decoded.raster.header == land.header and result.decoded.raster.places == land.places
+  claim audit.is_faithful(
     land.grid,
     crests,
     limits_for(land, tolerance),

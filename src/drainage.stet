@@ -21,29 +21,84 @@ pub fn Drain.is_diagonal(self) -> Bool { @dy != 0 and @dx != 0 }
 
 // The rule itself: whether water leaves the cell at `at` by `drain`.
 pub spec fn drains_by(cells: [Cell], columns: Side, at: Int, drain: Drain) -> Bool {
-  slope = steepness(cells, columns, at, drain)
-  (slope > 0) == (drain != :sink) and every other in Drain.all {
-    other_slope = steepness(cells, columns, at, other)
-    other_slope <= slope and if Int(other) < Int(drain) and slope > 0 { other_slope < slope }
+  opaque
+
+  0 <= at < cells.size and is_steepest(cells[at], around(cells, columns, at), drain)
+}
+
+spec fn is_steepest(height: Cell, others: [Cell; 8], drain: Drain) -> Bool {
+  if drain == :sink {
+    return every k in 0..8 { steepness(height, others[k], k) == 0 }
+  }
+
+  best = steepness(height, others[Int(drain)], Int(drain))
+  best > 0 and every k in 0..8 {
+    if k < Int(drain) {
+      steepness(height, others[k], k) < best
+    } else {
+      steepness(height, others[k], k) <= best
+    }
   }
 }
 
-// Twice the square of the slope, which keeps √2 out of it, or 0 if that isn't a way down.
-spec fn steepness(cells: [Cell], columns: Side, at: Int, drain: Drain) -> Int {
-  column = at % columns + drain.dx
+// Twice the square of the slope to the `k`th neighbor, which keeps √2 out of it. It's 0 if that
+// isn't a way down.
+spec fn steepness(height: Cell, other: Cell, k: Int) -> Int {
+  opaque
+
+  claim result >= 0
+
+  if height == no_data or other == no_data or other >= height { return 0 }
+  drop = height - other
+  if k >= 4 { drop * drop } else { 2 * drop * drop }
+}
+
+spec fn around(cells: [Cell], columns: Side, at: Int) -> [Cell; 8] {
+  [
+    neighbor(cells, columns, at, :east),
+    neighbor(cells, columns, at, :south),
+    neighbor(cells, columns, at, :west),
+    neighbor(cells, columns, at, :north),
+    neighbor(cells, columns, at, :south_east),
+    neighbor(cells, columns, at, :south_west),
+    neighbor(cells, columns, at, :north_west),
+    neighbor(cells, columns, at, :north_east),
+  ]
+}
+
+spec fn neighbor(cells: [Cell], columns: Side, at: Int, drain: Drain) -> Cell {
   next = at + drain.dy * columns + drain.dx
-  if not (0 <= at < cells.size and 0 <= next < cells.size and 0 <= column < columns) { return 0 }
-  if cells[at] == no_data or cells[next] == no_data or cells[next] >= cells[at] { return 0 }
-  drop = cells[at] - cells[next]
-  if drain.is_diagonal() { drop * drop } else { 2 * drop * drop }
+  is_inside = 0 <= next < cells.size and 0 <= at % columns + drain.dx < columns
+  if is_inside { cells[next] } else { no_data }
+}
+
+// The rule gives a cell no choice, so two grids can't both follow it and still drain differently.
+pub proof fn only_one_way(cells: [Cell], columns: Side, at: Int, a: Drain, b: Drain) {
+  require drains_by(cells, columns, at, a), drains_by(cells, columns, at, b)
+  claim a == b
+}
+
+// Water never runs uphill, along a flat, off the grid or into a cell with no data.
+pub proof fn only_downhill(cells: [Cell], columns: Side, at: Int, drain: Drain) {
+  require drains_by(cells, columns, at, drain), drain != :sink
+  claim 0 <= at + drain.dy * columns + drain.dx < cells.size
+    and 0 <= at % columns + drain.dx < columns
+  claim cells[at + drain.dy * columns + drain.dx] < cells[at] < no_data
 }
 
 // Returns the drain of every cell. A cell with no data counts as a sink.
 pub fn drains(land: Grid) -> List<Drain> {
+  claim result.size == land.cells.size
+  claim every at in 0..result.size { drains_by(land.cells, land.columns, at, result[at]) }
+
   var found = List.filled(land.cells.size, Drain.sink)
   found.parallel_chunks(1 << 16, (start, edit chunk) => {
     var column = start % land.columns
     for i in 0..chunk.size {
+      invariant column == (start + i) % land.columns
+      invariant every j in 0..i { drains_by(land.cells, land.columns, start + j, chunk[j]) }
+
+      proof next_column(start + i, land.columns)
       chunk[i] = drain_at(land.cells, land.columns, start + i, column)
       column = if column + 1 == land.columns { 0 } else { column + 1 }
     }
@@ -52,11 +107,19 @@ pub fn drains(land: Grid) -> List<Drain> {
   found
 }
 
+proof fn next_column(at: Size, columns: Side) {
+  claim (at + 1) % columns == if at % columns + 1 == columns { 0 } else { at % columns + 1 }
+
+  prove at == at / columns * columns + at % columns
+  prove at + 1 == (at + 1) / columns * columns + (at + 1) % columns
+  prove (at + 1) / columns
+    == if at % columns + 1 == columns { at / columns + 1 } else { at / columns }
+}
+
 // The caller passes the column too, since it can usually find that without dividing.
 pub inline fn drain_at(cells: [Cell], columns: Side, at: Size, column: Size) -> Drain {
   require at < cells.size
-  proved require column == at % columns
-  tested claim drains_by(cells, columns, at, result)
+  claim if column == at % columns { drains_by(cells, columns, at, result) }
 
   steepest(cells[at], neighbors(cells, columns, at, column))
 }
@@ -64,6 +127,7 @@ pub inline fn drain_at(cells: [Cell], columns: Side, at: Size, column: Size) -> 
 // Returns the neighbors in the order of Drain. Those beyond the edge have no data.
 inline fn neighbors(cells: [Cell], columns: Side, at: Size, column: Size) -> [Cell; 8] {
   require at < cells.size
+  claim if column == at % columns { result == around(cells, columns, at) }
 
   (above, below) = (at - columns, at + columns)
   (has_west, has_east) = (column > 0, column + 1 < columns)
@@ -85,13 +149,41 @@ inline fn cell_if(has_column: Bool, cells: [Cell], at: Int) -> Cell {
 
 // Only the lowest side and the lowest corner can win. Each key has its direction in its low bits,
 // so that a plain minimum settles ties without a branch.
-inline fn steepest(height: Cell, around: [Cell; 8]) -> Drain {
+inline fn steepest(height: Cell, others: [Cell; 8]) -> Drain {
+  claim is_steepest(height, others, result)
+
   if height == no_data { return :sink }
-  side = min(min(around[0] * 8, around[1] * 8 + 1), min(around[2] * 8 + 2, around[3] * 8 + 3))
-  corner = min(min(around[4] * 8 + 4, around[5] * 8 + 5), min(around[6] * 8 + 6, around[7] * 8 + 7))
+  side = min(min(others[0] * 8, others[1] * 8 + 1), min(others[2] * 8 + 2, others[3] * 8 + 3))
+  corner = min(min(others[4] * 8 + 4, others[5] * 8 + 5), min(others[6] * 8 + 6, others[7] * 8 + 7))
+  proof lowest_wins(height, others, 0, side)
+  proof lowest_wins(height, others, 4, corner)
   side_drop = i128(max(height - (side >> 3), 0))
   corner_drop = i128(max(height - (corner >> 3), 0))
+  prove steepness(height, others[side & 7], side & 7) == 2 * side_drop * side_drop
+  prove steepness(height, others[corner & 7], corner & 7) == corner_drop * corner_drop
   if_not_corner = if side_drop > 0 { side & 7 } else { Int(Drain.sink) }
   is_corner = corner_drop * corner_drop > 2 * side_drop * side_drop
   Drain.all[if is_corner { corner & 7 } else { if_not_corner }]
+}
+
+// Among the four sides or the four corners, the least key is the first of the steepest.
+proof fn lowest_wins(height: Cell, others: [Cell; 8], first: Int, key: Int) {
+  require first == 0 or first == 4
+  require every k in first..first + 4 { key <= others[k] * 8 + k }
+  require any k in first..first + 4 { key == others[k] * 8 + k }
+  claim first <= key & 7 < first + 4 and others[key & 7] == key >> 3
+  claim every k in first..first + 4 {
+    (best, other) = (steepness(height, others[key & 7], key & 7), steepness(height, others[k], k))
+    other <= best and if k < key & 7 and best > 0 { other < best }
+  } by {
+    lower_is_steeper(height, others[key & 7], key & 7, others[k], k)
+  }
+}
+
+proof fn lower_is_steeper(height: Cell, low: Cell, low_k: Int, high: Cell, high_k: Int) {
+  require low <= high, (low_k >= 4) == (high_k >= 4)
+  claim steepness(height, high, high_k) <= steepness(height, low, low_k)
+  claim if low < high and steepness(height, low, low_k) > 0 {
+    steepness(height, high, high_k) < steepness(height, low, low_k)
+  }
 }
