@@ -11,8 +11,10 @@ import ./rounding { Shift, max_shift }
 type Level = Int where 0 <= it <= max_shift + 1
 
 pub simd fn encode(cells: [Cell], columns: Side, coarse_shift: Shift) -> List<u8> {
+  require cells.size % columns == 0
+
   var encoder = Encoder.new(), models = Models.new()
-  each_cell(cells.size, columns, (at, context) => {
+  each_cell(cells.size / columns, columns, (at, context) => {
     cell = cells[at]
     level = if cell == no_data { 0 } else { 1 + rounding.extra_bits(cell, coarse_shift) }
     put_count(
@@ -34,8 +36,12 @@ pub simd fn encode(cells: [Cell], columns: Side, coarse_shift: Shift) -> List<u8
 
 pub simd fn decode(stream: [u8], columns: Side, coarse_shift: Shift, edit cells: [Cell])
     fails Corrupt {
+  require cells.size % columns == 0
+  claim never panics
+  claim terminates
+
   var decoder = Decoder.new(stream), models = Models.new()
-  each_cell(cells.size, columns, (at, context) => {
+  each_cell(cells.size / columns, columns, (at, context) => {
     level = get_count(
       edit decoder,
       edit models.level[context.level_class(coarse_shift)],
@@ -66,22 +72,22 @@ data Context { prediction: Height, west: Seen, north_west: Seen, north: Seen, no
 // Calls `code` with each cell's position and context, and has it return the cell and its level.
 // The encoder and the decoder both go through here, so they can't disagree about a context.
 inline fn each_cell<E>(
-  count: Size,
+  rows: Size,
   columns: Side,
   code: fn(Size, Context) -> (Cell, Level) fails E,
 ) {
   var row = List.filled(columns, Seen {})
-  for start in 0..count by columns {
+  for y in 0..rows {
     var west = row[0], north_west = row[0]
     for column in 0..columns {
-      north = if start == 0 { west } else { row[column] }
-      north_east = if start == 0 or column + 1 == columns { north } else { row[column + 1] }
+      north = if y == 0 { west } else { row[column] }
+      north_east = if y == 0 or column + 1 == columns { north } else { row[column + 1] }
       prediction = predict(west.height, north_west.height, north.height, north_east.height)
       (cell, level) =
-        code(start + column, Context { prediction, west, north_west, north, north_east })
+        code(y * columns + column, Context { prediction, west, north_west, north, north_east })
       height = if cell == no_data { prediction } else { cell }
       west = Seen { height, miss: (height - prediction).abs(), level }
-      north_west = if start == 0 { west } else { north }
+      north_west = if y == 0 { west } else { north }
       row[column] = west
     }
   }
@@ -178,10 +184,10 @@ inline fn get_residual(edit decoder: Decoder, edit models: Models, spread: Sprea
     high += decoder.get_bits(
       get_count(edit decoder, edit models.outlier_width, edit models.high_width)
     )
-    if high.leading_zeros() < noise_bits(spread) { fail Corrupt {} }
   }
 
-  (high << noise_bits(spread)) | decoder.get_bits(noise_bits(spread))
+  shifted = high.checked_mul(u64(1) << noise_bits(spread)) else fail Corrupt {}
+  shifted | decoder.get_bits(noise_bits(spread))
 }
 
 // A count is a sum of symbols, which ends with the first that isn't the largest.
@@ -196,6 +202,8 @@ inline fn get_count(edit decoder: Decoder, edit first: Model, edit later: Model)
     fails Corrupt {
   var symbol = decoder.get(edit first), count: BitCount = symbol
   while symbol == max_symbol {
+    decreases 2 * (63 - count) + Int(symbol == max_symbol)
+
     symbol = decoder.get(edit later)
     count = BitCount.of(count + symbol) else fail Corrupt {}
   }

@@ -26,6 +26,8 @@ data Span { start: u16, size: u16 }
 
 // `starts` has each symbol's first slot. It always rises, so every symbol can be coded.
 pub type Model { starts: [i16; 16], seen: u8 }
+  claim @starts[0] == 0 and every k in 0..16 { k <= @starts[k] <= slots - 16 + k }
+  claim every k in 1..16 { @starts[k - 1] < @starts[k] }
 
 pub fn Model.new() -> Model {
   Model { starts: arrays.filled_by(k => i16(k * slots / 16)), seen: 0 }
@@ -38,7 +40,12 @@ inline fn Model.span(self, symbol: Symbol) -> Span {
 }
 
 inline fn Model.symbol_at(self, slot: i16) -> Symbol {
-  masks.bitmask_x16(k => @starts[k] <= slot).count_ones() - 1
+  require slot >= 0
+  claim never panics
+  claim @starts[result] <= slot and if result < max_symbol { slot < @starts[result + 1] }
+
+  later = masks.bitmask_x16(k => @starts[k] > slot)
+  min(masks.first_set_bit(u64(later)), 16) - 1
 }
 
 // Moves each start part of the way to where it would be if `symbol` had all the slots but one for
@@ -48,11 +55,43 @@ inline fn Model.learn(edit self, symbol: Symbol) {
   @seen += u8(Int(@seen < 63))
   var starts = @starts
   for k in 0..16 {
-    target = if i16(k) > i16(symbol) { i16(slots - 16 + k) } else { i16(k) }
-    starts[k] +%= (target -% starts[k]) >> rate
+    invariant every j in 0..16 {
+      starts[j] == if j < k { moved(@starts[j], target_of(j, symbol), rate) } else { @starts[j] }
+    }
+
+    starts[k] = moved(starts[k], target_of(k, symbol), rate)
+  }
+
+  prove every k in 0..16 {
+    min(@starts[k], target_of(k, symbol)) <= starts[k] <= max(@starts[k], target_of(k, symbol))
+  } by {
+    stays_between(@starts[k], target_of(k, symbol), rate)
+  }
+
+  prove every k in 1..16 { starts[k - 1] < starts[k] } by {
+    keeps_order(@starts[k - 1], target_of(k - 1, symbol), @starts[k], target_of(k, symbol), rate)
   }
 
   @starts = starts
+}
+
+type Rate = Int where 1 <= it <= 8
+
+inline fn target_of(k: Symbol, seen: Symbol) -> i16 {
+  if i16(k) > i16(seen) { i16(slots - 16 + k) } else { i16(k) }
+}
+
+// Neither number is ever negative, so nothing wraps. The operators only save guards in the vector.
+inline fn moved(start: i16, target: i16, rate: Rate) -> i16 { start +% ((target -% start) >> rate) }
+
+proof fn stays_between(start: i16, target: i16, rate: Rate) {
+  require start >= 0, target >= 0
+  claim min(start, target) <= moved(start, target, rate) <= max(start, target) by { cases rate }
+}
+
+proof fn keeps_order(low: i16, low_target: i16, high: i16, high_target: i16, rate: Rate) {
+  require 0 <= low < high, 0 <= low_target < high_target
+  claim moved(low, low_target, rate) < moved(high, high_target, rate) by { cases rate }
 }
 
 // rANS is read in the opposite order to how it's written, so the spans wait here for `finish`.
@@ -110,19 +149,25 @@ pub fn Decoder.new(stream: [u8]) -> Decoder fails Corrupt {
   Decoder { state, rest: stream[8..] }
 }
 
-pub inline fn Decoder.get(edit self, edit model: Model) -> Symbol fails Corrupt {
+pub fn Decoder.get(edit self, edit model: Model) -> Symbol fails Corrupt {
+  claim never panics
+
   symbol = model.symbol_at(i16(@state & (slots - 1)))
   @consume(model.span(symbol))
   model.learn(symbol)
   symbol
 }
 
-pub inline fn Decoder.get_bits(edit self, count: BitCount) -> u64 fails Corrupt {
+pub fn Decoder.get_bits(edit self, count: BitCount) -> u64 fails Corrupt {
+  claim never panics
+  claim if succeeds { result < 1 << 63 }
+
   var value = u64(0)
   for done in 0..count by slot_bits {
     spare = slot_bits - min(count - done, slot_bits)
     bits = (@state & (slots - 1)) >> spare
     @consume(Span { start: u16(bits << spare), size: u16(1) << spare })
+    prove bits < 1 << (slot_bits - spare) by { cases spare }
     value |= bits << done
   }
 
@@ -134,6 +179,9 @@ pub fn Decoder.finish(self) fails Corrupt {
 }
 
 inline fn Decoder.consume(edit self, span: Span) fails Corrupt {
+  proved require span.start <= @state % slots < span.start + span.size and span.size <= slots
+  claim never panics
+
   @state = u64(span.size) * (@state >> slot_bits) + ((@state & (slots - 1)) - u64(span.start))
   if @state < least_state {
     word = @rest.le32(0) else fail Corrupt {}

@@ -46,6 +46,8 @@ pub fn parse(file: [u8]) -> (Header, [u8]) fails Problem {
   var values = Map<Key, Text>(), placement = ""
   var rest = file.strip_prefix("\u{feff}") else file
   loop {
+    decreases rest.size
+
     (name, after_name) = first_word(rest)
     key = Key.from_name(name.lower_ascii().utf8_lossy()) else break
     (value, after_value) = first_word(after_name)

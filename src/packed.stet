@@ -51,6 +51,9 @@ pub fn pack(contents: Contents, band_rows: Side) -> List<u8> {
 }
 
 pub fn unpack(file: [u8]) -> Contents fails Problem {
+  claim never panics
+  claim terminates
+
   if not file.starts_with(magic) { fail :wrong_format }
   if file.get(magic.size) is some(found) and found != version { fail :wrong_version }
   end = file.size - 4
