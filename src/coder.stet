@@ -6,6 +6,7 @@ import ./number { Number, Places }
 import ./packed { Contents }
 import ./repair
 import ./rounding { Limits, Tolerance }
+import ./tuning
 
 // How far a height may move, in the units that the grid's text uses.
 pub type Distance { pub readonly value: Number } where value.units >= 0
@@ -54,7 +55,7 @@ pub fn encode(land: Raster, crests: [Bool], tolerance: Distance) -> Encoded {
   )
 
   limits = limits_for(land, tolerance)
-  file = compress(land, crests, limits)
+  file = compress(land, crests, tuning.best_limits(land.grid, crests, limits))
   decoded = packed.unpack(file) catch e { panic("the compressed grid {e.message}") }
   back = decoded.raster
   is_same_place = back.header == land.header and back.places == land.places

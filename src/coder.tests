@@ -43,3 +43,10 @@ test "a looser tolerance makes a smaller file" {
   sizes = ["0", "10", "100"].map(text => encode(land, crests, distance(text)).file.size)
   expect sizes[0] > sizes[1] > sizes[2]
 }
+
+test "a tolerance that's far too loose doesn't make the file grow" {
+  land = model.raster_of(model.rough_land(40, 40, 20, 1), 0)
+  crests = model.crests_at(land.grid, [])
+  sizes = ["100000", "1000", "10", "0"].map(text => encode(land, crests, distance(text)).file.size)
+  expect sizes.is_sorted()
+}

@@ -35,7 +35,7 @@ test "the ditch keeps running, and the dike keeps its crest" with scenarios {
     expect run_command(encode_land) == CommandResult {
       stderr: "12 cells in 106 bytes, 70.67 bits for each\n"
         + "3 crest cells kept exact, and 3 other cells refined\n"
-        + "the largest change in height is 0.11\n",
+        + "the rest rounded to steps of 0.32, and no height moved by more than 0.11\n",
     }
 
     expect run_command("decode land.dsh -o back.asc") == CommandResult {}

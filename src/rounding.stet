@@ -3,9 +3,9 @@
 // precision needn't be kept anywhere else.
 import ./grid { Height, max_height }
 
-// A step of 2^shift.
+// A step of 2^shift. The largest is still a Height.
 pub type Shift = Int where 0 <= it <= max_shift
-pub const max_shift = 57
+pub const max_shift = 56
 
 pub type Tolerance = Int where 0 <= it <= max_height
 
@@ -13,7 +13,7 @@ pub type Tolerance = Int where 0 <= it <= max_height
 pub data Limits { tolerance: Tolerance, reserved: Height? = none }
 
 // The largest step that can't move a height by more than the tolerance.
-pub fn Limits.coarse_shift(self) -> Shift { u64(@tolerance).bit_width() }
+pub fn Limits.coarse_shift(self) -> Shift { min(u64(@tolerance).bit_width(), max_shift) }
 
 pub fn Limits.round(self, height: Height) -> Height {
   claim (result - height).abs() <= @tolerance

@@ -1,0 +1,55 @@
+// Chooses how coarsely to round. The coarsest step that's allowed isn't always the best: once it
+// flattens the land, nearly every cell needs repair, and the file grows again.
+import parallel
+import ./band
+import ./grid { Cell, Grid, Side, no_data }
+import ./repair
+import ./rounding { Limits }
+
+const tile_count = 16
+const tile_side = 64
+
+// Tries each step on a sample, and returns the limits that compress it best, or the tightest of
+// those that tie.
+pub fn best_limits(land: Grid, crests: [Bool], allowed: Limits) -> Limits {
+  claim result.tolerance <= allowed.tolerance and result.reserved == allowed.reserved
+
+  if allowed.tolerance == 0 { return allowed }
+  (sample, sample_crests) = sample_of(land, crests)
+  sizes = parallel.filled_by(allowed.coarse_shift() + 1, shift => {
+    limits = tightened(allowed, shift)
+    rounded = repair.round_safely(sample, sample_crests, limits, sample.rows())
+    band.encode(rounded.cells, rounded.columns, limits.coarse_shift()).size
+  })
+
+  tightened(allowed, sizes.find_min_by(size => size) else panic("a shift of 0 is always tried"))
+}
+
+// Returns limits whose coarse step is at most 2^`shift`.
+fn tightened(allowed: Limits, shift: Int) -> Limits {
+  Limits { ..allowed, tolerance: min(allowed.tolerance, (1 << shift) - 1) }
+}
+
+// A small grid is its own sample. From a larger one, this stacks tiles that are spread over all its
+// rows and columns, with a row of no data below each so that water can't run between them.
+fn sample_of(land: Grid, crests: [Bool]) -> (Grid, List<Bool>) {
+  tile_size = tile_side * tile_side
+  if land.cells.size <= tile_count * tile_size { return (land, crests) }
+  width: Side = min(land.columns, max(tile_side, tile_size / land.rows()))
+  height = min(land.rows(), tile_size / width)
+  var cells = List<Cell>(), marks = List<Bool>()
+  for tile in 0..tile_count {
+    top = (land.rows() - height) * (2 * tile + 1) / (2 * tile_count)
+    left = (land.columns - width) * (2 * (tile * 7 % tile_count) + 1) / (2 * tile_count)
+    for row in top..top + height {
+      start = row * land.columns + left
+      cells.extend(land.cells[start..start + width])
+      marks.extend(crests[start..start + width])
+    }
+
+    cells.grow_by(width, no_data)
+    marks.grow_by(width, false)
+  }
+
+  (Grid { columns: width, cells }, marks)
+}
