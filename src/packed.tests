@@ -54,3 +54,16 @@ test "a tiny file can't ask for a huge grid" {
     contents.raster.header.placement.replace("ncols 7", "ncols {each(1 << 40, 1 << 56)}")
   expect unpack(pack(contents, 2)) fails :damaged
 }
+
+// A round trip still passes if the encoder and the decoder change together, but then files that
+// people have saved would decode to other land. If this fails, the format needs a new version.
+test "the format stays as it is" {
+  var land = model.rough_land(60, 40, 3000, 1)
+  for at in 0..land.cells.size by 97 { land.cells[at] = at << 30 }
+  checksums = [0, 5, 20].map(shift => {
+    file = pack(Contents { raster: model.raster_of(land), coarse_shift: shift }, 25)
+    file.load_le32(file.size - 4)
+  })
+
+  expect checksums == [1254879145, 896835323, 287007113]
+}
