@@ -74,6 +74,13 @@ fn run(command: Command) fails Failure {
 }
 
 fn encode(file: cli.File, options: Encode) fails Failure {
+  // Nothing is written but the bytes that passed the final check, at the user's tolerance.
+  claim before save_packed(bytes, _) {
+    last coder.encode(_, _, options.tolerance) returned checked and bytes == checked.file
+  }
+
+  claim never uses files except [files.read, save_packed]
+
   out = options.out.path()
   land = read_grid(file, out)
   crests = if options.dikes is some(dikes) {
@@ -84,8 +91,7 @@ fn encode(file: cli.File, options: Encode) fails Failure {
   }
 
   encoded = coder.encode(land, crests, options.tolerance)
-  io.save_or_print(out, add => add(encoded.file)) catch e { fail cant_write(e.unquoted()) }
-
+  save_packed(encoded.file, out)
   io.print_error(summary.of(land.grid, crests, encoded))
 }
 
@@ -107,6 +113,10 @@ fn read_grid(file: cli.File, out: Path) -> Raster fails Failure {
 fn read_packed(file: cli.File, out: Path) -> Contents fails Failure {
   bytes = read_input(file, out)
   packed.unpack(bytes) catch e { fail bad_input(file, "{e.message}") }
+}
+
+fn save_packed(bytes: [u8], out: Path) fails Failure {
+  io.save_or_print(out, add => add(bytes)) catch e { fail cant_write(e.unquoted()) }
 }
 
 fn save_grid(raster: Raster, out: Path) fails Failure {
