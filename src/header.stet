@@ -64,6 +64,7 @@ pub fn parse(file: [u8]) -> (Header, [u8]) fails Problem {
   west = edge(values, :xllcorner, :xllcenter, cell_size)
   south = edge(values, :yllcorner, :yllcenter, cell_size)
   (east, north) = (west + F64(columns) * cell_size, south + F64(rows) * cell_size)
+  if not (east.is_finite() and north.is_finite()) { fail :invalid("cellsize") }
   no_data_word: Text = values.get(:nodata_value) else default_no_data
   if no_data_word.to_float() is none and no_data_word.bytes.to_inf_or_nan() is none {
     fail :invalid("nodata_value")

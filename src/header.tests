@@ -28,6 +28,11 @@ test "each mistake is named" {
   expect header_of(plain.replace("cellsize 5", "dx 5\ndy 6")) fails :not_square
 }
 
+test "a grid whose edges overflow a float is refused" {
+  text = "ncols 2 nrows 1 xllcenter -1.7e308 yllcorner 0 cellsize 1.7e308"
+  expect header_of(text) fails :invalid("cellsize")
+}
+
 test "two grids have the same cells only if they line up" {
   header = header_of(plain)
   expect header.has_same_cells(header_of(plain.replace("xllcorner 100", "xllcenter 102.5")))
