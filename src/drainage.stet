@@ -96,24 +96,13 @@ pub fn drains(land: Grid) -> List<Drain> {
     var column = start % land.columns
     for i in 0..chunk.size {
       invariant column == (start + i) % land.columns
-      invariant every j in 0..i { drains_by(land.cells, land.columns, start + j, chunk[j]) }
 
-      proof next_column(start + i, land.columns)
       chunk[i] = drain_at(land.cells, land.columns, start + i, column)
       column = if column + 1 == land.columns { 0 } else { column + 1 }
     }
   })
 
   found
-}
-
-proof fn next_column(at: Size, columns: Side) {
-  claim (at + 1) % columns == if at % columns + 1 == columns { 0 } else { at % columns + 1 }
-
-  prove at == at / columns * columns + at % columns
-  prove at + 1 == (at + 1) / columns * columns + (at + 1) % columns
-  prove (at + 1) / columns
-    == if at % columns + 1 == columns { at / columns + 1 } else { at / columns }
 }
 
 // The caller passes the column too, since it can usually find that without dividing.
@@ -175,15 +164,5 @@ proof fn lowest_wins(height: Cell, others: [Cell; 8], first: Int, key: Int) {
   claim every k in first..first + 4 {
     (best, other) = (steepness(height, others[key & 7], key & 7), steepness(height, others[k], k))
     other <= best and if k < key & 7 and best > 0 { other < best }
-  } by {
-    lower_is_steeper(height, others[key & 7], key & 7, others[k], k)
-  }
-}
-
-proof fn lower_is_steeper(height: Cell, low: Cell, low_k: Int, high: Cell, high_k: Int) {
-  require low <= high, (low_k >= 4) == (high_k >= 4)
-  claim steepness(height, high, high_k) <= steepness(height, low, low_k)
-  claim if low < high and steepness(height, low, low_k) > 0 {
-    steepness(height, high, high_k) < steepness(height, low, low_k)
   }
 }

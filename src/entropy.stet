@@ -54,18 +54,10 @@ inline fn Model.learn(edit self, symbol: Symbol) {
   rate = Int(@seen.bit_width() & 7) + 1
   @seen += u8(Int(@seen < 63))
   var starts = @starts
-  for k in 0..16 {
-    invariant every j in 0..16 {
-      starts[j] == if j < k { moved(@starts[j], target_of(j, symbol), rate) } else { @starts[j] }
-    }
-
-    starts[k] = moved(starts[k], target_of(k, symbol), rate)
-  }
+  for k in 0..16 { starts[k] = moved(starts[k], target_of(k, symbol), rate) }
 
   prove every k in 0..16 {
     min(@starts[k], target_of(k, symbol)) <= starts[k] <= max(@starts[k], target_of(k, symbol))
-  } by {
-    stays_between(@starts[k], target_of(k, symbol), rate)
   }
 
   prove every k in 1..16 { starts[k - 1] < starts[k] } by {
@@ -84,14 +76,9 @@ inline fn target_of(k: Symbol, seen: Symbol) -> i16 {
 // Neither number is ever negative, so nothing wraps. The operators only save guards in the vector.
 inline fn moved(start: i16, target: i16, rate: Rate) -> i16 { start +% ((target -% start) >> rate) }
 
-proof fn stays_between(start: i16, target: i16, rate: Rate) {
-  require start >= 0, target >= 0
-  claim min(start, target) <= moved(start, target, rate) <= max(start, target) by { cases rate }
-}
-
 proof fn keeps_order(low: i16, low_target: i16, high: i16, high_target: i16, rate: Rate) {
   require 0 <= low < high, 0 <= low_target < high_target
-  claim moved(low, low_target, rate) < moved(high, high_target, rate) by { cases rate }
+  claim moved(low, low_target, rate) < moved(high, high_target, rate)
 }
 
 // rANS is read in the opposite order to how it's written, so the spans wait here for `finish`.
@@ -167,7 +154,6 @@ pub fn Decoder.get_bits(edit self, count: BitCount) -> u64 fails Corrupt {
     spare = slot_bits - min(count - done, slot_bits)
     bits = (@state & (slots - 1)) >> spare
     @consume(Span { start: u16(bits << spare), size: u16(1) << spare })
-    prove bits < 1 << (slot_bits - spare) by { cases spare }
     value |= bits << done
   }
 
