@@ -15,3 +15,12 @@ SPEC.md is a short brief, so these were decided without the owner.
 5. Every grid that can be read can be compressed: the repairs always finish.
 6. A damaged file is refused, and doesn't turn into wrong land or a crash.
 7. A run that fails leaves no half-written file, and no run overwrites its input.
+
+## Other rules
+- A grid with no NODATA_value uses -9999, as the format says. Any number, or nan, may be given instead.
+- The dikes' grid has to have the same numbers of rows and columns as the land, and edges within a hundredth of a cell of the land's. A mark on a cell with no data has no effect.
+- A decoded grid keeps the header's values as they were written. Its heights all have the same number of decimal places, the fewest that the original needed, so a crest of 3.50 may come back as 3.5.
+- `encode` uses less than the whole tolerance if that makes its sample no larger.
+- The same input gives the same file on any number of cores. The file doesn't record which cells were marked.
+- Both maps use -9999 for no data, whatever the land uses.
+- `encode` prints its summary on standard error, so `-o /dev/stdout` is safe in a pipe.
