@@ -2,7 +2,6 @@
 //
 // Each symbol owns a span of the 2^15 slots, in proportion to how likely it is. A stream is the
 // coder's 64-bit state and then its 32-bit words, all little-endian.
-import arrays
 import masks
 
 const slot_bits = 15
@@ -30,7 +29,9 @@ pub type Model { starts: [i16; 16], seen: u8 }
   claim every k in 1..16 { @starts[k - 1] < @starts[k] }
 
 pub fn Model.new() -> Model {
-  Model { starts: arrays.filled_by(k => i16(k * slots / 16)), seen: 0 }
+  var starts = [i16(0); 16]
+  for k in 0..16 { starts[k] = i16(k * slots / 16) }
+  Model { starts, seen: 0 }
 }
 
 inline fn Model.span(self, symbol: Symbol) -> Span {
