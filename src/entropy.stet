@@ -119,15 +119,36 @@ pub fn Encoder.finish(self) -> List<u8> {
   out
 }
 
-const reciprocals: List<u64> = List.filled_by(slots, n => u64.max_value() / u64(n + 1))
+type Reciprocals { values: List<u64> } where values.size == slots
+  claim every n in 0..slots { @values[n] == u64.max_value() / u64(n + 1) }
+
+fn Reciprocals.new() -> Reciprocals {
+  Reciprocals { values: List.filled_by(slots, n => u64.max_value() / u64(n + 1)) }
+}
+
+const reciprocals: Reciprocals = Reciprocals.new()
 
 // Multiplying by a reciprocal is faster than dividing, and falls short by at most 1.
 inline fn divide(state: u64, size: u16) -> u64 {
   require 1 <= size <= slots
-  tested claim result == state / size
+  claim result == state / size
+  claim never panics
 
-  estimate = state.mul_high(reciprocals[size - 1])
+  proof estimate_is_close(Int(state), Int(size), Int(reciprocals.values[size - 1]))
+  estimate = state.mul_high(reciprocals.values[size - 1])
   estimate + u64(Int(state - estimate * u64(size) >= size))
+}
+
+proof fn estimate_is_close(state: Int, size: Int, reciprocal: Int) {
+  require 0 <= state < 1 << 64, 1 <= size, reciprocal == ((1 << 64) - 1) / size
+
+  spec estimate = state * reciprocal / (1 << 64)
+  claim 0 <= state - estimate * size < 2 * size
+
+  prove (1 << 64) - size <= reciprocal * size < 1 << 64
+  prove state * ((1 << 64) - size) <= state * reciprocal * size <= state * (1 << 64)
+  prove estimate * size * (1 << 64) <= state * reciprocal * size < (estimate + 1) * size * (1 << 64)
+  prove state * size < (1 << 64) * size
 }
 
 pub type Decoder { state: u64, rest: [u8] }
