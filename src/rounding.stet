@@ -38,8 +38,18 @@ fn shift_of(rounded: Height, coarse_shift: Shift) -> Shift {
   min(u64.wrap(rounded).trailing_zeros(), coarse_shift)
 }
 
-// Returns how many times the coarse step has to be halved to reach `rounded`.
+// Whether the coarse step has to be halved exactly `count` times to reach `rounded`.
+pub spec fn needs_halvings(rounded: Int, coarse_shift: Shift, count: Int) -> Bool {
+  opaque
+
+  0 <= count <= coarse_shift
+    and rounded % (1 << (coarse_shift - count)) == 0
+    and (count == 0 or rounded % (1 << (coarse_shift - count + 1)) != 0)
+}
+
 pub fn extra_bits(rounded: Height, coarse_shift: Shift) -> Shift {
+  claim needs_halvings(rounded, coarse_shift, result)
+
   coarse_shift - shift_of(rounded, coarse_shift)
 }
 
