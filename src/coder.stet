@@ -44,15 +44,18 @@ pub fn limits_for(land: Raster, tolerance: Distance) -> Limits {
 // `decoded` is what unpacking `file` gives.
 pub data Encoded { file: List<u8>, decoded: Contents }
 
+pub spec fn keeps_promises(file: [u8], land: Raster, crests: [Bool], tolerance: Distance) -> Bool {
+  opaque
+
+  packed.unpack(file) returns decoded
+    and decoded.raster.header == land.header
+    and decoded.raster.places == land.places
+    and audit.is_faithful(land.grid, crests, limits_for(land, tolerance), decoded.raster.grid)
+}
+
 pub fn encode(land: Raster, crests: [Bool], tolerance: Distance) -> Encoded {
   claim packed.unpack(result.file) == result.decoded
-  claim result.decoded.raster.header == land.header and result.decoded.raster.places == land.places
-  claim audit.is_faithful(
-    land.grid,
-    crests,
-    limits_for(land, tolerance),
-    result.decoded.raster.grid,
-  )
+  claim keeps_promises(result.file, land, crests, tolerance)
 
   limits = limits_for(land, tolerance)
   file = compress(land, crests, tuning.best_limits(land.grid, crests, limits))

@@ -43,6 +43,15 @@ table Trouble | exit_code: u8 {
 
 type Failure { trouble: Trouble, message: Text }
 
+// No run overwrites its input: each file that it has read was found to differ from the output.
+claim before io.save_or_print(out, _) {
+  out is some(written)
+    and every io.read(path, _) returned _ { io.is_same_file(path, written) returned false }
+}
+
+claim never uses files except [io.is_same_file, io.read, io.save_or_print]
+claim never uses io.save_or_print except [save_packed, save_grid]
+
 fn main() -> u8 {
   options = cli.read<Options>("drainsafe") catch e { return cli.report(e) }
   run(options.command) catch failure {
@@ -56,6 +65,31 @@ fn main() -> u8 {
 }
 
 fn run(command: Command) fails Failure {
+  // Each command saves the right thing for the files that it was given, where it was told to.
+  claim before save_packed(bytes, out) {
+    command is :encode(file, options)
+      and out == options.out.path()
+      and encodes(bytes, file, options)
+  }
+
+  claim before save_grid(raster, out) {
+    match command {
+      :encode(_, _) => false
+      :decode(file, output) => out == output.out.path() and any read_packed returned contents {
+        holds_packed(file, contents) and identical(raster, contents.raster)
+      }
+      :map(file, output) => out == output.out.path() and any read_packed returned contents {
+        holds_packed(file, contents) and maps.shows_precision(raster, contents)
+      }
+      :drains(file, output) => out == output.out.path() and any read_grid returned land {
+        holds_grid(file, land) and maps.shows_drains(raster, land)
+      }
+    }
+  }
+
+  claim io.save_or_print.calls.size <= 1
+  claim if succeeds { io.save_or_print returned _ }
+
   match command {
     :encode(file, options) => encode(file, options)
     :decode(file, output) => {
@@ -70,6 +104,40 @@ fn run(command: Command) fails Failure {
       out = output.out.path()
       save_grid(maps.drain_map(read_grid(file, out)), out)
     }
+  }
+}
+
+// Whether `bytes` unpack to the land in `file`, with every promise kept for the dikes and the
+// tolerance that the user gave.
+spec fn encodes(bytes: [u8], file: cli.File, options: Encode) -> Bool {
+  any coder.encode(land, crests, _) returned _ {
+    holds_grid(file, land)
+      and are_crests(crests, land, options.dikes)
+      and coder.keeps_promises(bytes, land, crests, options.tolerance)
+  }
+}
+
+spec fn are_crests(crests: [Bool], land: Raster, dikes: cli.File?) -> Bool {
+  if dikes is some(file) {
+    any read_grid returned marks {
+      holds_grid(file, marks)
+        and land.header.has_same_cells(marks.header)
+        and maps.are_marked_by(crests, marks)
+    }
+  } else {
+    not crests.has(true)
+  }
+}
+
+spec fn holds_grid(file: cli.File, raster: Raster) -> Bool {
+  any io.read(path, _) returned bytes {
+    path == file.path() and ascii_grid.parse(bytes) returns found and identical(found, raster)
+  }
+}
+
+spec fn holds_packed(file: cli.File, contents: Contents) -> Bool {
+  any io.read(path, _) returned bytes {
+    path == file.path() and packed.unpack(bytes) returns found and identical(found, contents)
   }
 }
 

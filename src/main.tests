@@ -114,3 +114,16 @@ test "an input is never overwritten" with scenarios {
     expect read_file("land.asc") == land and read_file("dikes.asc") == dikes
   })
 }
+
+test "a compressed file is never overwritten by what's made from it" with scenarios {
+  with_tool(() => {
+    expect run_command(encode_land).exit_code == 0
+    file = read_file_bytes("land.dsh")
+    for command in ["decode", "map"] {
+      expect run_command("{command} land.dsh -o land.dsh")
+        == refusal(2, "land.dsh: the output would overwrite this input")
+    }
+
+    expect read_file_bytes("land.dsh") == file
+  })
+}
