@@ -26,8 +26,14 @@ pub Distance is FromText {
 
 // Rounds down, so that the result never allows more than the distance does.
 pub fn Distance.in_units(self, places: Places) -> Tolerance {
-  claim result * 10.pow(@value.places) <= @value.units * 10.pow(places)
+  claim result * pow10(@value.places) <= @value.units * pow10(places)
 
+  // Nor does it give up a whole unit of it.
+  claim result == max_height or (result + 1) * pow10(@value.places) > @value.units * pow10(places)
+
+  spec gap = (places - @value.places).abs()
+  proof pow10_of_sum(min(places, @value.places), gap)
+  prove Int(10).power(gap) == pow10(gap)
   if places < @value.places { return @value.units / 10.pow(@value.places - places) }
 
   // A tolerance too large for a height is no use, since the coarse step has to be a height too.

@@ -1,5 +1,6 @@
 // Reads and writes decimal numbers exactly, as a whole number of some decimal place.
 import ./grid { Height, max_digits, max_height }
+import ./spelling { means, value_of }
 
 pub type Places = Int where 0 <= it <= max_digits
 
@@ -15,6 +16,13 @@ const powers_of_ten: List<Int> = List.filled_by(max_digits + 1, n => 10.pow(n))
 
 // Accepts a sign, a decimal point and an exponent, as in -1.25e3.
 pub fn parse(word: [u8]) -> Number fails Problem {
+  claim if succeeds { means(word, result.units, result.places) }
+  claim if succeeds { result.places == 0 or result.units % 10 != 0 }
+  claim (fails :not_a_number) == (value_of(word) is none)
+
+  // A word is only refused if no Number has its value.
+  claim if fails { is_no_number(word) }
+
   (mantissa, exponent_text) = word.cut_in(ascii_set("eE"))
   exponent = if exponent_text is some(text) { text.to_int() else fail :not_a_number } else { 0 }
   unsigned = mantissa.strip_prefix("-") else mantissa.strip_prefix("+") else mantissa
@@ -24,6 +32,18 @@ pub fn parse(word: [u8]) -> Number fails Problem {
   if digits.is_empty() or not digits.all(c => c.is_digit()) { fail :not_a_number }
 
   significant = digits.trim_end_chars("0")
+  spec sign = if mantissa.starts_with("-") { -1 } else { 1 }
+  spec (full, short) = (value_of_digits(digits, 10), value_of_digits(significant, 10))
+  spec (most, fewest) = (fraction.size - exponent, significant.size - whole.size - exponent)
+  proof {
+    prove value_of(word) == spelling.Value { units: sign * full, places: most }
+    prove means(word, sign * full, most)
+    spelling.zeros_multiply(digits, significant.size)
+    spelling.one_meaning(word, sign * full, most, sign * short, fewest)
+    spelling.one_meaning(word, sign * short, fewest, sign * short * pow10(-fewest), 0)
+    if significant.size > 0 { fits_only_if(word, sign * short, fewest) }
+  }
+
   if significant.is_empty() { return Number { units: 0, places: 0 } }
   size = significant.parse_digits_max(10, max_height) else fail :too_many_digits
   units = Height(if mantissa.starts_with("-") { -size } else { size })
@@ -33,8 +53,42 @@ pub fn parse(word: [u8]) -> Number fails Problem {
   Number { units: scale(units, Places(Int(-places))) else fail :too_many_digits, places: 0 }
 }
 
+pub spec fn is_no_number(word: [u8]) -> Bool {
+  opaque
+
+  every units: Height {
+    every places: Places { not means(word, units, places) }
+  }
+}
+
+// A value with no trailing zero can't be written in fewer digits or fewer places.
+proof fn fits_only_if(word: [u8], shortest: Int, fewest: Int) {
+  require means(word, shortest, fewest), shortest % 10 != 0
+
+  spec fits = -max_digits <= fewest <= max_digits
+    and shortest.abs() <= (shortest * pow10(-fewest)).abs() <= max_height
+  claim fits or is_no_number(word)
+
+  prove every units: Height {
+    every places: Places {
+      if means(word, units, places) { fits }
+    }
+  } by {
+    spelling.one_meaning(word, shortest, fewest, units, places)
+    prove fewest <= places by { unfold pow10(fewest - places) }
+    prove units == shortest * pow10(places - fewest)
+    pow10_grows(-fewest, places - fewest)
+    prove (shortest * pow10(-fewest)).abs() <= units.abs()
+    if -fewest > max_digits { pow10_grows(max_digits, -fewest) }
+  }
+}
+
 // Returns the same value in units that are `extra` places finer, or none if that doesn't fit.
 pub fn scale(units: Height, extra: Places) -> Height? {
+  claim (result is not none) == ((units * pow10(extra)).abs() <= max_height)
+  claim if result is some(scaled) { scaled == units * pow10(extra) }
+
+  prove powers_of_ten[extra] == pow10(extra) by { cases extra }
   Height.of(try units.checked_mul(powers_of_ten[extra]))
 }
 
