@@ -6,6 +6,7 @@ import ./number { Number, Places }
 import ./packed { Contents }
 import ./repair
 import ./rounding { Limits, Tolerance }
+import ./spelling
 import ./tuning
 
 // How far a height may move, in the units that the grid's text uses.
@@ -19,6 +20,8 @@ pub Distance is FromText {
   misfit = "must be a number that's 0 or more, such as 0.05"
 
   fn read(text: Str) -> Distance? {
+    claim if result is some(found) { spelling.means(text, found.value.units, found.value.places) }
+
     value = number.parse(text) catch _ { return none }
     if value.units >= 0 { Distance { value } } else { none }
   }

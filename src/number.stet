@@ -1,6 +1,6 @@
 // Reads and writes decimal numbers exactly, as a whole number of some decimal place.
 import ./grid { Height, max_digits, max_height }
-import ./spelling { means, value_of }
+import ./spelling { means, value_of, with_point, written }
 
 pub type Places = Int where 0 <= it <= max_digits
 
@@ -94,9 +94,15 @@ pub fn scale(units: Height, extra: Places) -> Height? {
 
 // Writes exactly `places` digits after the point.
 pub fn put(edit out: List<u8>, units: Height, places: Places) {
+  claim out == old out + written(units, places)
+
   var text = [u8(0); max_digits + 3], start = text.size, left = u64(units.abs())
   if places > 0 {
-    for _ in 0..places {
+    for _done in 0..places {
+      invariant start == text.size - _done
+      invariant with_point(Int(left), places - _done) + text[start..]
+        == with_point(units.abs(), places)
+
       start -= 1
       text[start] = '0' + u8(left % 10)
       left /= 10
@@ -106,7 +112,10 @@ pub fn put(edit out: List<u8>, units: Height, places: Places) {
     text[start] = '.'
   }
 
+  spec unsigned = if places > 0 { with_point(units.abs(), places) } else { decimal(units.abs()) }
   loop {
+    invariant 0 <= start <= text.size and decimal(Int(left)) + text[start..] == unsigned
+
     start -= 1
     text[start] = '0' + u8(left % 10)
     left /= 10

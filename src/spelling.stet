@@ -39,6 +39,65 @@ pub spec fn means(word: [u8], units: Int, places: Int) -> Bool {
   value_of(word) is some(value) and is_same(value, Value { units, places })
 }
 
+// How a number is written out.
+pub spec fn written(units: Int, places: Int) -> [u8] {
+  opaque
+
+  unsigned = if places > 0 { with_point(units.abs(), places) } else { decimal(units.abs()) }
+  if units < 0 { ['-'] + unsigned } else { unsigned }
+}
+
+pub spec fn with_point(size: Int, places: Int) -> [u8] {
+  require size >= 0
+  decreases places
+
+  if places <= 0 { return decimal(size) + ['.'] }
+  with_point(size / 10, places - 1) + [u8(48 + size % 10)]
+}
+
+// What's written means the number that it was written from, and has no letters or spaces.
+pub proof fn written_is_exact(units: Int, places: Int) {
+  require places >= 0
+
+  spec word = written(units, places)
+  claim means(word, units, places)
+  claim word.size > 0 and every c in word { '-' <= c <= '9' }
+
+  size = units.abs()
+  unsigned = if places > 0 { with_point(size, places) } else { decimal(size) }
+  unfold written(units, places)
+  if places > 0 { point_splits_digits(size, places) } else { decimal_back(size) }
+  (whole, fraction) = unsigned.cut('.')
+  digits = whole + (fraction else [])
+  prove whole.size == if places > 0 { unsigned.size - places - 1 } else { unsigned.size }
+  prove are_digits(digits) and value_of_digits(digits, 10) == size
+  prove every c in word { '-' <= c <= '9' }
+  prove word.find_in_or_end(ascii_set("eE")) == word.size
+  prove word[Int(units < 0)..word.size] == unsigned and unsigned[0] >= '0'
+  prove value_of(word) == Value { units, places } by { unfold value_of(word) }
+}
+
+proof fn point_splits_digits(size: Int, places: Int) {
+  require size >= 0, places >= 0
+  decreases places
+
+  spec text = with_point(size, places)
+  spec point = text.size - places - 1
+  claim point > 0 and text[point] == '.'
+  claim every i in 0..text.size { i == point or '0' <= text[i] <= '9' }
+  claim point > 0 and value_of_digits(text[..point] + text[point + 1..], 10) == size
+
+  if places == 0 {
+    decimal_back(size)
+    prove text[..point] + text[point + 1..] == decimal(size)
+  } else {
+    point_splits_digits(size / 10, places - 1)
+    front = with_point(size / 10, places - 1)
+    prove text[..point] + text[point + 1..]
+      == front[..point] + front[point + 1..] + [u8(48 + size % 10)]
+  }
+}
+
 // Two values can be compared in any place that's as fine as both.
 proof fn compare_in(a: Value, b: Value, places: Int) {
   require places >= a.places, places >= b.places
