@@ -83,6 +83,16 @@ proof fn fits_only_if(word: [u8], shortest: Int, fewest: Int) {
   }
 }
 
+// What `parse` found can be counted in finer places, but not in coarser ones.
+pub proof fn only_finer(word: [u8], found: Number, units: Int, places: Places) {
+  require means(word, found.units, found.places), found.places == 0 or found.units % 10 != 0
+  claim means(word, units, places)
+    == (places >= found.places and units == found.units * pow10(places - found.places))
+
+  spelling.one_meaning(word, found.units, found.places, units, places)
+  unfold pow10(found.places - places)
+}
+
 // Returns the same value in units that are `extra` places finer, or none if that doesn't fit.
 pub fn scale(units: Height, extra: Places) -> Height? {
   claim (result is not none) == ((units * pow10(extra)).abs() <= max_height)

@@ -14,6 +14,11 @@ pub spec fn are_digits(text: [u8]) -> Bool {
   every c in text { '0' <= c <= '9' }
 }
 
+// A plain word has no letters or spaces.
+pub spec fn is_plain(word: [u8]) -> Bool {
+  word.size > 0 and every c in word { '-' <= c <= '9' }
+}
+
 // A word is an optional sign, digits with an optional point, and an optional exponent of 64 bits.
 pub spec fn value_of(word: [u8]) -> Value? {
   opaque
@@ -55,26 +60,50 @@ pub spec fn with_point(size: Int, places: Int) -> [u8] {
   with_point(size / 10, places - 1) + [u8(48 + size % 10)]
 }
 
-// What's written means the number that it was written from, and has no letters or spaces.
+// What's written means the number that it was written from.
 pub proof fn written_is_exact(units: Int, places: Int) {
   require places >= 0
 
   spec word = written(units, places)
-  claim means(word, units, places)
-  claim word.size > 0 and every c in word { '-' <= c <= '9' }
+  claim means(word, units, places) and is_plain(word)
 
   size = units.abs()
-  unsigned = if places > 0 { with_point(size, places) } else { decimal(size) }
   unfold written(units, places)
-  if places > 0 { point_splits_digits(size, places) } else { decimal_back(size) }
-  (whole, fraction) = unsigned.cut('.')
-  digits = whole + (fraction else [])
-  prove whole.size == if places > 0 { unsigned.size - places - 1 } else { unsigned.size }
-  prove are_digits(digits) and value_of_digits(digits, 10) == size
-  prove every c in word { '-' <= c <= '9' }
+  if places > 0 {
+    point_splits_digits(size, places)
+    text = with_point(size, places)
+    point = text.size - places - 1
+    plain_value(word, units < 0, text[..point], true, text[point + 1..])
+  } else {
+    decimal_back(size)
+    plain_value(word, units < 0, decimal(size), false, [])
+  }
+}
+
+// The value of a word that has no exponent.
+pub proof fn plain_value(
+  word: [u8],
+  is_negative: Bool,
+  whole: [u8],
+  has_point: Bool,
+  fraction: [u8],
+) {
+  spec unsigned = if has_point { whole + ['.'] + fraction } else { whole }
+  spec size = value_of_digits(whole + fraction, 10)
+  spec units = if is_negative { -size } else { size }
+
+  require word == if is_negative { ['-'] + unsigned } else { unsigned }
+  require are_digits(whole), are_digits(fraction), whole.size + fraction.size > 0
+  require has_point or fraction.size == 0
+
+  claim means(word, units, fraction.size) and is_plain(word)
+
+  prove is_plain(word)
   prove word.find_in_or_end(ascii_set("eE")) == word.size
-  prove word[Int(units < 0)..word.size] == unsigned and unsigned[0] >= '0'
-  prove value_of(word) == Value { units, places } by { unfold value_of(word) }
+  prove word[Int(is_negative)..word.size] == unsigned and unsigned[0] >= '.'
+  prove unsigned.find_or_end('.') == whole.size
+  prove unsigned.cut('.').0 == whole and (unsigned.cut('.').1 else []) == fraction
+  prove value_of(word) == Value { units, places: fraction.size } by { unfold value_of(word) }
 }
 
 proof fn point_splits_digits(size: Int, places: Int) {

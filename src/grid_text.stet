@@ -1,0 +1,77 @@
+// What the text of a grid's cells means. Only claims use this.
+import ./grid { Cell, Height, no_data }
+import ./number { Places, is_no_number }
+import ./spelling { Value, is_plain, is_same, means, value_of }
+
+// Whether `text` has a word for each cell, which gives its exact height in units of 10^-`places`.
+pub spec fn spells(text: [u8], no_data_word: [u8], cells: [Cell], places: Int) -> Bool {
+  words(text).size == cells.size
+    and every i in 0..cells.size { spells_cell(words(text)[i], no_data_word, cells[i], places) }
+}
+
+pub spec fn spells_cell(word: [u8], no_data_word: [u8], cell: Int, places: Int) -> Bool {
+  opaque
+
+  if marks_no_data(word, no_data_word) { return cell == no_data }
+  cell != no_data and means(word, cell, places)
+}
+
+pub spec fn marks_no_data(word: [u8], no_data_word: [u8]) -> Bool {
+  opaque
+
+  word.equals_no_case_ascii(no_data_word)
+    or (value_of(word) is some(a) and value_of(no_data_word) is some(b) and is_same(a, b))
+    or (is_no_number(word) and is_same_float(word, no_data_word))
+}
+
+spec fn is_same_float(a: [u8], b: [u8]) -> Bool {
+  max(a.size, b.size) <= Size.max_items() and a.to_float() is some(float) and b.to_float() == float
+}
+
+// The runs of bytes between spaces and control characters.
+pub spec fn words(text: [u8]) -> List<List<u8>> {
+  decreases text.size
+
+  if text.size == 0 { return [] }
+  size = word_size(text)
+  if size == 0 { words(text[1..]) } else { [text[..size]] + words(text[size..]) }
+}
+
+pub spec fn word_size(text: [u8]) -> Int {
+  claim 0 <= result <= text.size and (result == text.size or text[result] <= ' ')
+  claim result <= text.size and every i in 0..result { text[i] > ' ' }
+
+  if text.size == 0 or text[0] <= ' ' { 0 } else { 1 + word_size(text[1..]) }
+}
+
+// A height stands for no data just when the NODATA_value is that same height.
+pub proof fn marked_by_value(word: [u8], no_data_word: [u8], height: Height, places: Places) {
+  require means(word, height, places), is_plain(word) or not word.equals_no_case_ascii(no_data_word)
+  claim marks_no_data(word, no_data_word) == means(no_data_word, height, places)
+
+  prove not is_no_number(word)
+  prove if word.equals_no_case_ascii(no_data_word) { word == no_data_word }
+
+  if value_of(word) is some(a) and value_of(no_data_word) is some(b) {
+    exact = Value { units: height, places }
+    spelling.sameness_carries(a, exact, b)
+    prove is_same(exact, b) == is_same(b, exact)
+  }
+}
+
+// The same cell, in units that are `extra` places finer.
+pub spec fn finer(cell: Int, extra: Int) -> Int {
+  opaque
+
+  if cell == no_data { cell } else { cell * pow10(extra) }
+}
+
+pub proof fn finer_is_same(word: [u8], no_data_word: [u8], cell: Int, places: Int, extra: Int) {
+  require spells_cell(word, no_data_word, cell, places), extra >= 0
+  require (finer(cell, extra) == no_data) == (cell == no_data)
+  claim spells_cell(word, no_data_word, finer(cell, extra), places + extra)
+
+  if cell != no_data {
+    spelling.one_meaning(word, cell, places, cell * pow10(extra), places + extra)
+  }
+}
