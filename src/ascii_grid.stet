@@ -1,7 +1,7 @@
 // Reads and writes Esri ASCII grids, on all cores.
 import parallel
 import ./grid { Cell, Grid, Height, max_digits, no_data }
-import ./grid_text { finer, marks_no_data, spells, spells_cell, word_size, words }
+import ./grid_text { are_finer, marks_no_data, spells, spells_cell, word_size, words }
 import ./header { Header, is_gap }
 import ./number { Number, Places }
 import ./spelling { are_digits, means }
@@ -29,28 +29,140 @@ pub Problem is Shown {
 
 // `piece_size` is roughly how many bytes a core takes at a time. It doesn't affect the result.
 pub fn parse(file: [u8], piece_size: Size = 1 << 20) -> Raster {
+  claim if succeeds {
+    (head, body) = header.parse(file)
+    identical(result.header, head)
+      and result.grid.columns == head.columns
+      and result.grid.cells.size == head.columns * head.rows
+      and spells(body, head.no_data_word, result.grid.cells, result.places)
+  }
+
   (head, body) = header.parse(file)
   pieces = split(body, piece_size)
 
   // Counting first means that a header can't ask for more memory than the file justifies.
-  var starts: List<Int> = [0], count = 0
-  for word_count in parallel.map(pieces, piece => count_words(piece)) {
-    count += word_count
-    starts.push(count)
-  }
-
+  starts = first_cells(pieces)
+  count = starts[pieces.size]
   if head.columns.checked_mul(head.rows) != count {
     fail Problem.wrong_count(count, head.columns, head.rows)
   }
 
   var cells = List.filled(count, Cell(0))
-  piece_places = parallel.map_parts(edit cells, starts, (k, edit part) => {
-    parse_piece(pieces[k], head, starts[k], edit part)
+  piece_places = parse_pieces(pieces, head, starts, edit cells)
+  places = piece_places.max() else panic("a grid has at least one cell")
+  spec coarse = cells
+  rescale_pieces(piece_places, places, starts, edit cells)
+  prove every k in 0..pieces.size {
+    spells(pieces[k], head.no_data_word, cells[starts[k]..starts[k + 1]], places)
+  } by {
+    (was, now) = (coarse[starts[k]..starts[k + 1]], cells[starts[k]..starts[k + 1]])
+    grid_text.still_spells(pieces[k], head.no_data_word, was, piece_places[k], now, places)
+  }
+
+  proof pieces_join(pieces, starts, head.no_data_word, cells, places, pieces.size)
+  Raster { header: head, places, grid: Grid { columns: head.columns, cells } }
+}
+
+// Returns the first cell of each piece, and then the number of cells.
+fn first_cells(pieces: [[u8]]) -> List<Int> {
+  claim result.size == pieces.size + 1 and are_bounds(result, result[pieces.size])
+  claim every k in 0..pieces.size { result[k + 1] == result[k] + words(pieces[k]).size }
+
+  var starts: List<Int> = [0]
+  for done, count in parallel.map(pieces, piece => count_words(piece)) {
+    invariant starts.size == done + 1 and are_bounds(starts, starts[done])
+    invariant every k in 0..done { starts[k + 1] == starts[k] + words(pieces[k]).size }
+
+    starts.push(starts[done] + count)
+  }
+
+  starts
+}
+
+spec fn are_bounds(starts: [Int], size: Int) -> Bool {
+  starts.first() == 0 and every j in 0..starts.size {
+    every i in 0..=j { 0 <= starts[i] <= starts[j] <= size }
+  }
+}
+
+// A parallel pass returns its failure, since a proof can't follow one that fails.
+type Outcome = parsed(Places) | refused(Problem)
+
+// Returns the places that each piece's cells count in.
+fn parse_pieces(pieces: [[u8]], head: Header, starts: [Int], edit cells: [Cell]) -> List<Places> {
+  proved require starts.size == pieces.size + 1 and are_bounds(starts, cells.size)
+  proved require every k in 0..pieces.size { starts[k + 1] == starts[k] + words(pieces[k]).size }
+  claim if succeeds {
+    result.size == pieces.size and every k in 0..pieces.size {
+      spells(pieces[k], head.no_data_word, cells[starts[k]..starts[k + 1]], result[k])
+    }
+  }
+
+  outcomes = parallel.map_parts(edit cells, starts, (k, edit part) => {
+    Outcome.parsed(parse_piece(pieces[k], head, starts[k], edit part)) catch e { :refused(e) }
   })
 
-  places = piece_places.max() else panic("a grid has at least one cell")
-  parallel.parts(edit cells, starts, (k, edit part) => rescale(edit part, places - piece_places[k]))
-  Raster { header: head, places, grid: Grid { columns: head.columns, cells } }
+  prove every k in 0..pieces.size {
+    if outcomes[k] is :parsed(places) {
+      spells(pieces[k], head.no_data_word, cells[starts[k]..starts[k + 1]], places)
+    }
+  }
+
+  outcomes.map(outcome => match outcome {
+    :parsed(places) => places
+    :refused(problem) => fail problem
+  })
+}
+
+fn rescale_pieces(piece_places: [Places], places: Places, starts: [Int], edit cells: [Cell]) {
+  proved require starts.size == piece_places.size + 1 and are_bounds(starts, cells.size)
+  claim if succeeds {
+    every k in 0..piece_places.size {
+      (start, end) = (starts[k], starts[k + 1])
+      are_finer((old cells)[start..end], cells[start..end], places - piece_places[k])
+    }
+  }
+
+  fits = parallel.map_parts(edit cells, starts, (k, edit part) => {
+    rescale(edit part, places - piece_places[k]) catch _ { return false }
+    true
+  })
+
+  if fits.has(false) { fail Problem.too_many_digits }
+}
+
+// Each piece but the first starts between two words.
+spec fn are_cut_at_gaps(pieces: [[u8]]) -> Bool {
+  every k in 1..pieces.size { pieces[k].size > 0 and pieces[k][0] <= ' ' }
+}
+
+spec fn joined(pieces: [[u8]]) -> [u8] { pieces.flat_map(piece => piece) }
+
+proof fn pieces_join(
+  pieces: [[u8]],
+  starts: [Int],
+  no_data_word: [u8],
+  cells: [Cell],
+  places: Int,
+  count: Int,
+) {
+  require starts.size == pieces.size + 1, are_bounds(starts, cells.size), are_cut_at_gaps(pieces)
+  require 0 <= count <= pieces.size,
+    every k in 0..pieces.size {
+      spells(pieces[k], no_data_word, cells[starts[k]..starts[k + 1]], places)
+    }
+
+  decreases count
+  claim spells(joined(pieces[..count]), no_data_word, cells[..starts[count]], places)
+
+  if count > 0 {
+    k = count - 1
+    pieces_join(pieces, starts, no_data_word, cells, places, k)
+    (front, back) = (cells[..starts[k]], cells[starts[k]..starts[k + 1]])
+    grid_text.texts_join(joined(pieces[..k]), pieces[k], no_data_word, front, back, places)
+    prove front + back == cells[..starts[count]]
+    prove joined(pieces[..count]) == joined(pieces[..k]) + pieces[k]
+  }
 }
 
 // Returns the height that would be read as no data if it were written out, if there is one.
@@ -73,9 +185,15 @@ pub fn reserved_height(head: Header, places: Places) -> Height? {
 // Cuts only between words.
 fn split(body: [u8], piece_size: Size) -> List<[u8]> {
   require piece_size > 0
+  claim joined(result) == body and are_cut_at_gaps(result)
 
   var pieces = List<[u8]>(), start = 0
   while start < body.size {
+    invariant 0 <= start <= body.size
+      and joined(pieces) == body[..start]
+      and are_cut_at_gaps(pieces)
+    invariant pieces.size == 0 or start == body.size or body[start] <= ' '
+
     var end = min(start + piece_size, body.size)
     while end < body.size and not is_gap(body[end]) { end += 1 }
     pieces.push(body[start..end])
@@ -86,8 +204,17 @@ fn split(body: [u8], piece_size: Size) -> List<[u8]> {
 }
 
 simd fn count_words(text: [u8]) -> Size {
+  claim result == words(text).size
+
   var count = Int(text.first() is some(byte) and not is_gap(byte))
-  for i in 1..text.size { count += Int(is_gap(text[i - 1]) & (not is_gap(text[i]))) }
+  proof if text.size > 0 { grid_text.one_more_byte(text[..1]) }
+  for i in 1..text.size {
+    invariant count == words(text[..min(i, text.size)]).size
+
+    proof grid_text.one_more_byte(text[..i + 1])
+    count += Int(is_gap(text[i - 1]) & (not is_gap(text[i])))
+  }
+
   count
 }
 
@@ -259,11 +386,7 @@ fn parse_word(word: [u8], no_data_word: [u8]) -> Number? fails number.Problem {
 }
 
 fn rescale(edit cells: [Cell], extra: Places) {
-  claim if succeeds {
-    every i, was in old cells {
-      cells[i] == finer(was, extra) and (cells[i] == no_data) == (was == no_data)
-    }
-  }
+  claim if succeeds { are_finer(old cells, cells, extra) }
 
   if extra == 0 { return }
   for edit cell in cells {

@@ -47,6 +47,10 @@ test "a mistake in the cells is refused, with its place" {
   expect parse(file_of(2, 1, "1e-8 1234567890"), size) fails Problem.too_many_digits
 }
 
+test "of several mistakes, the first is reported, however the file is cut up" {
+  expect parse(file_of(3, 2, "1 x 3 4 y z"), each(1..12)) fails Problem.bad_cell(1, 2, _)
+}
+
 table Piece | text: Str {
   zero      | "0"
   zeros     | "00000"

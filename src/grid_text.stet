@@ -5,6 +5,8 @@ import ./spelling { Value, is_plain, is_same, means, value_of }
 
 // Whether `text` has a word for each cell, which gives its exact height in units of 10^-`places`.
 pub spec fn spells(text: [u8], no_data_word: [u8], cells: [Cell], places: Int) -> Bool {
+  opaque
+
   words(text).size == cells.size
     and every i in 0..cells.size { spells_cell(words(text)[i], no_data_word, cells[i], places) }
 }
@@ -66,6 +68,34 @@ pub spec fn finer(cell: Int, extra: Int) -> Int {
   if cell == no_data { cell } else { cell * pow10(extra) }
 }
 
+pub spec fn are_finer(was: [Cell], now: [Cell], extra: Int) -> Bool {
+  opaque
+
+  now.size == was.size and every i in 0..was.size {
+    now[i] == finer(was[i], extra) and (now[i] == no_data) == (was[i] == no_data)
+  }
+}
+
+pub proof fn still_spells(
+  text: [u8],
+  no_data_word: [u8],
+  was: [Cell],
+  places: Int,
+  now: [Cell],
+  finest: Int,
+) {
+  require spells(text, no_data_word, was, places),
+    places <= finest,
+    are_finer(was, now, finest - places)
+  claim spells(text, no_data_word, now, finest)
+
+  unfold spells(text, no_data_word, was, places)
+  unfold are_finer(was, now, finest - places)
+  prove every i in 0..now.size { spells_cell(words(text)[i], no_data_word, now[i], finest) } by {
+    finer_is_same(words(text)[i], no_data_word, was[i], places, finest - places)
+  }
+}
+
 pub proof fn finer_is_same(word: [u8], no_data_word: [u8], cell: Int, places: Int, extra: Int) {
   require spells_cell(word, no_data_word, cell, places), extra >= 0
   require (finer(cell, extra) == no_data) == (cell == no_data)
@@ -74,4 +104,55 @@ pub proof fn finer_is_same(word: [u8], no_data_word: [u8], cell: Int, places: In
   if cell != no_data {
     spelling.one_meaning(word, cell, places, cell * pow10(extra), places + extra)
   }
+}
+
+// The last byte adds a word if it starts one.
+pub proof fn one_more_byte(text: [u8]) {
+  require text.size > 0
+  decreases text.size
+
+  spec last = text.size - 1
+  claim words(text).size
+    == words(text[..last]).size + Int(text[last] > ' ' and (last == 0 or text[last - 1] <= ' '))
+
+  skipped = max(word_size(text), 1)
+  prove word_size(text[..last]) == min(word_size(text), last)
+  unfold words(text)
+  unfold words(text[..last])
+  if skipped < text.size { one_more_byte(text[skipped..]) }
+}
+
+spec fn meet_at_gap(a: [u8], b: [u8]) -> Bool {
+  a.size == 0 or b.size == 0 or a[a.size - 1] <= ' ' or b[0] <= ' '
+}
+
+proof fn words_join(a: [u8], b: [u8]) {
+  require meet_at_gap(a, b)
+  decreases a.size
+  claim words(a + b) == words(a) + words(b)
+
+  if a.size > 0 {
+    skipped = max(word_size(a), 1)
+    prove word_size(a + b) == word_size(a)
+    prove (a + b)[skipped..] == a[skipped..] + b
+    words_join(a[skipped..], b)
+    unfold words(a + b)
+    unfold words(a)
+  }
+}
+
+pub proof fn texts_join(
+  a: [u8],
+  b: [u8],
+  no_data_word: [u8],
+  front: [Cell],
+  back: [Cell],
+  places: Int,
+) {
+  require meet_at_gap(a, b),
+    spells(a, no_data_word, front, places),
+    spells(b, no_data_word, back, places)
+  claim spells(a + b, no_data_word, front + back, places)
+
+  words_join(a, b)
 }
