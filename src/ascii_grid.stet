@@ -37,6 +37,8 @@ pub fn parse(file: [u8], piece_size: Size = 1 << 20) -> Raster {
       and spells(body, head.no_data_word, result.grid.cells, result.places)
   }
 
+  claim if succeeds { is_writable(result) }
+
   (head, body) = header.parse(file)
   pieces = split(body, piece_size)
 
@@ -60,6 +62,7 @@ pub fn parse(file: [u8], piece_size: Size = 1 << 20) -> Raster {
   }
 
   proof pieces_join(pieces, starts, head.no_data_word, cells, places, pieces.size)
+  proof grid_text.none_is_reserved(body, head.no_data_word, cells, places)
   Raster { header: head, places, grid: Grid { columns: head.columns, cells } }
 }
 
@@ -396,25 +399,98 @@ fn rescale(edit cells: [Cell], extra: Places) {
   }
 }
 
+// The grid's NODATA_value is one word, and no height would be taken for it.
+pub spec fn is_writable(raster: Raster) -> Bool {
+  opaque
+
+  grid_text.is_word(raster.header.no_data_word) and every cell in raster.grid.cells {
+    cell == no_data or not means(raster.header.no_data_word, cell, raster.places)
+  }
+}
+
+// Whether `text` gives the cells in `start..end` exactly, and ends between words.
+spec fn is_text_of(text: [u8], raster: Raster, start: Int, end: Int) -> Bool {
+  0 <= start <= end <= raster.grid.cells.size
+    and (text.size == 0 or text[text.size - 1] <= ' ')
+    and spells(text, raster.header.no_data_word, raster.grid.cells[start..end], raster.places)
+}
+
+proof fn text_grows(text: [u8], more: [u8], raster: Raster, start: Int, middle: Int, end: Int) {
+  claim if is_text_of(text, raster, start, middle) and is_text_of(more, raster, middle, end) {
+    is_text_of(text + more, raster, start, end)
+  }
+
+  if is_text_of(text, raster, start, middle) and is_text_of(more, raster, middle, end) {
+    (front, back) = (raster.grid.cells[start..middle], raster.grid.cells[middle..end])
+    grid_text.texts_join(text, more, raster.header.no_data_word, front, back, raster.places)
+    prove front + back == raster.grid.cells[start..end]
+  }
+}
+
 // Passes the file to `add` a piece at a time.
 pub fn write<E>(raster: Raster, add: fn([u8]) fails E, piece_cells: Size = 1 << 16) {
   add(raster.header.lines())
   count = raster.grid.cells.size
   batch_cells = 32 * piece_cells
-  for batch_start in 0..count by batch_cells {
-    piece_count = min(batch_cells, count - batch_start).ceil_div(piece_cells)
-    pieces = parallel.filled_by(piece_count, k => {
-      start = batch_start + k * piece_cells
-      cells_text(raster, start, min(start + piece_cells, count))
-    })
+  for start in 0..count by batch_cells {
+    for piece in batch_text(raster, start, min(start + batch_cells, count), piece_cells) {
+      add(piece)
+    }
+  }
+}
 
-    for piece in pieces { add(piece) }
+fn batch_text(raster: Raster, start: Size, end: Size, piece_cells: Size) -> List<List<u8>> {
+  require start <= end <= raster.grid.cells.size, piece_cells > 0
+  claim if is_writable(raster) {
+    is_text_of(result.flat_map(piece => piece), raster, start, end)
+  }
+
+  pieces = parallel.filled_by((end - start).ceil_div(piece_cells), k => {
+    first = start + k * piece_cells
+    cells_text(raster, first, min(first + piece_cells, end))
+  })
+
+  proof if is_writable(raster) { texts_grow(pieces, raster, start, end, piece_cells) }
+  pieces
+}
+
+proof fn texts_grow(pieces: [List<u8>], raster: Raster, start: Int, end: Int, each_size: Int) {
+  require 0 <= start <= end <= raster.grid.cells.size,
+    every k, piece in pieces {
+      is_text_of(piece, raster, start + k * each_size, min(start + k * each_size + each_size, end))
+    }
+
+  decreases pieces.size
+  claim is_text_of(
+    pieces.flat_map(piece => piece),
+    raster,
+    start,
+    min(start + pieces.size * each_size, end),
+  )
+
+  if pieces.size > 0 {
+    k = pieces.size - 1
+    first = start + k * each_size
+    texts_grow(pieces[..k], raster, start, end, each_size)
+    text_grows(
+      pieces[..k].flat_map(piece => piece),
+      pieces[k],
+      raster,
+      start,
+      first,
+      min(first + each_size, end),
+    )
   }
 }
 
 fn cells_text(raster: Raster, start: Size, end: Size) -> List<u8> {
+  claim if is_writable(raster) { is_text_of(result, raster, start, end) }
+
   var text = List<u8>(), column = start % raster.grid.columns
-  for cell in raster.grid.cells[start..end] {
+  for _done, cell in raster.grid.cells[start..end] {
+    invariant if is_writable(raster) { is_text_of(text, raster, start, start + _done) }
+
+    spec before = text
     if cell == no_data {
       text.extend(raster.header.no_data_word)
     } else {
@@ -423,6 +499,12 @@ fn cells_text(raster: Raster, start: Size, end: Size) -> List<u8> {
 
     column = if column + 1 == raster.grid.columns { 0 } else { column + 1 }
     text.push(if column == 0 { '\n' } else { ' ' })
+    proof if is_writable(raster) {
+      (added, at) = (text[before.size..], start + _done)
+      grid_text.one_cell(added, raster.header.no_data_word, cell, raster.places)
+      prove raster.grid.cells[at..at + 1] == [cell] and text == before + added
+      text_grows(before, added, raster, start, at, at + 1)
+    }
   }
 
   text

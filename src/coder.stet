@@ -1,5 +1,5 @@
 // Compresses a grid, and checks the very bytes that will be saved.
-import ./ascii_grid { Raster }
+import ./ascii_grid { Raster, is_writable }
 import ./audit
 import ./grid { Side, max_height }
 import ./number { Number, Places }
@@ -59,6 +59,7 @@ pub spec fn keeps_promises(file: [u8], land: Raster, crests: [Bool], tolerance: 
   packed.unpack(file) returns decoded
     and decoded.raster.header == land.header
     and decoded.raster.places == land.places
+    and (if is_writable(land) { is_writable(decoded.raster) })
     and audit.is_faithful(land.grid, crests, limits_for(land, tolerance), decoded.raster.grid)
 }
 

@@ -156,3 +156,34 @@ pub proof fn texts_join(
 
   words_join(a, b)
 }
+
+pub spec fn is_word(text: [u8]) -> Bool {
+  text.size > 0 and every byte in text { byte > ' ' }
+}
+
+// A cell's word and a gap spell that cell, unless its height is the NODATA_value.
+pub proof fn one_cell(text: [u8], no_data_word: [u8], cell: Cell, places: Places) {
+  spec word = if cell == no_data { no_data_word } else { spelling.written(cell, places) }
+
+  require text.size > 0, text[..text.size - 1] == word, text[text.size - 1] <= ' '
+  require is_word(no_data_word), cell == no_data or not means(no_data_word, cell, places)
+
+  claim spells(text, no_data_word, [cell], places)
+
+  if cell != no_data {
+    spelling.written_is_exact(cell, places)
+    marked_by_value(word, no_data_word, cell, places)
+  }
+
+  prove word_size(text) == word.size
+  prove words(text) == [word] by { unfold words(text) 3 }
+  prove spells_cell(word, no_data_word, cell, places)
+}
+
+pub proof fn none_is_reserved(text: [u8], no_data_word: [u8], cells: [Cell], places: Places) {
+  require spells(text, no_data_word, cells, places)
+  claim every i, cell in cells { cell == no_data or not means(no_data_word, cell, places) } by {
+    unfold spells(text, no_data_word, cells, places)
+    marked_by_value(words(text)[i], no_data_word, cell, places)
+  }
+}

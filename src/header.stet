@@ -1,5 +1,6 @@
 // The header of an Esri ASCII grid, which says how large the grid is and where it lies.
 import ./grid { Side }
+import ./grid_text { is_word }
 
 // The words are kept as they were written, so that no coordinate is ever rounded.
 pub data Header {
@@ -43,9 +44,15 @@ type Key =
 
 // Returns the header, and the rest of the file.
 pub fn parse(file: [u8]) -> (Header, [u8]) fails Problem {
+  claim if succeeds { is_word(result.0.no_data_word) }
+
   var values = Map<Key, Text>(), placement = ""
   var rest = file.strip_prefix("\u{feff}") else file
   loop {
+    invariant if values.get(:nodata_value) is some(word) {
+      every byte in word.bytes { byte > ' ' }
+    }
+
     decreases rest.size
 
     (name, after_name) = first_word(rest)
@@ -53,8 +60,9 @@ pub fn parse(file: [u8]) -> (Header, [u8]) fails Problem {
     (value, after_value) = first_word(after_name)
     if key is :dx | :dy { fail :not_square }
     if values.has(key) { fail :repeated(key.name) }
-    values[key] = value.utf8_lossy()
-    if key != :nodata_value { placement.add("{name.utf8_lossy()} {value.utf8_lossy()}\n") }
+    text = value.utf8() else fail :invalid(key.name)
+    values[key] = text
+    if key != :nodata_value { placement.add("{name.utf8_lossy()} {text}\n") }
     rest = after_value
   }
 

@@ -25,6 +25,7 @@ test "each mistake is named" {
   expect header_of(plain.replace("cellsize 5", "cellsize -5")) fails :invalid("cellsize")
   expect header_of(plain.replace("100", "1e999")) fails :invalid("xllcorner")
   expect header_of(plain + "NODATA_value") fails :invalid("nodata_value")
+  expect parse(concat([plain, "NODATA_value ", [0xff]])) fails :invalid("nodata_value")
   expect header_of(plain.replace("cellsize 5", "dx 5\ndy 6")) fails :not_square
 }
 

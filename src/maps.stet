@@ -5,6 +5,7 @@ import ./grid { Cell, Grid, no_data }
 import ./header { Header }
 import ./packed { Contents }
 import ./rounding { extra_bits, needs_halvings }
+import ./spelling
 
 // Any value but 0 or no data marks a crest.
 pub spec fn are_marked_by(is_crest: [Bool], dikes: Raster) -> Bool {
@@ -57,6 +58,7 @@ spec fn lines_up(map: Raster, land: Raster) -> Bool {
   map.header.placement == land.header.placement
     and map.header.no_data_word == "-9999"
     and map.places == 0
+    and ascii_grid.is_writable(map)
     and map.grid.columns == land.grid.columns
     and map.grid.cells.size == land.grid.cells.size
     and every at in 0..land.grid.cells.size {
@@ -66,6 +68,7 @@ spec fn lines_up(map: Raster, land: Raster) -> Bool {
 
 // The land's own NODATA_value isn't kept, since it may be 0 or another value that the map uses.
 fn map_of(land: Raster, value_at: fn(Int) -> Cell) -> Raster {
+  proof only_negative_is_no_data()
   heights = land.grid.cells
   cells: List<Cell> =
     List.filled_by(heights.size, at => if heights[at] == no_data { no_data } else { value_at(at) })
@@ -73,5 +76,15 @@ fn map_of(land: Raster, value_at: fn(Int) -> Cell) -> Raster {
     header: Header { ..land.header, no_data_word: header.default_no_data },
     places: 0,
     grid: Grid { columns: land.grid.columns, cells },
+  }
+}
+
+proof fn only_negative_is_no_data() {
+  claim every value: Int {
+    if spelling.means("-9999", value, 0) { value == -9999 }
+  } by {
+    spelling.plain_value("-9999", true, "9999", false, [])
+    unfold value_of_digits("9999", 10) 5
+    spelling.one_meaning("-9999", -9999, 0, value, 0)
   }
 }
