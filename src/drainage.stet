@@ -166,3 +166,111 @@ proof fn lowest_wins(height: Cell, others: [Cell; 8], first: Int, key: Int) {
     other <= best and if k < key & 7 and best > 0 { other < best }
   }
 }
+
+// Where the neighbor in the direction of `drain` is, if it's on the grid. A sink's is the cell
+// itself.
+pub spec fn leads_to(size: Int, columns: Side, at: Int, drain: Drain, next: Int) -> Bool {
+  next == at + drain.dy * columns + drain.dx
+    and 0 <= next < size
+    and 0 <= at % columns + drain.dx < columns
+}
+
+pub proof fn column_after_step(columns: Side, at: Int, dy: Step, dx: Step) {
+  require at >= 0, at + dy * columns + dx >= 0, 0 <= at % columns + dx < columns
+  claim (at + dy * columns + dx) % columns == at % columns + dx
+}
+
+// If a cell drains differently in two grids, they differ at that cell or at one that it drains to.
+pub proof fn three_heights_decide(
+  was: [Cell],
+  now: [Cell],
+  columns: Side,
+  at: Int,
+  a: Drain,
+  b: Drain,
+) {
+  require was.size == now.size,
+    drains_by(was, columns, at, a),
+    drains_by(now, columns, at, b),
+    a != b
+
+  spec (to_a, to_b) = (at + a.dy * columns + a.dx, at + b.dy * columns + b.dx)
+  claim 0 <= at < was.size
+    and leads_to(was.size, columns, at, a, to_a)
+    and leads_to(was.size, columns, at, b, to_b)
+    and (was[at] != now[at] or was[to_a] != now[to_a] or was[to_b] != now[to_b])
+
+  if a != :sink { only_downhill(was, columns, at, a) }
+  if b != :sink { only_downhill(now, columns, at, b) }
+  unfold drains_by(was, columns, at, a)
+  unfold drains_by(now, columns, at, b)
+  (before, after) = (around(was, columns, at), around(now, columns, at))
+  prove if a != :sink { before[Int(a)] == was[to_a] and after[Int(a)] == now[to_a] } by { cases a }
+  prove if b != :sink { before[Int(b)] == was[to_b] and after[Int(b)] == now[to_b] } by { cases b }
+}
+
+// A neighbor that gets a cell's water may fall. Any other may rise, or fall as far as that cell.
+pub spec fn is_harmless(height: Cell, is_fed: Bool, was: Cell, now: Cell) -> Bool {
+  if is_fed { now <= was } else { now >= was or now >= height }
+}
+
+pub proof fn drain_survives(
+  was: [Cell],
+  now: [Cell],
+  columns: Side,
+  moved: Int,
+  at: Int,
+  drain: Drain,
+) {
+  require 0 <= moved < now.size, was.size == now.size, now == was.with_item_at(moved, now[moved])
+  require 0 <= at < now.size, at != moved, drains_by(was, columns, at, drain)
+  require every k in 0..8 {
+    if leads_to(now.size, columns, at, Drain.all[k], moved) {
+      is_harmless(now[at], k == Int(drain), was[moved], now[moved])
+    }
+  }
+
+  claim drains_by(now, columns, at, drain)
+
+  (before, after) = (around(was, columns, at), around(now, columns, at))
+  prove every k in 0..8 { is_harmless(now[at], k == Int(drain), before[k], after[k]) } by {
+    cases k
+  }
+
+  unfold drains_by(was, columns, at, drain)
+  still_steepest(now[at], before, after, drain)
+}
+
+proof fn still_steepest(height: Cell, before: [Cell; 8], after: [Cell; 8], drain: Drain) {
+  require is_steepest(height, before, drain)
+  require every k in 0..8 { is_harmless(height, k == Int(drain), before[k], after[k]) }
+  claim is_steepest(height, after, drain)
+
+  prove every k in 0..8 {
+    (was, now) = (steepness(height, before[k], k), steepness(height, after[k], k))
+    if k == Int(drain) { now >= was } else { now <= was }
+  } by {
+    unfold steepness(height, before[k], k)
+    unfold steepness(height, after[k], k)
+  }
+}
+
+// Away from its first and last rows, a band drains just as it does in the whole grid.
+pub proof fn band_drains_alike(
+  cells: [Cell],
+  columns: Side,
+  start: Int,
+  end: Int,
+  at: Int,
+  drain: Drain,
+) {
+  require 0 <= start <= end <= cells.size, start % columns == 0, end % columns == 0
+  require start + columns <= at < end - columns
+  claim drains_by(cells[start..end], columns, at - start, drain)
+    == drains_by(cells, columns, at, drain)
+
+  prove (at - start) % columns == at % columns
+  prove if at == start + columns { at % columns == 0 }
+  prove if at == end - columns - 1 { at % columns == columns - 1 }
+  prove around(cells[start..end], columns, at - start) == around(cells, columns, at)
+}

@@ -3,69 +3,160 @@
 // Each cell's original drain is a constraint on it and its neighbors. A work queue holds the cells
 // whose constraint may be broken. Refining a cell only ever moves it closer to its true height, so
 // it stays within the tolerance, and the work has to end: at worst, every cell becomes exact.
+part proofs/repair
+
 import parallel
-import ./drainage { Drain }
+import ./audit
+import ./drainage { Drain, drains_by }
 import ./grid { Cell, Grid, Height, Side, no_data }
 import ./rounding { Limits }
 
 data Place { at: Size, column: Size }
 
-// Some whole rows of the grid, with the drain that each cell has to keep.
-data Original { cells: [Cell], drains: [Drain], columns: Side, limits: Limits }
+// Some whole rows of the grid, with the drain that each cell has to keep. The first and last
+// `margin` cells can't be checked, since they have neighbors in other rows.
+data Original { cells: [Cell], drains: [Drain], columns: Side, limits: Limits, margin: Size = 0 }
 
 // Bands of `band_rows` rows are repaired side by side. The rows along their seams depend on two
 // bands, so they wait for a last pass over the whole grid.
 pub fn round_safely(land: Grid, crests: [Bool], limits: Limits, band_rows: Side) -> Grid {
-  require crests.size == land.cells.size
+  require crests.size == land.cells.size, land.cells.size % land.columns == 0
+  require band_rows * land.columns <= Size.largest()
+  claim audit.is_faithful(land, crests, limits, result)
+  claim never panics
+  claim terminates
 
   (columns, size) = (land.columns, land.cells.size)
   drains = drainage.drains(land)
-  var rounded = List.filled(size, Cell(0)), unchecked = List.filled(size, true)
+  whole = Original { cells: land.cells, drains, columns, limits }
+  var rounded = List.filled(size, Cell(0)), unchecked = List.filled(size, false)
   band_size = band_rows * columns
   parallel.each_index(size.ceil_div(band_size), k => {
-    (start, end) = (k * band_size, min((k + 1) * band_size, size))
-    edit band = rounded.chunk_up_to(k, band_size)
-    edit band_unchecked = unchecked.chunk_up_to(k, band_size)
-    original = Original {
-      cells: land.cells[start..end],
-      drains: drains[start..end],
-      columns,
-      limits,
+    invariant rounded.size == size and unchecked.size == size
+    invariant every j in 0..k { whole.is_nth_done(crests, rounded, unchecked, band_size, j) }
+
+    spec (was_rounded, was_unchecked) = (rounded, unchecked)
+    proof band_has_whole_rows(size, columns, band_rows, k)
+    round_band(
+      whole,
+      crests,
+      k * band_size,
+      edit rounded.chunk_up_to(k, band_size),
+      edit unchecked.chunk_up_to(k, band_size),
+    )
+    prove every j in 0..k { whole.is_nth_done(crests, rounded, unchecked, band_size, j) } by {
+      (start, end) = (j * band_size, (j + 1) * band_size)
+      prove end <= k * band_size
+      prove whole.is_nth_done(crests, was_rounded, was_unchecked, band_size, j)
+      prove rounded[start..end] == was_rounded[start..end]
+      prove unchecked[start..end] == was_unchecked[start..end]
     }
 
-    round_coarsely(original.cells, crests[start..end], limits, edit band)
-    settle(original, columns, band.size - columns, edit band, edit band_unchecked)
+    prove whole.is_nth_done(crests, rounded, unchecked, band_size, k)
   })
 
-  settle(
-    Original { cells: land.cells, drains, columns, limits },
-    0,
-    size,
-    edit rounded,
-    edit unchecked,
-  )
+  proof bands_cover_grid(whole, crests, rounded, unchecked, band_rows)
+  settle(whole, edit rounded, edit unchecked)
+  proof no_other_drains(whole, rounded)
   Grid { columns, cells: rounded }
+}
+
+// Rounds the band that begins at `start`, and repairs all but its first and last rows.
+fn round_band(
+  whole: Original,
+  crests: [Bool],
+  start: Size,
+  edit band: [Cell],
+  edit unchecked: [Bool],
+) {
+  proved require crests.size == whole.cells.size and whole.drains.size == whole.cells.size
+  proved require unchecked.size == band.size and start + band.size <= whole.cells.size
+  proved require start % whole.columns == 0 and (start + band.size) % whole.columns == 0
+  proved require every at in 0..whole.cells.size { whole.can_mend(at) }
+  claim whole.is_band_done(crests, start, band, unchecked)
+  claim never panics
+  claim terminates
+
+  (end, columns) = (start + band.size, whole.columns)
+  original = Original {
+    ..whole,
+    cells: whole.cells[start..end],
+    drains: whole.drains[start..end],
+    margin: columns,
+  }
+
+  round_coarsely(original.cells, crests[start..end], whole.limits, edit band)
+  unchecked.fill(true)
+  prove every at in columns..band.size - columns { original.can_mend(at) } by {
+    prove whole.can_mend(start + at)
+    drainage.band_drains_alike(whole.cells, columns, start, end, start + at, original.drains[at])
+  }
+
+  settle(original, edit band, edit unchecked)
 }
 
 fn round_coarsely(cells: [Cell], crests: [Bool], limits: Limits, edit rounded: [Cell]) {
   require crests.size == cells.size, rounded.size == cells.size
+  claim every at, cell in cells {
+    is_near(limits, cell, rounded[at]) and if crests[at] { rounded[at] == cell }
+  }
 
   for at, cell in cells {
     rounded[at] = if crests[at] or cell == no_data { cell } else { limits.round(cell) }
   }
 }
 
-// Checks each unchecked cell in `start..end`, and all those that its repairs disturb. Cells that
-// the sweep has yet to reach are still unchecked, so they stay out of the queue, and it stays
+// Checks each unchecked cell between the margins, and all those that its repairs disturb. Cells
+// that the sweep has yet to reach are still unchecked, so they stay out of the queue, and it stays
 // short.
-fn settle(original: Original, start: Int, end: Int, edit rounded: [Cell], edit unchecked: [Bool]) {
+fn settle(original: Original, edit rounded: [Cell], edit unchecked: [Bool]) {
+  proved require original.allows(rounded) and original.is_sound(rounded, unchecked)
+  proved require original.margin % original.columns == 0 and rounded.size % original.columns == 0
+  proved require every at in original.margin..rounded.size - original.margin {
+    original.can_mend(at)
+  }
+
+  claim original.is_settled(old rounded, rounded, unchecked, rounded.size - original.margin)
+  claim never panics
+  claim terminates
+
+  end = rounded.size - original.margin
+  prove end % original.columns == 0
   var queue = Deque<Place>()
-  for row_start in start..end by original.columns {
+  for row_start in original.margin..end by original.columns {
+    invariant original.is_settled(old rounded, rounded, unchecked, row_start)
+    invariant queue.items().size == 0
+
+    prove row_start % original.columns == 0 and row_start + original.columns <= end
     for column in 0..original.columns {
+      spec next = row_start + column
+
+      invariant original.is_settled(old rounded, rounded, unchecked, next)
+      invariant queue.items().size == 0
+
       if not unchecked[row_start + column] { continue }
       var place = Place { at: row_start + column, column }
+      prove next % original.columns == column
+      spec waiting = unchecked.with_item_at(next, false)
       loop {
+        invariant original.allows(rounded) and original.stays_exact(old rounded, rounded)
+        invariant original.is_sound(rounded, unchecked)
+        invariant original.has_place(place)
+          and every queued in queue.items() { original.has_place(queued) }
+        invariant every at in 0..unchecked.size {
+          if unchecked[at] {
+            waiting[at] or at == place.at or is_queued(queue.items(), at)
+          }
+        }
+
+        decreases (total_error(original.cells, rounded), queue.items().size)
+
         mend(original, place, edit rounded, edit unchecked, edit queue)
+        prove every at in 0..unchecked.size {
+          if unchecked[at] { waiting[at] or is_queued(queue.items(), at) }
+        }
+
+        prove every queued in queue.items() { original.has_place(queued) }
         place = queue.pop_front() else break
       }
     }
@@ -80,12 +171,32 @@ inline fn mend(
   edit unchecked: [Bool],
   edit queue: Deque<Place>,
 ) {
+  proved require original.allows(rounded) and original.is_sound(rounded, unchecked)
+  proved require original.has_place(place)
+  claim original.allows(rounded) and original.stays_exact(old rounded, rounded)
+  claim original.is_sound(rounded, unchecked) and not unchecked[place.at]
+  claim original.is_tracked(old unchecked, old queue.items(), unchecked, queue.items())
+  claim total_error(original.cells, rounded) < total_error(original.cells, old rounded)
+    or (rounded == old rounded and queue.items() == old queue.items())
+  claim never panics
+  claim terminates
+
   loop {
+    invariant original.allows(rounded) and original.stays_exact(old rounded, rounded)
+    invariant original.is_sound(rounded, unchecked)
+    invariant original.is_tracked(old unchecked, old queue.items(), unchecked, queue.items())
+    invariant total_error(original.cells, rounded) < total_error(original.cells, old rounded)
+      or (rounded == old rounded and queue.items() == old queue.items())
+    decreases total_error(original.cells, rounded)
+
     actual = drainage.drain_at(rounded, original.columns, place.at, place.column)
     if actual == original.drains[place.at] { break }
     culprit = most_to_blame(original, rounded, place, actual)
     before = rounded[culprit.at]
+    spec was = rounded
     rounded[culprit.at] = original.limits.refine(original.cells[culprit.at], before)
+    proof error_falls(original.cells, was, rounded, culprit.at)
+    prove rounded.with_item_at(culprit.at, before) == was
     queue_disturbed(original, rounded, culprit, before, edit unchecked, edit queue)
   }
 
@@ -95,7 +206,22 @@ inline fn mend(
 // The wanted drain has lost to `actual`, which only three heights decide: the cell's own, and those
 // of the two neighbors. Returns the one whose rounding error did most to tip the balance.
 fn most_to_blame(original: Original, rounded: [Cell], place: Place, actual: Drain) -> Place {
+  proved require original.allows(rounded) and original.has_place(place)
+  proved require drains_by(rounded, original.columns, place.at, actual)
+    and actual != original.drains[place.at]
+  claim result.at < rounded.size and rounded[result.at] != original.cells[result.at]
+  claim result.column == result.at % original.columns
+  claim never panics
+
   wanted = original.drains[place.at]
+  proof {
+    drainage.three_heights_decide(
+      original.cells, rounded, original.columns, place.at, wanted, actual,
+    )
+    drainage.column_after_step(original.columns, place.at, wanted.dy, wanted.dx)
+    drainage.column_after_step(original.columns, place.at, actual.dy, actual.dx)
+  }
+
   var culprit: Place? = none, most = Int.min_value()
   for (drain, leverage) in [
     (wanted, weight(wanted)),
@@ -125,16 +251,36 @@ inline fn queue_disturbed(
   edit unchecked: [Bool],
   edit queue: Deque<Place>,
 ) {
+  proved require moved.at < rounded.size and moved.column == moved.at % original.columns
+  proved require original.drains.size == rounded.size
+  proved require original.is_sound(rounded.with_item_at(moved.at, before), unchecked)
+  claim original.is_sound(rounded, unchecked)
+  claim original.is_tracked(old unchecked, old queue.items(), unchecked, queue.items())
+  claim never panics
+
   height = rounded[moved.at]
-  for drain in Drain.all {
+  for _done, drain in Drain.all {
+    invariant original.is_tracked(old unchecked, old queue.items(), unchecked, queue.items())
+    invariant every at in 0..unchecked.size { unchecked[at] or not (old unchecked)[at] }
+    invariant every k in 0.._done {
+      original.is_seen_to(rounded, unchecked, moved, before, Drain.all[k])
+    }
+
     (at, column) = (moved.at - drain.dy * original.columns - drain.dx, moved.column - drain.dx)
     if not (0 <= at < rounded.size and 0 <= column < original.columns) { continue }
     is_fed = original.drains[at] == drain
     is_at_risk = if height > before { is_fed } else { (not is_fed) & (rounded[at] > height) }
     if (is_at_risk | (drain == :sink)) & (not unchecked[at]) {
+      proof drainage.column_after_step(original.columns, moved.at, -drain.dy, -drain.dx)
       unchecked[at] = true
       queue.push_back(Place { at, column })
     }
+  }
+
+  prove every at in 0..unchecked.size {
+    if not unchecked[at] { original.is_mended(rounded, at) }
+  } by {
+    still_mended(original, rounded, unchecked, moved, before, at)
   }
 }
 
