@@ -13,23 +13,13 @@ type Level = Int where 0 <= it <= max_shift + 1
 pub simd fn encode(cells: [Cell], columns: Side, coarse_shift: Shift) -> List<u8> {
   require cells.size % columns == 0
 
-  var encoder = Encoder.new(), models = Models.new()
-  each_cell(cells.size / columns, columns, (at, context) => {
-    cell = cells[at]
-    level = if cell == no_data { 0 } else { 1 + rounding.extra_bits(cell, coarse_shift) }
-    put_count(
-      edit encoder,
-      edit models.level[context.level_class(coarse_shift)],
-      edit models.high_level,
-      level,
-    )
-    if level > 0 {
-      ladder = Ladder.of(context.prediction, level, coarse_shift)
-      put_residual(edit encoder, edit models, context.spread(ladder), ladder.code_of(cell))
-    }
-
-    (cell, level)
-  })
+  var encoder = Encoder.new(), models = Models.new(), scan = Scan.new(columns)
+  for cell in cells {
+    context = scan.context()
+    level = level_of(cell, coarse_shift)
+    put_cell(edit encoder, edit models, context, coarse_shift, cell, level)
+    scan.advance(context, cell, level)
+  }
 
   encoder.finish()
 }
@@ -40,26 +30,51 @@ pub simd fn decode(stream: [u8], columns: Side, coarse_shift: Shift, edit cells:
   claim never panics
   claim terminates
 
-  var decoder = Decoder.new(stream), models = Models.new()
-  each_cell(cells.size / columns, columns, (at, context) => {
-    level = get_count(
-      edit decoder,
-      edit models.level[context.level_class(coarse_shift)],
-      edit models.high_level,
-    )
-    if level > coarse_shift + 1 { fail Corrupt {} }
-    var cell: Cell = no_data
-    if level > 0 {
-      ladder = Ladder.of(context.prediction, level, coarse_shift)
-      code = get_residual(edit decoder, edit models, context.spread(ladder))
-      cell = ladder.height_of(code) else fail Corrupt {}
-    }
-
+  var decoder = Decoder.new(stream), models = Models.new(), scan = Scan.new(columns)
+  for at in 0..cells.size {
+    context = scan.context()
+    (cell, level) = get_cell(edit decoder, edit models, context, coarse_shift)
     cells[at] = cell
-    (cell, level)
-  })
+    scan.advance(context, cell, level)
+  }
 
   decoder.finish()
+}
+
+inline fn level_of(cell: Cell, coarse_shift: Shift) -> Level {
+  if cell == no_data { 0 } else { 1 + rounding.extra_bits(cell, coarse_shift) }
+}
+
+inline fn put_cell(
+  edit encoder: Encoder,
+  edit models: Models,
+  context: Context,
+  coarse_shift: Shift,
+  cell: Cell,
+  level: Level,
+) {
+  class = context.level_class(coarse_shift)
+  put_count(edit encoder, edit models.level[class], edit models.high_level, level)
+  if level > 0 {
+    ladder = Ladder.of(context.prediction, level, coarse_shift)
+    put_residual(edit encoder, edit models, context.spread(ladder), ladder.code_of(cell))
+  }
+}
+
+inline fn get_cell(
+  edit decoder: Decoder,
+  edit models: Models,
+  context: Context,
+  coarse_shift: Shift,
+) -> (Cell, Level) fails Corrupt {
+  class = context.level_class(coarse_shift)
+  level = get_count(edit decoder, edit models.level[class], edit models.high_level)
+  if level > coarse_shift + 1 { fail Corrupt {} }
+  if level == 0 { return (no_data, 0) }
+  ladder = Ladder.of(context.prediction, level, coarse_shift)
+  code = get_residual(edit decoder, edit models, context.spread(ladder))
+  cell: Cell = ladder.height_of(code) else fail Corrupt {}
+  (cell, level)
 }
 
 // What's remembered of a coded cell. One with no data takes the height that was predicted for it.
@@ -69,27 +84,35 @@ type Miss = Int where 0 <= it <= 2 * max_height
 // What the coded neighbors say about the next cell.
 data Context { prediction: Height, west: Seen, north_west: Seen, north: Seen, north_east: Seen }
 
-// Calls `code` with each cell's position and context, and has it return the cell and its level.
-// The encoder and the decoder both go through here, so they can't disagree about a context.
-inline fn each_cell<E>(
-  rows: Size,
-  columns: Side,
-  code: fn(Size, Context) -> (Cell, Level) fails E,
-) {
-  var row = List.filled(columns, Seen {})
-  for y in 0..rows {
-    var west = row[0], north_west = row[0]
-    for column in 0..columns {
-      north = if y == 0 { west } else { row[column] }
-      north_east = if y == 0 or column + 1 == columns { north } else { row[column + 1] }
-      prediction = predict(west.height, north_west.height, north.height, north_east.height)
-      (cell, level) =
-        code(y * columns + column, Context { prediction, west, north_west, north, north_east })
-      height = if cell == no_data { prediction } else { cell }
-      west = Seen { height, miss: (height - prediction).abs(), level }
-      north_west = if y == 0 { west } else { north }
-      row[column] = west
-    }
+// A walk over a band's cells. The encoder and the decoder both use it, so they can't disagree about
+// a context. `row` has the latest cell that was seen in each column.
+data Scan {
+  row: List<Seen>,
+  column: Size = 0,
+  is_first_row: Bool = true,
+  west: Seen = Seen {},
+  north_west: Seen = Seen {},
+} where column < row.size
+
+inline fn Scan.new(columns: Side) -> Scan { Scan { row: List.filled(columns, Seen {}) } }
+
+inline fn Scan.context(self) -> Context {
+  north = if @is_first_row { @west } else { @row[@column] }
+  north_east = if @is_first_row or @column + 1 == @row.size { north } else { @row[@column + 1] }
+  prediction = predict(@west.height, @north_west.height, north.height, north_east.height)
+  Context { prediction, west: @west, north_west: @north_west, north, north_east }
+}
+
+inline fn Scan.advance(edit self, context: Context, cell: Cell, level: Level) {
+  height = if cell == no_data { context.prediction } else { cell }
+  @west = Seen { height, miss: (height - context.prediction).abs(), level }
+  @north_west = if @is_first_row { @west } else { context.north }
+  @row[@column] = @west
+  if @column + 1 < @row.size {
+    @column += 1
+  } else {
+    (@column, @is_first_row) = (0, false)
+    (@west, @north_west) = (@row[0], @row[0])
   }
 }
 
