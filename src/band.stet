@@ -3,18 +3,39 @@
 // A cell is coded as its level and then its residual. Level 0 means no data, level 1 is a height on
 // the coarse step, and each level above halves the step. The residual counts from the predicted
 // height, through only those heights that have that level.
+part proofs/band
+
 import leb128
-import ./entropy { BitCount, Corrupt, Decoder, Encoder, Model, max_symbol }
+import ./entropy {
+  BitCount, Corrupt, Decoder, Encoder, Model, Position, Span, bit_spans, learned, max_symbol,
+  span_of,
+}
 import ./grid { Cell, Height, Side, max_height, no_data }
 import ./rounding { Shift, max_shift }
 
 type Level = Int where 0 <= it <= max_shift + 1
 
+// Decoding undoes encoding: `encode` claims to make such a stream, and `decode` to read any.
+pub spec fn is_stream_of(stream: [u8], cells: [Cell], columns: Side, coarse_shift: Shift) -> Bool {
+  opaque
+
+  entropy.holds(stream, progress(cells, columns, coarse_shift, cells.size).spans)
+}
+
 pub simd fn encode(cells: [Cell], columns: Side, coarse_shift: Shift) -> List<u8> {
   require cells.size % columns == 0
+  claim is_stream_of(result, cells, columns, coarse_shift)
+  claim cells.size <= result.size * entropy.max_symbols_per_byte
+  claim never panics
 
   var encoder = Encoder.new(), models = Models.new(), scan = Scan.new(columns)
-  for cell in cells {
+  for _at, cell in cells {
+    spec so_far = progress(cells, columns, coarse_shift, _at)
+
+    invariant encoder.spans == so_far.spans and models == so_far.models and scan == so_far.scan
+    invariant encoder.spans.size >= _at
+
+    proof unfold progress(cells, columns, coarse_shift, _at + 1)
     context = scan.context()
     level = level_of(cell, coarse_shift)
     put_cell(edit encoder, edit models, context, coarse_shift, cell, level)
@@ -29,9 +50,38 @@ pub simd fn decode(stream: [u8], columns: Side, coarse_shift: Shift, edit cells:
   require cells.size % columns == 0
   claim never panics
   claim terminates
+  claim every wanted: List<Cell> {
+    if wanted.size == cells.size and is_stream_of(stream, wanted, columns, coarse_shift) {
+      succeeds and cells == wanted
+    }
+  }
 
   var decoder = Decoder.new(stream), models = Models.new(), scan = Scan.new(columns)
   for at in 0..cells.size {
+    invariant every wanted: List<Cell> {
+      if wanted.size == cells.size and is_stream_of(stream, wanted, columns, coarse_shift) {
+        so_far = progress(wanted, columns, coarse_shift, at)
+        cells[..at] == wanted[..at]
+          and models == so_far.models
+          and scan == so_far.scan
+          and reached(stream, so_far.spans) == decoder.position()
+      }
+    }
+
+    prove every wanted: List<Cell> {
+      if wanted.size == cells.size and is_stream_of(stream, wanted, columns, coarse_shift) {
+        comes_next(
+          stream,
+          progress(wanted, columns, coarse_shift, at),
+          progress(wanted, columns, coarse_shift, at + 1),
+          coarse_shift,
+          wanted[at],
+        )
+      }
+    } by {
+      next_cell_is_there(stream, wanted, columns, coarse_shift, at)
+    }
+
     context = scan.context()
     (cell, level) = get_cell(edit decoder, edit models, context, coarse_shift)
     cells[at] = cell
@@ -53,6 +103,11 @@ inline fn put_cell(
   cell: Cell,
   level: Level,
 ) {
+  spec coded = cell_coded(old models, context, coarse_shift, cell)
+  proved require level == level_of(cell, coarse_shift)
+  claim encoder.spans == old encoder.spans + coded.spans and models == coded.models
+  claim never panics
+
   class = context.level_class(coarse_shift)
   put_count(edit encoder, edit models.level[class], edit models.high_level, level)
   if level > 0 {
@@ -67,11 +122,41 @@ inline fn get_cell(
   context: Context,
   coarse_shift: Shift,
 ) -> (Cell, Level) fails Corrupt {
+  spec start = (old decoder).position()
+  claim never panics
+  claim terminates
+  claim every wanted: Cell {
+    coded = cell_coded(old models, context, coarse_shift, wanted)
+    if start.after(coded.spans) is some(next) {
+      succeeds
+        and result == (wanted, level_of(wanted, coarse_shift))
+        and decoder.position() == next
+        and models == coded.models
+    }
+  }
+
+  prove every wanted: Cell {
+    if start.after(cell_coded(models, context, coarse_shift, wanted).spans) is some(next) {
+      has_cell(start, next, models, context, coarse_shift, wanted)
+    }
+  } by {
+    cell_in_parts(start, models, context, coarse_shift, wanted)
+  }
+
   class = context.level_class(coarse_shift)
   level = get_count(edit decoder, edit models.level[class], edit models.high_level)
   if level > coarse_shift + 1 { fail Corrupt {} }
   if level == 0 { return (no_data, 0) }
   ladder = Ladder.of(context.prediction, level, coarse_shift)
+  prove every wanted: Cell {
+    whole = cell_coded(old models, context, coarse_shift, wanted)
+    if start.after(whole.spans) is some(next) {
+      level == level_of(wanted, coarse_shift)
+        and wanted != no_data
+        and has_height(decoder.position(), next, models, whole.models, context, ladder, wanted)
+    }
+  }
+
   code = get_residual(edit decoder, edit models, context.spread(ladder))
   cell: Cell = ladder.height_of(code) else fail Corrupt {}
   (cell, level)
@@ -143,10 +228,13 @@ type Spread = Int where 0 <= it <= 62
 
 // The heights that have one level. They're 2^`shift` apart, and get the codes 0, 1, 2… in order of
 // their distance from the prediction. `sign` is the side that the second nearest is on, negated.
-data Ladder { nearest: Int, shift: Shift, sign: Int }
+data Ladder { nearest: Rung, shift: Shift, sign: Sign }
+type Rung = Int where -3 * max_height <= it <= 3 * max_height
+type Sign = Int where -1 <= it <= 1
 
 inline fn Ladder.of(prediction: Height, level: Level, coarse_shift: Shift) -> Ladder {
   require 1 <= level <= coarse_shift + 1
+  claim never panics
 
   // An even multiple of a finer step has a coarser level, so only the odd ones are on the ladder.
   shift = coarse_shift - max(level - 2, 0)
@@ -157,6 +245,9 @@ inline fn Ladder.of(prediction: Height, level: Level, coarse_shift: Shift) -> La
 }
 
 inline fn Ladder.code_of(self, height: Height) -> u64 {
+  claim result < 1 << 63
+  claim never panics
+
   leb128.zigzag(((height - @nearest) >> @shift) * @sign)
 }
 
@@ -189,6 +280,11 @@ fn noise_bits(spread: Spread) -> BitCount { max(spread - 5, 0) }
 
 // The last symbol stands for an outlier, whose excess follows as its bit width and its bits.
 inline fn put_residual(edit encoder: Encoder, edit models: Models, spread: Spread, code: u64) {
+  spec coded = residual_coded(old models, spread, code)
+  proved require code < 1 << 63
+  claim encoder.spans == old encoder.spans + coded.spans and models == coded.models
+  claim never panics
+
   high = code >> noise_bits(spread)
   encoder.put(edit models.residual[spread], Int(min(high, max_symbol)))
   if high >= max_symbol {
@@ -202,6 +298,25 @@ inline fn put_residual(edit encoder: Encoder, edit models: Models, spread: Sprea
 
 inline fn get_residual(edit decoder: Decoder, edit models: Models, spread: Spread) -> u64
     fails Corrupt {
+  spec start = (old decoder).position()
+  claim never panics
+  claim terminates
+  claim every wanted: u64 {
+    coded = residual_coded(old models, spread, wanted)
+    if wanted < 1 << 63 and start.after(coded.spans) is some(next) {
+      succeeds and result == wanted and decoder.position() == next and models == coded.models
+    }
+  }
+
+  prove every wanted: u64 {
+    if wanted < 1 << 63
+        and start.after(residual_coded(models, spread, wanted).spans) is some(next) {
+      has_residual(start, next, models, spread, wanted)
+    }
+  } by {
+    residual_in_parts(start, models, spread, wanted)
+  }
+
   var high = u64(decoder.get(edit models.residual[spread]))
   if high == max_symbol {
     high += decoder.get_bits(
@@ -209,22 +324,71 @@ inline fn get_residual(edit decoder: Decoder, edit models: Models, spread: Sprea
     )
   }
 
-  shifted = high.checked_mul(u64(1) << noise_bits(spread)) else fail Corrupt {}
-  shifted | decoder.get_bits(noise_bits(spread))
+  noise = decoder.get_bits(noise_bits(spread))
+  with_noise(high, noise_bits(spread), noise) else fail Corrupt {}
+}
+
+inline fn with_noise(high: u64, count: BitCount, noise: u64) -> u64? {
+  (try high.checked_mul(u64(1) << count)) | noise
 }
 
 // A count is a sum of symbols, which ends with the first that isn't the largest.
 inline fn put_count(edit encoder: Encoder, edit first: Model, edit later: Model, count: BitCount) {
+  spec coded = count_coded(old first, old later, count)
+  claim encoder.spans == old encoder.spans + coded.spans
+  claim first == coded.first and later == coded.later
+  claim never panics
+
   encoder.put(edit first, min(count, max_symbol))
-  for done in max_symbol..=count by max_symbol {
+  for done in max_symbol..count + 1 by max_symbol {
+    spec rest = run_of(later, count - done)
+
+    invariant encoder.spans + rest.spans == old encoder.spans + coded.spans
+      and rest.model == coded.later
+
     encoder.put(edit later, min(count - done, max_symbol))
   }
 }
 
 inline fn get_count(edit decoder: Decoder, edit first: Model, edit later: Model) -> BitCount
     fails Corrupt {
+  spec start = (old decoder).position()
+  claim never panics
+  claim terminates
+  claim every wanted: BitCount {
+    coded = count_coded(old first, old later, wanted)
+    if start.after(coded.spans) is some(next) {
+      succeeds
+        and result == wanted
+        and decoder.position() == next
+        and first == coded.first
+        and later == coded.later
+    }
+  }
+
+  prove every wanted: BitCount {
+    if start.after(count_coded(first, later, wanted).spans) is some(next) {
+      start.after_one(span_of(first, min(wanted, max_symbol))) is some(second)
+        and second.after(run_of(later, wanted - max_symbol).spans) == next
+    }
+  } by {
+    unfold count_coded(first, later, wanted)
+    unfold start.after(count_coded(first, later, wanted).spans)
+  }
+
   var symbol = decoder.get(edit first), count: BitCount = symbol
   while symbol == max_symbol {
+    invariant every wanted: BitCount {
+      coded = count_coded(old first, old later, wanted)
+      if start.after(coded.spans) is some(next) {
+        rest = run_of(later, if symbol == max_symbol { wanted - count } else { -1 })
+        (if symbol == max_symbol { count <= wanted } else { count == wanted })
+          and first == coded.first
+          and rest.model == coded.later
+          and decoder.position().after(rest.spans) == next
+      }
+    }
+
     decreases 2 * (63 - count) + Int(symbol == max_symbol)
 
     symbol = decoder.get(edit later)

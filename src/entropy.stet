@@ -158,6 +158,7 @@ pub fn Encoder.new() -> Encoder { Encoder { spans: [] } }
 
 pub inline fn Encoder.put(edit self, edit model: Model, symbol: Symbol) {
   claim @spans == old @spans + [span_of(old model, symbol)] and model == learned(old model, symbol)
+  claim never panics
 
   @spans.push(model.span(symbol))
   model.learn(symbol)
@@ -166,6 +167,7 @@ pub inline fn Encoder.put(edit self, edit model: Model, symbol: Symbol) {
 // Writes the lowest `count` bits of `value`, with no model.
 pub inline fn Encoder.put_bits(edit self, value: u64, count: BitCount) {
   claim @spans == old @spans + bit_spans(value, 0, count)
+  claim never panics
 
   for done in 0..count by slot_bits {
     invariant @spans + bit_spans(value, done, count) == old @spans + bit_spans(value, 0, count)
