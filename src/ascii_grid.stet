@@ -9,6 +9,11 @@ import ./spelling { are_digits, means }
 // The grid's cells count in units of 10^-`places`.
 pub data Raster { header: Header, places: Places, grid: Grid }
 
+// The grid has the shape that its header gives.
+pub spec fn Raster.is_whole(self) -> Bool {
+  @grid.columns == @header.columns and @grid.cells.size == @header.columns * @header.rows
+}
+
 pub type Problem =
   | wrong_count(found: Size, columns: Size, rows: Size)
   | bad_cell(row: Size, column: Size, number.Problem)
@@ -32,8 +37,7 @@ pub fn parse(file: [u8], piece_size: Size = 1 << 20) -> Raster {
   claim if succeeds {
     (head, body) = header.parse(file)
     identical(result.header, head)
-      and result.grid.columns == head.columns
-      and result.grid.cells.size == head.columns * head.rows
+      and result.is_whole()
       and spells(body, head.no_data_word, result.grid.cells, result.places)
   }
 

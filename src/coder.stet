@@ -64,6 +64,7 @@ pub spec fn keeps_promises(file: [u8], land: Raster, crests: [Bool], tolerance: 
 }
 
 pub fn encode(land: Raster, crests: [Bool], tolerance: Distance) -> Encoded {
+  proved require land.is_whole()
   claim packed.unpack(result.file) == result.decoded
   claim keeps_promises(result.file, land, crests, tolerance)
 
@@ -80,6 +81,8 @@ pub fn encode(land: Raster, crests: [Bool], tolerance: Distance) -> Encoded {
 }
 
 fn compress(land: Raster, crests: [Bool], limits: Limits) -> List<u8> {
+  proved require land.is_whole()
+
   rows = band_rows(land.grid.columns)
   rounded = repair.round_safely(land.grid, crests, limits, rows)
   raster = Raster { header: land.header, places: land.places, grid: rounded }

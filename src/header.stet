@@ -45,6 +45,8 @@ type Key =
 // Returns the header, and the rest of the file.
 pub fn parse(file: [u8]) -> (Header, [u8]) fails Problem {
   claim if succeeds { is_word(result.0.no_data_word) }
+  claim never panics
+  claim terminates
 
   var values = Map<Key, Text>(), placement = ""
   var rest = file.strip_prefix("\u{feff}") else file
@@ -83,6 +85,13 @@ pub fn parse(file: [u8]) -> (Header, [u8]) fails Problem {
 }
 
 pub fn Header.lines(self) -> Text { "{@placement}NODATA_value {@no_data_word}\n" }
+
+pub spec fn Header.reads_back(self) -> Bool {
+  opaque
+
+  text = @placement.bytes + "NODATA_value " + @no_data_word.bytes + "\n"
+  text.size > Size.max_items() or (parse(text) returns (again, _) and again == self)
+}
 
 // Tools round coordinates differently, so edges count as the same within a hundredth of a cell.
 pub fn Header.has_same_cells(self, other: Header) -> Bool {

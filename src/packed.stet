@@ -8,6 +8,8 @@
 //   a count   of the rows in a band. The last band may have fewer
 //   a size    and then a stream, for each band (see band.stet)
 //   4 bytes   the CRC-32 of all that's above, little-endian
+part proofs/packed
+
 import crc
 import cursor
 import leb128
@@ -33,26 +35,70 @@ pub table Problem | message: LogLine {
 
 // This loses nothing: the heights have already been rounded.
 pub fn pack(contents: Contents, band_rows: Side) -> List<u8> {
-  land = contents.raster.grid
+  proved require contents.raster.is_whole()
+  claim if contents.raster.header.reads_back() { unpack(result) == contents }
+
+  raster = contents.raster
+  band_size = min(band_rows, raster.header.rows) * raster.header.columns
+  proof bands_are_rows(raster.header.columns, raster.header.rows, band_rows)
+  streams = encode_bands(raster.grid, contents.coarse_shift, band_size)
   var out = concat([magic, [version]])
-  cursor.put_length_prefixed(edit out, contents.raster.header.lines())
-  out.extend([u8(contents.raster.places), u8(contents.coarse_shift)])
+  cursor.put_length_prefixed(edit out, raster.header.lines())
+  out.extend([u8(raster.places), u8(contents.coarse_shift)])
   leb128.put(edit out, u64(band_rows))
-  bands = land.cells.chunks(band_rows * land.columns).list()
-  for stream in parallel.map(
-    bands,
-    cells => band.encode(cells, land.columns, contents.coarse_shift),
-  ) {
+  spec front = out
+  for _done, stream in streams {
+    invariant out == front + streams[.._done].flat_map(framed)
+
     cursor.put_length_prefixed(edit out, stream)
   }
 
+  spec layout = Layout { contents, header_text: raster.header.lines().bytes, band_rows, streams }
+  prove if raster.header.reads_back() { is_body_of(out[magic.size + 1..], layout) }
+  spec checked = out
   out.put_le32(crc.crc32(0, out))
+  prove out[..out.size - 4] == checked
+    and out[magic.size + 1..out.size - 4] == checked[magic.size + 1..]
+  prove if raster.header.reads_back() { is_file_of(out, layout) }
   out
+}
+
+fn encode_bands(land: Grid, coarse_shift: Shift, band_size: Side) -> List<List<u8>> {
+  proved require land.cells.size % land.columns == 0 and band_size % land.columns == 0
+  claim are_streams_of(result, land, coarse_shift, band_size)
+  claim land.cells.size <= result.flat_map(framed).size * entropy.max_symbols_per_byte
+  claim never panics
+
+  streams = parallel.filled_by(land.cells.size.ceil_div(band_size), k => {
+    proof band_is_whole(land.cells.size, land.columns, band_size, k)
+    band.encode(land.cells.chunk_up_to(k, band_size), land.columns, coarse_shift)
+  })
+
+  prove every k in 0..streams.size {
+    cells = nth_band(land.cells, band_size, k)
+    band.is_stream_of(streams[k], cells, land.columns, coarse_shift)
+      and cells.size <= streams[k].size * entropy.max_symbols_per_byte
+  } by {
+    band_is_whole(land.cells.size, land.columns, band_size, k)
+  }
+
+  proof bytes_suffice(streams, land.cells, band_size, streams.size)
+  streams
 }
 
 pub fn unpack(file: [u8]) -> Contents fails Problem {
   claim never panics
   claim terminates
+  claim every layout: Layout {
+    if is_file_of(file, layout) { succeeds and result == layout.contents }
+  }
+
+  // Whatever is accepted has a matching checksum, and as many cells as its header says.
+  claim if succeeds {
+    file.size >= 4 and file.le32(file.size - 4) == crc.crc32(0, file[..file.size - 4])
+  }
+
+  claim if succeeds { result.raster.is_whole() }
 
   if not file.starts_with(magic) { fail :wrong_format }
   if file.get(magic.size) is some(found) and found != version { fail :wrong_version }
@@ -64,13 +110,26 @@ pub fn unpack(file: [u8]) -> Contents fails Problem {
 
 // Anyone can make a checksum match, so nothing here is trusted.
 fn unpack_body(body: [u8]) -> Contents {
+  claim never panics
+  claim terminates
+  claim every layout: Layout {
+    if is_body_of(body, layout) { succeeds and result == layout.contents }
+  }
+
+  claim if succeeds { result.raster.is_whole() }
+
+  prove every layout: Layout {
+    if is_body_of(body, layout) { has_fields(body, layout) }
+  } by {
+    body_in_parts(body, layout)
+  }
+
   var input = cursor.new(body)
   (head, _) = header.parse(input.length_prefixed())
   places = Places.of(input.u8()) else fail Problem.damaged
   coarse_shift = Shift.of(input.u8()) else fail Problem.damaged
   band_rows = Side.of(input.varint_size()) else fail Problem.damaged
-  var streams = List<[u8]>()
-  while not input.is_at_end() { streams.push(input.length_prefixed()) }
+  streams = read_streams(edit input)
   if streams.size != head.rows.ceil_div(band_rows) { fail Problem.damaged }
 
   // Every cell takes a symbol, so a header can't ask for more memory than the file could fill.
@@ -79,12 +138,78 @@ fn unpack_body(body: [u8]) -> Contents {
 
   var cells = List.filled(count, Cell(0))
   band_size = min(band_rows, head.rows) * head.columns
-  parallel.each_index(streams.size, k => {
-    band.decode(streams[k], head.columns, coarse_shift, edit cells.chunk_up_to(k, band_size))
-  })
-
+  proof bands_are_rows(head.columns, head.rows, band_rows)
+  decode_bands(streams, head.columns, coarse_shift, band_size, edit cells)
   Contents {
     raster: Raster { header: head, places, grid: Grid { columns: head.columns, cells } },
     coarse_shift,
   }
+}
+
+fn read_streams(edit input: cursor.Cursor) -> List<[u8]> {
+  claim never panics
+  claim terminates
+  claim if streams_in(old input.rest) is some(wanted) { succeeds and result == wanted }
+
+  var streams = List<[u8]>()
+  while not input.is_at_end() {
+    invariant if streams_in(old input.rest) is some(wanted) {
+      streams_in(input.rest) is some(later) and wanted == streams + later
+    }
+
+    streams.push(input.length_prefixed())
+  }
+
+  streams
+}
+
+fn decode_bands(
+  streams: [[u8]],
+  columns: Side,
+  coarse_shift: Shift,
+  band_size: Side,
+  edit cells: [Cell],
+) fails Problem {
+  proved require cells.size % columns == 0 and band_size % columns == 0
+  proved require streams.size == cells.size.ceil_div(band_size)
+  claim never panics
+  claim terminates
+  claim every wanted: Grid {
+    if wanted.columns == columns
+        and wanted.cells.size == cells.size
+        and are_streams_of(streams, wanted, coarse_shift, band_size) {
+      succeeds and cells == wanted.cells
+    }
+  }
+
+  // A pass notes its failure, since a proof can't follow one that fails.
+  var is_corrupt = List.filled(streams.size, false)
+  parallel.each_index(streams.size, k => {
+    invariant every wanted: Grid {
+      if wanted.columns == columns
+          and wanted.cells.size == cells.size
+          and are_streams_of(streams, wanted, coarse_shift, band_size) {
+        not is_corrupt.has(true)
+          and every at in 0..min(k * band_size, cells.size) { cells[at] == wanted.cells[at] }
+      }
+    }
+
+    proof band_is_whole(cells.size, columns, band_size, k)
+    prove every wanted: Grid {
+      if are_streams_of(streams, wanted, coarse_shift, band_size) {
+        band.is_stream_of(
+          streams[k],
+          nth_band(wanted.cells, band_size, k),
+          wanted.columns,
+          coarse_shift,
+        )
+      }
+    }
+
+    band.decode(streams[k], columns, coarse_shift, edit cells.chunk_up_to(k, band_size)) catch _ {
+      is_corrupt[k] = true
+    }
+  })
+
+  if is_corrupt.has(true) { fail :damaged }
 }
