@@ -1,4 +1,6 @@
 // The header of an Esri ASCII grid, which says how large the grid is and where it lies.
+part proofs/header
+
 import ./grid { Side }
 import ./grid_text { is_word }
 
@@ -42,55 +44,171 @@ type Key =
   | dx
   | dy
 
+data Line { key: Key, name: Text, value: Text }
+
 // Returns the header, and the rest of the file.
 pub fn parse(file: [u8]) -> (Header, [u8]) fails Problem {
   claim if succeeds { is_word(result.0.no_data_word) }
   claim never panics
   claim terminates
 
-  var values = Map<Key, Text>(), placement = ""
-  var rest = file.strip_prefix("\u{feff}") else file
+  // Any header that was read is read again from its own lines.
+  claim if succeeds { result.0.reads_back() }
+  claim every wanted: Header {
+    if wanted.reads_back() and file == wanted.written() { succeeds and result.0 == wanted }
+  }
+
+  prove every wanted: Header {
+    if wanted.reads_back() and file == wanted.written() {
+      file[0] < 128 and any lines: List<Line> { are_lines_of(lines, wanted) }
+    }
+  } by {
+    starts_in_ascii(wanted)
+  }
+
+  (lines, rest) = read_lines(file.strip_prefix("\u{feff}") else file)
+  head = of_lines(lines)
+  proof rewritten_reads_back(lines, head)
+  (head, rest)
+}
+
+fn read_lines(text: [u8]) -> (List<Line>, [u8]) fails Problem {
+  claim if succeeds { are_valid(result.0) }
+  claim every wanted: List<Line> {
+    if are_valid(wanted) and text == listing(wanted) { succeeds and result.0 == wanted }
+  }
+
+  claim never panics
+  claim terminates
+
+  var lines = List<Line>(), rest = text
   loop {
-    invariant if values.get(:nodata_value) is some(word) {
-      every byte in word.bytes { byte > ' ' }
+    invariant are_valid(lines)
+    invariant every wanted: List<Line> {
+      if are_valid(wanted) and text == listing(wanted) {
+        lines.is_prefix_of(wanted)
+          and rest == gap_before(lines.size) + listing(wanted[lines.size..])
+      }
     }
 
     decreases rest.size
 
-    (name, after_name) = first_word(rest)
-    key = Key.from_name(name.lower_ascii().utf8_lossy()) else break
+    (word, after_name) = first_word(rest)
     (value, after_value) = first_word(after_name)
+    prove every wanted: List<Line> {
+      if are_valid(wanted) and text == listing(wanted) {
+        if lines.size == wanted.size {
+          word.size == 0
+        } else {
+          wanted[lines.size].is_valid()
+            and word == wanted[lines.size].name
+            and value == wanted[lines.size].value
+            and after_value == "\n" + listing(wanted[lines.size + 1..])
+        }
+      }
+    } by {
+      if lines.size < wanted.size {
+        prove wanted[lines.size..] == [wanted[lines.size]] + wanted[lines.size + 1..]
+        (line, later) = (wanted[lines.size], listing(wanted[lines.size + 1..]))
+        word_is_first(
+          rest,
+          gap_before(lines.size),
+          line.name,
+          " " + line.value.bytes + "\n" + later,
+        )
+        word_is_first(after_name, " ", line.value, "\n" + later)
+      }
+    }
+
+    name = word.utf8() else break
+    key = key_of(name) else break
     if key is :dx | :dy { fail :not_square }
-    if values.has(key) { fail :repeated(key.name) }
-    text = value.utf8() else fail :invalid(key.name)
-    values[key] = text
-    if key != :nodata_value { placement.add("{name.utf8_lossy()} {text}\n") }
+    if lines.any(line => line.key == key) { fail :repeated(key.name) }
+    if value.is_empty() { fail :invalid(key.name) }
+    lines.push(Line { key, name, value: value.utf8() else fail :invalid(key.name) })
     rest = after_value
   }
 
-  (columns, rows) = (side(values, :ncols), side(values, :nrows))
-  cell_size = float(values, :cellsize)
-  if cell_size <= 0.0 { fail :invalid("cellsize") }
-  west = edge(values, :xllcorner, :xllcenter, cell_size)
-  south = edge(values, :yllcorner, :yllcenter, cell_size)
-  (east, north) = (west + F64(columns) * cell_size, south + F64(rows) * cell_size)
-  if not (east.is_finite() and north.is_finite()) { fail :invalid("cellsize") }
-  no_data_word: Text = values.get(:nodata_value) else default_no_data
-  if no_data_word.to_float() is none and no_data_word.bytes.to_inf_or_nan() is none {
-    fail :invalid("nodata_value")
+  (lines, rest)
+}
+
+fn key_of(name: Str) -> Key? {
+  claim if result is not none { name.size > 0 and name[0] < 128 }
+  claim never panics
+
+  Key.from_name(name.lower_ascii())
+}
+
+fn of_lines(lines: [Line]) -> Header fails Problem {
+  claim if succeeds { describes(lines, result) }
+  claim every wanted: Header {
+    if describes(lines, wanted) { succeeds and result == wanted }
   }
 
-  outline = Outline { west, south, east, north }
-  (Header { columns, rows, outline, placement, no_data_word }, rest)
+  claim never panics
+
+  (columns, rows) = (side(lines, :ncols), side(lines, :nrows))
+  outline = outline_of(lines, columns, rows)
+  no_data_word: Text = value_of(lines, :nodata_value) else default_no_data
+  if not can_mark_no_data(no_data_word) { fail :invalid("nodata_value") }
+  Header { columns, rows, outline, placement: placement_of(lines), no_data_word }
+}
+
+fn outline_of(lines: [Line], columns: Side, rows: Side) -> Outline fails Problem {
+  // No edge is NaN, so a header can be compared with its copy.
+  claim if succeeds { result == result }
+
+  cell_size = float(lines, :cellsize)
+  if cell_size <= 0.0 { fail :invalid("cellsize") }
+  west = edge(lines, :xllcorner, :xllcenter, cell_size)
+  south = edge(lines, :yllcorner, :yllcenter, cell_size)
+  (east, north) = (west + F64(columns) * cell_size, south + F64(rows) * cell_size)
+  if not (west.is_finite() and south.is_finite() and east.is_finite() and north.is_finite()) {
+    fail :invalid("cellsize")
+  }
+
+  Outline { west, south, east, north }
+}
+
+fn can_mark_no_data(word: Str) -> Bool {
+  word.to_float() is not none or word.bytes.to_inf_or_nan() is not none
+}
+
+fn placement_of(lines: [Line]) -> Text {
+  claim result == listing(placing(lines))
+  claim never panics
+
+  var placement = ""
+  for _done, line in lines {
+    invariant placement == listing(placing(lines[.._done]))
+
+    if line.key != :nodata_value { placement.add("{line.name} {line.value}\n") }
+  }
+
+  placement
+}
+
+fn value_of(lines: [Line], key: Key) -> Str? {
+  claim (result is none) == every line in lines { line.key != key }
+  claim if result is some(value) {
+    any line in lines { line.key == key and line.value == value }
+  }
+
+  claim never panics
+
+  lines[try lines.find_where(line => line.key == key)].value
 }
 
 pub fn Header.lines(self) -> Text { "{@placement}NODATA_value {@no_data_word}\n" }
 
+pub spec fn Header.written(self) -> [u8] {
+  @placement.bytes + "NODATA_value " + @no_data_word.bytes + "\n"
+}
+
 pub spec fn Header.reads_back(self) -> Bool {
   opaque
 
-  text = @placement.bytes + "NODATA_value " + @no_data_word.bytes + "\n"
-  text.size > Size.max_items() or (parse(text) returns (again, _) and again == self)
+  any lines: List<Line> { are_lines_of(lines, self) }
 }
 
 // Tools round coordinates differently, so edges count as the same within a hundredth of a cell.
@@ -111,19 +229,19 @@ pub fn first_word(text: [u8]) -> ([u8], [u8]) {
   (from_word[..size], from_word[size..])
 }
 
-fn side(values: Map<Key, Text>, key: Key) -> Side fails Problem {
-  word = values.get(key) else fail :missing(key.name)
+fn side(lines: [Line], key: Key) -> Side fails Problem {
+  word = value_of(lines, key) else fail :missing(key.name)
   Side.of(word.to_int() else fail :invalid(key.name)) else fail :invalid(key.name)
 }
 
-fn float(values: Map<Key, Text>, key: Key) -> F64 fails Problem {
-  word = values.get(key) else fail :missing(key.name)
+fn float(lines: [Line], key: Key) -> F64 fails Problem {
+  word = value_of(lines, key) else fail :missing(key.name)
   word.to_float() else fail :invalid(key.name)
 }
 
 // A header may locate the south-west cell by its corner or by its center.
-fn edge(values: Map<Key, Text>, corner: Key, center: Key, cell_size: F64) -> F64 fails Problem {
-  if not values.has(center) { return float(values, corner) }
-  if values.has(corner) { fail :repeated(corner.name) }
-  float(values, center) - cell_size / 2.0
+fn edge(lines: [Line], corner: Key, center: Key, cell_size: F64) -> F64 fails Problem {
+  if value_of(lines, center) is none { return float(lines, corner) }
+  if value_of(lines, corner) is not none { fail :repeated(corner.name) }
+  float(lines, center) - cell_size / 2.0
 }

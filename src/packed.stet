@@ -53,7 +53,7 @@ pub fn pack(contents: Contents, band_rows: Side) -> List<u8> {
     cursor.put_length_prefixed(edit out, stream)
   }
 
-  spec layout = Layout { contents, header_text: raster.header.lines().bytes, band_rows, streams }
+  spec layout = Layout { contents, band_rows, streams }
   prove if raster.header.reads_back() { is_body_of(out[magic.size + 1..], layout) }
   spec checked = out
   out.put_le32(crc.crc32(0, out))

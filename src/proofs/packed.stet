@@ -2,12 +2,7 @@
 part of packed
 
 // All that goes into a file.
-pub spec data Layout {
-  contents: Contents,
-  header_text: List<u8>,
-  band_rows: Side,
-  streams: List<List<u8>>,
-}
+pub spec data Layout { contents: Contents, band_rows: Side, streams: List<List<u8>> }
 
 pub spec fn is_file_of(file: [u8], layout: Layout) -> Bool {
   end = file.size - 4
@@ -21,7 +16,8 @@ pub spec fn is_file_of(file: [u8], layout: Layout) -> Bool {
 spec fn is_body_of(body: [u8], layout: Layout) -> Bool {
   opaque
 
-  body == framed(layout.header_text) + layout.after_header() and layout.is_consistent()
+  body == framed(layout.contents.raster.header.written()) + layout.after_header()
+    and layout.is_consistent()
 }
 
 spec fn Layout.after_header(self) -> List<u8> {
@@ -33,9 +29,7 @@ spec fn Layout.after_header(self) -> List<u8> {
 spec fn Layout.is_consistent(self) -> Bool {
   (head, land) = (@contents.raster.header, @contents.raster.grid)
   @contents.raster.is_whole()
-    and @header_text.size <= Size.max_items()
-    and header.parse(@header_text) returns (found, _)
-    and found == head
+    and head.reads_back()
     and are_streams_of(
       @streams,
       land,
@@ -103,7 +97,7 @@ proof fn streams_read_back(streams: [List<u8>]) {
 // The body as its reader meets it.
 spec fn has_fields(body: [u8], layout: Layout) -> Bool {
   (text, rest) = unframed(body) else return false
-  text == layout.header_text
+  text == layout.contents.raster.header.written()
     and rest.size > 2
     and rest[0] == layout.contents.raster.places
     and rest[1] == layout.contents.coarse_shift
@@ -120,7 +114,7 @@ proof fn body_in_parts(body: [u8], layout: Layout) {
 
   unfold is_body_of(body, layout)
   rest = layout.after_header()
-  frame_reads_back(layout.header_text, rest)
+  frame_reads_back(layout.contents.raster.header.written(), rest)
   leb128.reads_back(rest[2..], u64(layout.band_rows))
   prove rest[2 + leb128.end(rest[2..], 0)..] == layout.streams.flat_map(framed)
   streams_read_back(layout.streams)
