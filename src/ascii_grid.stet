@@ -41,7 +41,7 @@ pub fn parse(file: [u8], piece_size: Size = 1 << 20) -> Raster {
       and spells(body, head.no_data_word, result.grid.cells, result.places)
   }
 
-  claim if succeeds { is_writable(result) }
+  claim if succeeds { is_writable(result) and result.header.reads_back() }
 
   (head, body) = header.parse(file)
   pieces = split(body, piece_size)

@@ -64,11 +64,17 @@ pub spec fn keeps_promises(file: [u8], land: Raster, crests: [Bool], tolerance: 
 }
 
 pub fn encode(land: Raster, crests: [Bool], tolerance: Distance) -> Encoded {
-  proved require land.is_whole()
+  proved require land.is_whole() and land.header.reads_back()
+  proved require crests.size == land.grid.cells.size
   claim packed.unpack(result.file) == result.decoded
   claim keeps_promises(result.file, land, crests, tolerance)
 
+  // So the final check never fails. It stays, to catch a fault in the compiler or the machine.
+  claim never panics
+  claim terminates
+
   limits = limits_for(land, tolerance)
+  prove land.grid.cells.size % land.grid.columns == 0 and land.grid.columns <= land.grid.cells.size
   file = compress(land, crests, tuning.best_limits(land.grid, crests, limits))
   decoded = packed.unpack(file) catch e { panic("the compressed grid {e.message}") }
   back = decoded.raster
@@ -81,7 +87,8 @@ pub fn encode(land: Raster, crests: [Bool], tolerance: Distance) -> Encoded {
 }
 
 fn compress(land: Raster, crests: [Bool], limits: Limits) -> List<u8> {
-  proved require land.is_whole()
+  proved require land.is_whole() and land.header.reads_back()
+  proved require crests.size == land.grid.cells.size
 
   rows = band_rows(land.grid.columns)
   rounded = repair.round_safely(land.grid, crests, limits, rows)

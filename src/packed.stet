@@ -37,6 +37,8 @@ pub table Problem | message: LogLine {
 pub fn pack(contents: Contents, band_rows: Side) -> List<u8> {
   proved require contents.raster.is_whole()
   claim if contents.raster.header.reads_back() { unpack(result) == contents }
+  claim never panics
+  claim terminates
 
   raster = contents.raster
   band_size = min(band_rows, raster.header.rows) * raster.header.columns

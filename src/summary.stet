@@ -5,6 +5,11 @@ import ./number { Number }
 import ./rounding
 
 pub fn of(land: Grid, crests: [Bool], encoded: Encoded) -> Text {
+  spec back = encoded.decoded.raster.grid.cells
+  proved require back.size == land.cells.size and crests.size == land.cells.size
+  proved require every at in 0..back.size { (back[at] - land.cells[at]).abs() <= grid.max_height }
+  claim never panics
+
   decoded = encoded.decoded
   var crest_count = 0, refined_count = 0, largest_change = 0
   for at, height in decoded.raster.grid.cells {

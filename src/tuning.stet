@@ -12,7 +12,10 @@ const tile_side = 64
 // Tries each step on a sample, and returns the limits that compress it best, or the tightest of
 // those that tie.
 pub fn best_limits(land: Grid, crests: [Bool], allowed: Limits) -> Limits {
+  proved require has_whole_rows(land) and crests.size == land.cells.size
   claim result.tolerance <= allowed.tolerance and result.reserved == allowed.reserved
+  claim never panics
+  claim terminates
 
   if allowed.tolerance == 0 { return allowed }
   (sample, sample_crests) = sample_of(land, crests)
@@ -25,6 +28,10 @@ pub fn best_limits(land: Grid, crests: [Bool], allowed: Limits) -> Limits {
   tightened(allowed, sizes.find_min_by(size => size) else panic("a shift of 0 is always tried"))
 }
 
+spec fn has_whole_rows(land: Grid) -> Bool {
+  land.cells.size % land.columns == 0 and land.columns <= land.cells.size
+}
+
 // Returns limits whose coarse step is at most 2^`shift`.
 fn tightened(allowed: Limits, shift: Int) -> Limits {
   Limits { ..allowed, tolerance: min(allowed.tolerance, (1 << shift) - 1) }
@@ -33,15 +40,26 @@ fn tightened(allowed: Limits, shift: Int) -> Limits {
 // A small grid is its own sample. From a larger one, this stacks tiles that are spread over all its
 // rows and columns, with a row of no data below each so that water can't run between them.
 fn sample_of(land: Grid, crests: [Bool]) -> (Grid, List<Bool>) {
+  proved require has_whole_rows(land) and crests.size == land.cells.size
+  claim has_whole_rows(result.0) and result.1.size == result.0.cells.size
+  claim never panics
+
   tile_size = tile_side * tile_side
   if land.cells.size <= tile_count * tile_size { return (land, crests) }
   width: Side = min(land.columns, max(tile_side, tile_size / land.rows()))
   height = min(land.rows(), tile_size / width)
   var cells = List<Cell>(), marks = List<Bool>()
+  prove land.rows() * land.columns == land.cells.size and width <= tile_size and height >= 1
   for tile in 0..tile_count {
+    invariant marks.size == cells.size and cells.size == tile * (height + 1) * width
+
     top = (land.rows() - height) * (2 * tile + 1) / (2 * tile_count)
     left = (land.columns - width) * (2 * (tile * 7 % tile_count) + 1) / (2 * tile_count)
+    prove 0 <= top <= land.rows() - height and 0 <= left <= land.columns - width
     for row in top..top + height {
+      invariant marks.size == cells.size and cells.size == (tile * (height + 1) + row - top) * width
+
+      prove (row + 1) * land.columns <= land.cells.size
       start = row * land.columns + left
       cells.extend(land.cells[start..start + width])
       marks.extend(crests[start..start + width])
