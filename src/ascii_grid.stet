@@ -1,6 +1,6 @@
 // Reads and writes Esri ASCII grids, on all cores.
 import parallel
-import ./grid { Cell, Grid, Height, max_digits, no_data }
+import ./grid { Cell, Grid, Height, max_digits, max_height, no_data }
 import ./grid_text { are_finer, marks_no_data, spells, spells_cell, word_size, words }
 import ./header { Header, is_gap }
 import ./number { Number, Places }
@@ -32,8 +32,10 @@ pub Problem is Shown {
   }
 }
 
+pub type PieceSize = Size where it > 0
+
 // `piece_size` is roughly how many bytes a core takes at a time. It doesn't affect the result.
-pub fn parse(file: [u8], piece_size: Size = 1 << 20) -> Raster {
+pub fn parse(file: [u8], piece_size: PieceSize = 1 << 20) -> Raster {
   claim if succeeds {
     (head, body) = header.parse(file)
     identical(result.header, head)
@@ -42,6 +44,7 @@ pub fn parse(file: [u8], piece_size: Size = 1 << 20) -> Raster {
   }
 
   claim if succeeds { is_writable(result) and result.header.reads_back() }
+  claim terminates
 
   (head, body) = header.parse(file)
   pieces = split(body, piece_size)
@@ -72,14 +75,19 @@ pub fn parse(file: [u8], piece_size: Size = 1 << 20) -> Raster {
 
 // Returns the first cell of each piece, and then the number of cells.
 fn first_cells(pieces: [[u8]]) -> List<Int> {
+  proved require joined(pieces).size <= Size.largest()
   claim result.size == pieces.size + 1 and are_bounds(result, result[pieces.size])
   claim every k in 0..pieces.size { result[k + 1] == result[k] + words(pieces[k]).size }
+  claim result[pieces.size] <= joined(pieces).size
+  claim never panics
 
   var starts: List<Int> = [0]
   for done, count in parallel.map(pieces, piece => count_words(piece)) {
     invariant starts.size == done + 1 and are_bounds(starts, starts[done])
     invariant every k in 0..done { starts[k + 1] == starts[k] + words(pieces[k]).size }
+    invariant starts[done] <= joined(pieces[..done]).size
 
+    prove joined(pieces[..done + 1]) + joined(pieces[done + 1..]) == joined(pieces)
     starts.push(starts[done] + count)
   }
 
@@ -123,6 +131,7 @@ fn parse_pieces(pieces: [[u8]], head: Header, starts: [Int], edit cells: [Cell])
 
 fn rescale_pieces(piece_places: [Places], places: Places, starts: [Int], edit cells: [Cell]) {
   proved require starts.size == piece_places.size + 1 and are_bounds(starts, cells.size)
+  proved require every fewer in piece_places { fewer <= places }
   claim if succeeds {
     every k in 0..piece_places.size {
       (start, end) = (starts[k], starts[k + 1])
@@ -190,8 +199,7 @@ pub fn reserved_height(head: Header, places: Places) -> Height? {
 }
 
 // Cuts only between words.
-fn split(body: [u8], piece_size: Size) -> List<[u8]> {
-  require piece_size > 0
+fn split(body: [u8], piece_size: PieceSize) -> List<[u8]> {
   claim joined(result) == body and are_cut_at_gaps(result)
 
   var pieces = List<[u8]>(), start = 0
@@ -227,8 +235,9 @@ simd fn count_words(text: [u8]) -> Size {
 
 // Fills a cell for each word, and returns the fewest places that they can all be written in.
 fn parse_piece(text: [u8], head: Header, first_cell: Size, edit cells: [Cell]) -> Places {
-  spec is_sized = words(text).size == old cells.size
-  claim if succeeds and is_sized { spells(text, head.no_data_word, cells, result) }
+  proved require words(text).size == cells.size and first_cell + cells.size <= Size.largest()
+  claim if succeeds { spells(text, head.no_data_word, cells, result) }
+  claim never panics
 
   var places: Places = 0, reserved = reserved_height(head, 0), at: Size = 0
   for i in 0..cells.size {
@@ -299,6 +308,8 @@ fn parse_piece(text: [u8], head: Header, first_cell: Size, edit cells: [Cell]) -
 // The fast path, for a word such as -12.50 that needs no more than `places`. It returns the height
 // and where the word ends, or none to leave the word to `parse_word`.
 inline fn plain_height(text: [u8], start: Size, places: Places) -> (Height, Size)? {
+  proved require start < text.size
+  claim never panics
   claim if result is some((height, end)) {
     start < end <= text.size
       and (end == text.size or text[end] <= ' ')
@@ -340,8 +351,11 @@ inline fn plain_height(text: [u8], start: Size, places: Places) -> (Height, Size
   spec (word, sign) = (text[start..at], if is_negative { -1 } else { 1 })
   proof spelling.plain_value(word, is_negative, whole, at > point, text[at - word_places..at])
   prove adds_up(whole + text[at - word_places..at], units)
+  proof pow10_grows(whole_digits + word_places, max_digits)
   while word_places > places {
     invariant means(word, sign * units, word_places)
+      and 0 <= units <= max_height
+      and word_places >= 0
 
     if units % 10 != 0 { return none }
     proof spelling.one_meaning(
@@ -432,7 +446,7 @@ proof fn text_grows(text: [u8], more: [u8], raster: Raster, start: Int, middle: 
 }
 
 // Passes the file to `add` a piece at a time.
-pub fn write<E>(raster: Raster, add: fn([u8]) fails E, piece_cells: Size = 1 << 16) {
+pub fn write<E>(raster: Raster, add: fn([u8]) fails E, piece_cells: PieceSize = 1 << 16) {
   add(raster.header.lines())
   count = raster.grid.cells.size
   batch_cells = 32 * piece_cells
@@ -443,8 +457,8 @@ pub fn write<E>(raster: Raster, add: fn([u8]) fails E, piece_cells: Size = 1 << 
   }
 }
 
-fn batch_text(raster: Raster, start: Size, end: Size, piece_cells: Size) -> List<List<u8>> {
-  require start <= end <= raster.grid.cells.size, piece_cells > 0
+fn batch_text(raster: Raster, start: Size, end: Size, piece_cells: PieceSize) -> List<List<u8>> {
+  require start <= end <= raster.grid.cells.size
   claim if is_writable(raster) {
     is_text_of(result.flat_map(piece => piece), raster, start, end)
   }
@@ -488,6 +502,7 @@ proof fn texts_grow(pieces: [List<u8>], raster: Raster, start: Int, end: Int, ea
 }
 
 fn cells_text(raster: Raster, start: Size, end: Size) -> List<u8> {
+  require start <= end <= raster.grid.cells.size
   claim if is_writable(raster) { is_text_of(result, raster, start, end) }
 
   var text = List<u8>(), column = start % raster.grid.columns

@@ -33,6 +33,7 @@ spec fn is_same_float(a: [u8], b: [u8]) -> Bool {
 // The runs of bytes between spaces and control characters.
 pub spec fn words(text: [u8]) -> List<List<u8>> {
   decreases text.size
+  claim result.size <= text.size
 
   if text.size == 0 { return [] }
   size = word_size(text)

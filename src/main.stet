@@ -1,4 +1,6 @@
 // The drainsafe command. This is the only module that touches files.
+must not panic
+
 import cli
 import io
 import system
