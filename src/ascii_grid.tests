@@ -31,6 +31,11 @@ test "no data may be marked by any number, or by nan" {
   expect raster.places == 1 and raster.grid.cells == [no_data, 15, no_data, -99990]
 }
 
+test "a word is only compared as a float if it can't be a height" {
+  raster = parse(file_of(2, 1, "-9999.0000000000001 -9999.00000000000000000001"))
+  expect raster.grid.cells == [-99_990_000_000_000_001, no_data]
+}
+
 test "a mistake in the cells is refused, with its place" {
   size = each(1, 100)
   expect parse(file_of(2, 2, "1 2 3"), size) fails Problem.wrong_count(3, 2, 2)

@@ -1,7 +1,10 @@
 // These tests run the real main on a simulated machine.
+import decimal
 import server/scenarios {
   CommandResult, check_all_or_nothing, read_file, read_file_bytes, run_command, write_file,
 }
+import ./grid { Cell, Grid, no_data }
+import ./model { Small, Width }
 
 const placement = "ncols 4\nnrows 3\nxllcorner 100\nyllcorner 200\ncellsize 5\n"
 
@@ -25,6 +28,15 @@ test "drains writes each cell's direction" with scenarios {
   with_tool(() => {
     expect run_command("drains land.asc -o drains.asc") == CommandResult {}
     expect read_file("drains.asc") == land_drains
+  })
+}
+
+test "each direction has the code that GIS tools use" with scenarios {
+  with_tool(() => {
+    head = "ncols 3\nnrows 3\nxllcorner 0\nyllcorner 0\ncellsize 1\n"
+    write_file("pit.asc", head + "9 9 9\n9 0 9\n9 9 9\n")
+    expect run_command("drains pit.asc -o /dev/stdout")
+      == CommandResult { stdout: head + "NODATA_value -9999\n2 4 8\n1 0 16\n128 64 32\n" }
   })
 }
 
@@ -92,6 +104,14 @@ test "whatever fails, a decoded grid isn't left half written" with scenarios {
   })
 }
 
+test "whatever fails, a map isn't left half written" with scenarios {
+  command = each("map land.dsh -o map.asc", "drains land.asc -o map.asc")
+  with_tool(() => {
+    expect run_command(encode_land).exit_code == 0
+    check_all_or_nothing(command)
+  })
+}
+
 test "each kind of trouble has its exit code" with scenarios {
   with_tool(() => {
     write_file("bad.asc", land.replace("3.11", "3,11"))
@@ -125,5 +145,81 @@ test "a compressed file is never overwritten by what's made from it" with scenar
     }
 
     expect read_file_bytes("land.dsh") == file
+  })
+}
+
+// ## From text to text
+// These write and read the grids without the program's own code for that.
+
+type Style = plain | padded | signed | exponent
+type Sample = height(i16, Style) | near_sea_level(Small, Style) | hole(Style)
+data Square { sample: Sample, is_crest: Bool }
+type Squares = List<Square> where it.size <= 36
+
+fn spelled(centimeters: Int, style: Style) -> Text {
+  size = "{centimeters.abs() / 100}.{(centimeters.abs() % 100).zero_pad(2)}"
+  minus = if centimeters < 0 { "-" } else { "" }
+  match style {
+    :plain => "{minus}{size}"
+    :padded => "{minus}000{size}000000000000000000"
+    :signed => "{if centimeters < 0 { "-" } else { "+" }}{size}"
+    :exponent => "{centimeters}E-2"
+  }
+}
+
+// Returns the cells in hundredths.
+fn grid_in(path: Str, columns: Width, no_data_value: Int) -> Grid {
+  text = read_file(path) else panic("{path} wasn't saved")
+  var cells = List<Cell>()
+  for line in text.lines()[6..] {
+    expect line.words().count() == columns
+    for word in line.words() {
+      value = decimal.read(word, 2) else panic("{word} isn't a number")
+      cells.push(if value == no_data_value { no_data } else { value })
+    }
+  }
+
+  Grid { columns, cells }
+}
+
+test "the text that comes out keeps every promise about the text that went in" (
+  columns: Width,
+  squares: Squares,
+  no_data_value: Small,
+  tolerance: u8,
+) with scenarios {
+  rows = max(squares.size, 1).ceil_div(columns)
+  head = "ncols {columns}\nnrows {rows}\nxllcorner 0.10\nyllcenter 2e3\ncellsize 5\n"
+  land_head = "{head}NODATA_value {spelled(no_data_value, :plain)}\n"
+  var land_text = copy land_head, dikes_text = copy head
+  var before = Grid { columns, cells: [] }, crests = List<Bool>()
+  for at in 0..rows * columns {
+    square = squares.get(at) else Square { sample: :hole(:plain), is_crest: false }
+    (value, style) = match square.sample {
+      :height(height, how) => (Int(height), how)
+      :near_sea_level(height, how) => (height - 3, how)
+      :hole(how) => (Int(no_data_value), how)
+    }
+
+    land_text.add("{spelled(value, style)} ")
+    dikes_text.add(if square.is_crest { "-0.5 " } else { ["0 ", "-9999 "][at % 2] })
+    before.cells.push(if value == no_data_value { no_data } else { value })
+    crests.push(square.is_crest)
+  }
+
+  with_tool(() => {
+    write_file("land.asc", land_text)
+    write_file("dikes.asc", dikes_text)
+    expect run_command("encode land.asc -t {tolerance}e-2 -d dikes.asc -o land.dsh").exit_code == 0
+    expect run_command("decode land.dsh -o back.asc") == CommandResult {}
+    expect read_file("back.asc") is some(text) and text.starts_with(land_head)
+    model.expect_faithful(before, crests, tolerance, grid_in("back.asc", columns, no_data_value))
+
+    expect run_command("drains back.asc -o drains.asc") == CommandResult {}
+    codes = grid_in("drains.asc", columns, -999_900).cells
+    for at, (south, east) in model.ways_down(before) {
+      code = [[32, 64, 128], [16, 0, 1], [8, 4, 2]][south + 1][east + 1]
+      expect codes[at] == if before.cells[at] == no_data { no_data } else { 100 * code }
+    }
   })
 }
