@@ -44,6 +44,9 @@ pub fn Distance.in_units(self, places: Places) -> Tolerance {
 }
 
 pub fn limits_for(land: Raster, tolerance: Distance) -> Limits {
+  claim result.tolerance * pow10(tolerance.value.places)
+    <= tolerance.value.units * pow10(land.places)
+
   Limits {
     tolerance: tolerance.in_units(land.places),
     reserved: ascii_grid.reserved_height(land.header, land.places),

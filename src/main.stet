@@ -186,10 +186,14 @@ fn read_packed(file: cli.File, out: Path) -> Contents fails Failure {
 }
 
 fn save_packed(bytes: [u8], out: Path) fails Failure {
+  claim before io.save_or_print(path, _) { path == out }
+
   io.save_or_print(out, add => add(bytes)) catch e { fail cant_write(e.unquoted()) }
 }
 
 fn save_grid(raster: Raster, out: Path) fails Failure {
+  claim before io.save_or_print(path, _) { path == out }
+
   io.save_or_print(out, add => ascii_grid.write(raster, add)) catch e {
     fail cant_write(e.unquoted())
   }
