@@ -1,4 +1,6 @@
 // Reads and writes Esri ASCII grids, on all cores.
+part proofs/ascii_grid
+
 import parallel
 import ./grid { Cell, Grid, Height, max_digits, max_height, no_data }
 import ./grid_text { are_finer, marks_no_data, spells, spells_cell, word_size, words }
@@ -94,12 +96,6 @@ fn first_cells(pieces: [[u8]]) -> List<Int> {
   starts
 }
 
-spec fn are_bounds(starts: [Int], size: Int) -> Bool {
-  starts.first() == 0 and every j in 0..starts.size {
-    every i in 0..=j { 0 <= starts[i] <= starts[j] <= size }
-  }
-}
-
 // A parallel pass returns its failure, since a proof can't follow one that fails.
 type Outcome = parsed(Places) | refused(Problem)
 
@@ -145,40 +141,6 @@ fn rescale_pieces(piece_places: [Places], places: Places, starts: [Int], edit ce
   })
 
   if fits.has(false) { fail Problem.too_many_digits }
-}
-
-// Each piece but the first starts between two words.
-spec fn are_cut_at_gaps(pieces: [[u8]]) -> Bool {
-  every k in 1..pieces.size { pieces[k].size > 0 and pieces[k][0] <= ' ' }
-}
-
-spec fn joined(pieces: [[u8]]) -> [u8] { pieces.flat_map(piece => piece) }
-
-proof fn pieces_join(
-  pieces: [[u8]],
-  starts: [Int],
-  no_data_word: [u8],
-  cells: [Cell],
-  places: Int,
-  count: Int,
-) {
-  require starts.size == pieces.size + 1, are_bounds(starts, cells.size), are_cut_at_gaps(pieces)
-  require 0 <= count <= pieces.size,
-    every k in 0..pieces.size {
-      spells(pieces[k], no_data_word, cells[starts[k]..starts[k + 1]], places)
-    }
-
-  decreases count
-  claim spells(joined(pieces[..count]), no_data_word, cells[..starts[count]], places)
-
-  if count > 0 {
-    k = count - 1
-    pieces_join(pieces, starts, no_data_word, cells, places, k)
-    (front, back) = (cells[..starts[k]], cells[starts[k]..starts[k + 1]])
-    grid_text.texts_join(joined(pieces[..k]), pieces[k], no_data_word, front, back, places)
-    prove front + back == cells[..starts[count]]
-    prove joined(pieces[..count]) == joined(pieces[..k]) + pieces[k]
-  }
 }
 
 // Returns the height that would be read as no data if it were written out, if there is one.
@@ -374,19 +336,6 @@ inline fn plain_height(text: [u8], start: Size, places: Places) -> (Height, Size
   (height, at)
 }
 
-spec fn adds_up(digits: [u8], units: Int) -> Bool {
-  opaque
-
-  digits.size > max_digits or (units == value_of_digits(digits, 10) and units < pow10(digits.size))
-}
-
-proof fn one_more_digit(digits: [u8], units: Int, next: u8) {
-  require adds_up(digits, units), '0' <= next <= '9', Int.min_value() <= units <= Int.max_value()
-  claim adds_up(digits + [next], units *% 10 +% Int(next - '0'))
-
-  if digits.size < max_digits { pow10_grows(digits.size, max_digits) }
-}
-
 // Returns none for a cell with no data. That may be marked by a word that's no height, such as nan
 // or -3.4028234663852886e+38, and needn't be spelled as it is in the header.
 fn parse_word(word: [u8], no_data_word: [u8]) -> Number? fails number.Problem {
@@ -433,18 +382,6 @@ spec fn is_text_of(text: [u8], raster: Raster, start: Int, end: Int) -> Bool {
     and spells(text, raster.header.no_data_word, raster.grid.cells[start..end], raster.places)
 }
 
-proof fn text_grows(text: [u8], more: [u8], raster: Raster, start: Int, middle: Int, end: Int) {
-  claim if is_text_of(text, raster, start, middle) and is_text_of(more, raster, middle, end) {
-    is_text_of(text + more, raster, start, end)
-  }
-
-  if is_text_of(text, raster, start, middle) and is_text_of(more, raster, middle, end) {
-    (front, back) = (raster.grid.cells[start..middle], raster.grid.cells[middle..end])
-    grid_text.texts_join(text, more, raster.header.no_data_word, front, back, raster.places)
-    prove front + back == raster.grid.cells[start..end]
-  }
-}
-
 // Passes the file to `add` a piece at a time.
 pub fn write<E>(raster: Raster, add: fn([u8]) fails E, piece_cells: PieceSize = 1 << 16) {
   add(raster.header.lines())
@@ -470,35 +407,6 @@ fn batch_text(raster: Raster, start: Size, end: Size, piece_cells: PieceSize) ->
 
   proof if is_writable(raster) { texts_grow(pieces, raster, start, end, piece_cells) }
   pieces
-}
-
-proof fn texts_grow(pieces: [List<u8>], raster: Raster, start: Int, end: Int, each_size: Int) {
-  require 0 <= start <= end <= raster.grid.cells.size,
-    every k, piece in pieces {
-      is_text_of(piece, raster, start + k * each_size, min(start + k * each_size + each_size, end))
-    }
-
-  decreases pieces.size
-  claim is_text_of(
-    pieces.flat_map(piece => piece),
-    raster,
-    start,
-    min(start + pieces.size * each_size, end),
-  )
-
-  if pieces.size > 0 {
-    k = pieces.size - 1
-    first = start + k * each_size
-    texts_grow(pieces[..k], raster, start, end, each_size)
-    text_grows(
-      pieces[..k].flat_map(piece => piece),
-      pieces[k],
-      raster,
-      start,
-      first,
-      min(first + each_size, end),
-    )
-  }
 }
 
 fn cells_text(raster: Raster, start: Size, end: Size) -> List<u8> {

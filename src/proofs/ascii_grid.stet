@@ -1,0 +1,96 @@
+// Lemmas for reading and writing a grid in pieces.
+part of ascii_grid
+
+spec fn are_bounds(starts: [Int], size: Int) -> Bool {
+  starts.first() == 0 and every j in 0..starts.size {
+    every i in 0..=j { 0 <= starts[i] <= starts[j] <= size }
+  }
+}
+
+// Each piece but the first starts between two words.
+spec fn are_cut_at_gaps(pieces: [[u8]]) -> Bool {
+  every k in 1..pieces.size { pieces[k].size > 0 and pieces[k][0] <= ' ' }
+}
+
+spec fn joined(pieces: [[u8]]) -> [u8] { pieces.flat_map(piece => piece) }
+
+proof fn pieces_join(
+  pieces: [[u8]],
+  starts: [Int],
+  no_data_word: [u8],
+  cells: [Cell],
+  places: Int,
+  count: Int,
+) {
+  require starts.size == pieces.size + 1, are_bounds(starts, cells.size), are_cut_at_gaps(pieces)
+  require 0 <= count <= pieces.size,
+    every k in 0..pieces.size {
+      spells(pieces[k], no_data_word, cells[starts[k]..starts[k + 1]], places)
+    }
+
+  decreases count
+  claim spells(joined(pieces[..count]), no_data_word, cells[..starts[count]], places)
+
+  if count > 0 {
+    k = count - 1
+    pieces_join(pieces, starts, no_data_word, cells, places, k)
+    (front, back) = (cells[..starts[k]], cells[starts[k]..starts[k + 1]])
+    grid_text.texts_join(joined(pieces[..k]), pieces[k], no_data_word, front, back, places)
+    prove front + back == cells[..starts[count]]
+    prove joined(pieces[..count]) == joined(pieces[..k]) + pieces[k]
+  }
+}
+
+spec fn adds_up(digits: [u8], units: Int) -> Bool {
+  opaque
+
+  digits.size > max_digits or (units == value_of_digits(digits, 10) and units < pow10(digits.size))
+}
+
+proof fn one_more_digit(digits: [u8], units: Int, next: u8) {
+  require adds_up(digits, units), '0' <= next <= '9', Int.min_value() <= units <= Int.max_value()
+  claim adds_up(digits + [next], units *% 10 +% Int(next - '0'))
+
+  if digits.size < max_digits { pow10_grows(digits.size, max_digits) }
+}
+
+proof fn text_grows(text: [u8], more: [u8], raster: Raster, start: Int, middle: Int, end: Int) {
+  claim if is_text_of(text, raster, start, middle) and is_text_of(more, raster, middle, end) {
+    is_text_of(text + more, raster, start, end)
+  }
+
+  if is_text_of(text, raster, start, middle) and is_text_of(more, raster, middle, end) {
+    (front, back) = (raster.grid.cells[start..middle], raster.grid.cells[middle..end])
+    grid_text.texts_join(text, more, raster.header.no_data_word, front, back, raster.places)
+    prove front + back == raster.grid.cells[start..end]
+  }
+}
+
+proof fn texts_grow(pieces: [List<u8>], raster: Raster, start: Int, end: Int, each_size: Int) {
+  require 0 <= start <= end <= raster.grid.cells.size,
+    every k, piece in pieces {
+      is_text_of(piece, raster, start + k * each_size, min(start + k * each_size + each_size, end))
+    }
+
+  decreases pieces.size
+  claim is_text_of(
+    pieces.flat_map(piece => piece),
+    raster,
+    start,
+    min(start + pieces.size * each_size, end),
+  )
+
+  if pieces.size > 0 {
+    k = pieces.size - 1
+    first = start + k * each_size
+    texts_grow(pieces[..k], raster, start, end, each_size)
+    text_grows(
+      pieces[..k].flat_map(piece => piece),
+      pieces[k],
+      raster,
+      start,
+      first,
+      min(first + each_size, end),
+    )
+  }
+}
