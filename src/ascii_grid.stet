@@ -86,10 +86,8 @@ fn first_cells(pieces: [[u8]]) -> List<Int> {
   var starts: List<Int> = [0]
   for done, count in parallel.map(pieces, piece => count_words(piece)) {
     invariant starts.size == done + 1 and are_bounds(starts, starts[done])
-    invariant every k in 0..done { starts[k + 1] == starts[k] + words(pieces[k]).size }
     invariant starts[done] <= joined(pieces[..done]).size
 
-    prove joined(pieces[..done + 1]) + joined(pieces[done + 1..]) == joined(pieces)
     starts.push(starts[done] + count)
   }
 
@@ -166,9 +164,6 @@ fn split(body: [u8], piece_size: PieceSize) -> List<[u8]> {
 
   var pieces = List<[u8]>(), start = 0
   while start < body.size {
-    invariant 0 <= start <= body.size
-      and joined(pieces) == body[..start]
-      and are_cut_at_gaps(pieces)
     invariant pieces.size == 0 or start == body.size or body[start] <= ' '
 
     var end = min(start + piece_size, body.size)
@@ -188,7 +183,6 @@ simd fn count_words(text: [u8]) -> Size {
   for i in 1..text.size {
     invariant count == words(text[..min(i, text.size)]).size
 
-    proof grid_text.one_more_byte(text[..i + 1])
     count += Int(is_gap(text[i - 1]) & (not is_gap(text[i])))
   }
 
@@ -225,7 +219,6 @@ fn parse_piece(text: [u8], head: Header, first_cell: Size, edit cells: [Cell]) -
       prove end == word_end
       proof grid_text.marked_by_value(text[at..end], head.no_data_word, height, places)
       cells[i] = if height == reserved { no_data } else { height }
-      prove spells_cell(words(text)[i], head.no_data_word, cells[i], places)
       at = end
       continue
     }
@@ -240,19 +233,11 @@ fn parse_piece(text: [u8], head: Header, first_cell: Size, edit cells: [Cell]) -
 
     some(value) = found else {
       cells[i] = no_data
-      prove spells_cell(word, head.no_data_word, no_data, places)
       continue
     }
 
     if value.places > places {
-      spec before = cells
       rescale(edit cells[..i], value.places - places)
-      prove every j in 0..i {
-        spells_cell(words(text)[j], head.no_data_word, cells[j], value.places)
-      } by {
-        extra = value.places - places
-        grid_text.finer_is_same(words(text)[j], head.no_data_word, before[j], places, extra)
-      }
 
       places = value.places
       reserved = reserved_height(head, places)
@@ -261,7 +246,6 @@ fn parse_piece(text: [u8], head: Header, first_cell: Size, edit cells: [Cell]) -
     cells[i] = number.scale(value.units, places - value.places) else fail Problem.too_many_digits
     spec extra = places - value.places
     proof grid_text.finer_is_same(word, head.no_data_word, value.units, value.places, extra)
-    prove spells_cell(word, head.no_data_word, cells[i], places)
   }
 
   places
@@ -285,7 +269,6 @@ inline fn plain_height(text: [u8], start: Size, places: Places) -> (Height, Size
   // `units` only wraps if there are too many digits, and then it isn't used.
   var at = first, units = 0, word_places = 0
   while at < text.size and text[at].is_digit() {
-    invariant first <= at <= text.size and are_digits(text[first..at])
     invariant adds_up(text[first..at], units)
 
     proof one_more_digit(text[first..at], units, text[at])
@@ -312,7 +295,6 @@ inline fn plain_height(text: [u8], start: Size, places: Places) -> (Height, Size
   if at < text.size and not is_gap(text[at]) { return none }
   spec (word, sign) = (text[start..at], if is_negative { -1 } else { 1 })
   proof spelling.plain_value(word, is_negative, whole, at > point, text[at - word_places..at])
-  prove adds_up(whole + text[at - word_places..at], units)
   proof pow10_grows(whole_digits + word_places, max_digits)
   while word_places > places {
     invariant means(word, sign * units, word_places)
@@ -351,7 +333,6 @@ fn parse_word(word: [u8], no_data_word: [u8]) -> Number? fails number.Problem {
   proof grid_text.marked_by_value(word, no_data_word, value.units, value.places)
   reserved = number.parse(no_data_word) catch _ { return value }
   proof number.only_finer(no_data_word, reserved, value.units, value.places)
-  proof unfold pow10(value.places - reserved.places)
   if value == reserved { none } else { value }
 }
 
@@ -415,8 +396,6 @@ fn cells_text(raster: Raster, start: Size, end: Size) -> List<u8> {
 
   var text = List<u8>(), column = start % raster.grid.columns
   for _done, cell in raster.grid.cells[start..end] {
-    invariant if is_writable(raster) { is_text_of(text, raster, start, start + _done) }
-
     spec before = text
     if cell == no_data {
       text.extend(raster.header.no_data_word)
@@ -429,7 +408,6 @@ fn cells_text(raster: Raster, start: Size, end: Size) -> List<u8> {
     proof if is_writable(raster) {
       (added, at) = (text[before.size..], start + _done)
       grid_text.one_cell(added, raster.header.no_data_word, cell, raster.places)
-      prove raster.grid.cells[at..at + 1] == [cell] and text == before + added
       text_grows(before, added, raster, start, at, at + 1)
     }
   }

@@ -35,7 +35,6 @@ pub simd fn encode(cells: [Cell], columns: Side, coarse_shift: Shift) -> List<u8
     invariant encoder.spans == so_far.spans and models == so_far.models and scan == so_far.scan
     invariant encoder.spans.size >= _at
 
-    proof unfold progress(cells, columns, coarse_shift, _at + 1)
     context = scan.context()
     level = level_of(cell, coarse_shift)
     put_cell(edit encoder, edit models, context, coarse_shift, cell, level)
@@ -364,16 +363,6 @@ inline fn get_count(edit decoder: Decoder, edit first: Model, edit later: Model)
         and first == coded.first
         and later == coded.later
     }
-  }
-
-  prove every wanted: BitCount {
-    if start.after(count_coded(first, later, wanted).spans) is some(next) {
-      start.after_one(span_of(first, min(wanted, max_symbol))) is some(second)
-        and second.after(run_of(later, wanted - max_symbol).spans) == next
-    }
-  } by {
-    unfold count_coded(first, later, wanted)
-    unfold start.after(count_coded(first, later, wanted).spans)
   }
 
   var symbol = decoder.get(edit first), count: BitCount = symbol

@@ -77,7 +77,6 @@ pub fn encode(land: Raster, crests: [Bool], tolerance: Distance) -> Encoded {
   claim terminates
 
   limits = limits_for(land, tolerance)
-  prove land.grid.cells.size % land.grid.columns == 0 and land.grid.columns <= land.grid.cells.size
   file = compress(land, crests, tuning.best_limits(land.grid, crests, limits))
   decoded = packed.unpack(file) catch e { panic("the compressed grid {e.message}") }
   back = decoded.raster

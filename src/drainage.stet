@@ -201,12 +201,6 @@ pub proof fn three_heights_decide(
     and (was[at] != now[at] or was[to_a] != now[to_a] or was[to_b] != now[to_b])
 
   if a != :sink { only_downhill(was, columns, at, a) }
-  if b != :sink { only_downhill(now, columns, at, b) }
-  unfold drains_by(was, columns, at, a)
-  unfold drains_by(now, columns, at, b)
-  (before, after) = (around(was, columns, at), around(now, columns, at))
-  prove if a != :sink { before[Int(a)] == was[to_a] and after[Int(a)] == now[to_a] } by { cases a }
-  prove if b != :sink { before[Int(b)] == was[to_b] and after[Int(b)] == now[to_b] } by { cases b }
 }
 
 // A neighbor that gets a cell's water may fall. Any other may rise, or fall as far as that cell.
@@ -233,11 +227,7 @@ pub proof fn drain_survives(
   claim drains_by(now, columns, at, drain)
 
   (before, after) = (around(was, columns, at), around(now, columns, at))
-  prove every k in 0..8 { is_harmless(now[at], k == Int(drain), before[k], after[k]) } by {
-    cases k
-  }
 
-  unfold drains_by(was, columns, at, drain)
   still_steepest(now[at], before, after, drain)
 }
 
@@ -249,9 +239,6 @@ proof fn still_steepest(height: Cell, before: [Cell; 8], after: [Cell; 8], drain
   prove every k in 0..8 {
     (was, now) = (steepness(height, before[k], k), steepness(height, after[k], k))
     if k == Int(drain) { now >= was } else { now <= was }
-  } by {
-    unfold steepness(height, before[k], k)
-    unfold steepness(height, after[k], k)
   }
 }
 
@@ -268,9 +255,4 @@ pub proof fn band_drains_alike(
   require start + columns <= at < end - columns
   claim drains_by(cells[start..end], columns, at - start, drain)
     == drains_by(cells, columns, at, drain)
-
-  prove (at - start) % columns == at % columns
-  prove if at == start + columns { at % columns == 0 }
-  prove if at == end - columns - 1 { at % columns == columns - 1 }
-  prove around(cells[start..end], columns, at - start) == around(cells, columns, at)
 }

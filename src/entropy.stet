@@ -66,10 +66,6 @@ inline fn Model.learn(edit self, symbol: Symbol) {
   var starts = @starts
   for k in 0..16 { starts[k] = moved(starts[k], target_of(k, symbol), rate) }
 
-  prove every k in 0..16 {
-    min(@starts[k], target_of(k, symbol)) <= starts[k] <= max(@starts[k], target_of(k, symbol))
-  }
-
   prove every k in 1..16 { starts[k - 1] < starts[k] } by {
     keeps_order(@starts[k - 1], target_of(k - 1, symbol), @starts[k], target_of(k, symbol), rate)
   }
@@ -194,6 +190,7 @@ pub fn Encoder.finish(self) -> List<u8> {
   for _at, span in reverse @spans {
     spec position = Position { state: Int(state), rest: bytes_of(words) }
 
+    // The state stays in this range, which is how a reader knows when to take another word.
     invariant least_state <= state < 1 << 63
     invariant position.after(@spans[_at..]) is some(end) and end.is_end()
     invariant @spans.size - _at <= 4 * max_symbols_per_byte * words.size + room_in(Int(state))
@@ -209,7 +206,6 @@ pub fn Encoder.finish(self) -> List<u8> {
     proof span_reads_back(span, was, old_rest, kept, bytes_of(words))
     proof span_takes_room(span, was, kept)
     state += divide(state, span.size) * (slots - size) + u64(span.start)
-    prove state == with_span(kept, span)
   }
 
   var out = List<u8>()
@@ -222,7 +218,6 @@ pub fn Encoder.finish(self) -> List<u8> {
   }
 
   proof room_is_limited(Int(state), 63)
-  prove start_of(out) == Position { state: Int(state), rest: bytes_of(words) }
   out
 }
 
@@ -270,12 +265,6 @@ pub fn Decoder.get(edit self, edit model: Model) -> Symbol fails Corrupt {
   symbol = model.symbol_at(i16(@state & (slots - 1)))
   prove every wanted: Symbol {
     if @position().after_one(span_of(model, wanted)) is not none { symbol == wanted }
-  } by {
-    unfold @position().after_one(span_of(model, wanted))
-    unfold span_of(model, wanted)
-    if symbol != wanted {
-      starts_rise(model, min(symbol, wanted) + 1, max(symbol, wanted))
-    }
   }
 
   @consume(model.span(symbol))

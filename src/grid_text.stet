@@ -58,7 +58,6 @@ pub proof fn marked_by_value(word: [u8], no_data_word: [u8], height: Height, pla
   if value_of(word) is some(a) and value_of(no_data_word) is some(b) {
     exact = Value { units: height, places }
     spelling.sameness_carries(a, exact, b)
-    prove is_same(exact, b) == is_same(b, exact)
   }
 }
 
@@ -90,8 +89,6 @@ pub proof fn still_spells(
     are_finer(was, now, finest - places)
   claim spells(text, no_data_word, now, finest)
 
-  unfold spells(text, no_data_word, was, places)
-  unfold are_finer(was, now, finest - places)
   prove every i in 0..now.size { spells_cell(words(text)[i], no_data_word, now[i], finest) } by {
     finer_is_same(words(text)[i], no_data_word, was[i], places, finest - places)
   }
@@ -117,9 +114,6 @@ pub proof fn one_more_byte(text: [u8]) {
     == words(text[..last]).size + Int(text[last] > ' ' and (last == 0 or text[last - 1] <= ' '))
 
   skipped = max(word_size(text), 1)
-  prove word_size(text[..last]) == min(word_size(text), last)
-  unfold words(text)
-  unfold words(text[..last])
   if skipped < text.size { one_more_byte(text[skipped..]) }
 }
 
@@ -134,11 +128,7 @@ proof fn words_join(a: [u8], b: [u8]) {
 
   if a.size > 0 {
     skipped = max(word_size(a), 1)
-    prove word_size(a + b) == word_size(a)
-    prove (a + b)[skipped..] == a[skipped..] + b
     words_join(a[skipped..], b)
-    unfold words(a + b)
-    unfold words(a)
   }
 }
 
@@ -175,16 +165,11 @@ pub proof fn one_cell(text: [u8], no_data_word: [u8], cell: Cell, places: Places
     spelling.written_is_exact(cell, places)
     marked_by_value(word, no_data_word, cell, places)
   }
-
-  prove word_size(text) == word.size
-  prove words(text) == [word] by { unfold words(text) 3 }
-  prove spells_cell(word, no_data_word, cell, places)
 }
 
 pub proof fn none_is_reserved(text: [u8], no_data_word: [u8], cells: [Cell], places: Places) {
   require spells(text, no_data_word, cells, places)
   claim every i, cell in cells { cell == no_data or not means(no_data_word, cell, places) } by {
-    unfold spells(text, no_data_word, cells, places)
     marked_by_value(words(text)[i], no_data_word, cell, places)
   }
 }

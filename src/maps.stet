@@ -82,9 +82,5 @@ fn map_of(land: Raster, value_at: fn(Int) -> Cell) -> Raster {
 proof fn only_negative_is_no_data() {
   claim every value: Int {
     if spelling.means("-9999", value, 0) { value == -9999 }
-  } by {
-    spelling.plain_value("-9999", true, "9999", false, [])
-    unfold value_of_digits("9999", 10) 5
-    spelling.one_meaning("-9999", -9999, 0, value, 0)
   }
 }

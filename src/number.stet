@@ -37,7 +37,6 @@ pub fn parse(word: [u8]) -> Number fails Problem {
   spec (most, fewest) = (fraction.size - exponent, significant.size - whole.size - exponent)
   proof {
     prove value_of(word) == spelling.Value { units: sign * full, places: most }
-    prove means(word, sign * full, most)
     spelling.zeros_multiply(digits, significant.size)
     spelling.one_meaning(word, sign * full, most, sign * short, fewest)
     spelling.one_meaning(word, sign * short, fewest, sign * short * pow10(-fewest), 0)
@@ -75,10 +74,7 @@ proof fn fits_only_if(word: [u8], shortest: Int, fewest: Int) {
     }
   } by {
     spelling.one_meaning(word, shortest, fewest, units, places)
-    prove fewest <= places by { unfold pow10(fewest - places) }
-    prove units == shortest * pow10(places - fewest)
     pow10_grows(-fewest, places - fewest)
-    prove (shortest * pow10(-fewest)).abs() <= units.abs()
     if -fewest > max_digits { pow10_grows(max_digits, -fewest) }
   }
 }
@@ -90,7 +86,6 @@ pub proof fn only_finer(word: [u8], found: Number, units: Int, places: Places) {
     == (places >= found.places and units == found.units * pow10(places - found.places))
 
   spelling.one_meaning(word, found.units, found.places, units, places)
-  unfold pow10(found.places - places)
 }
 
 // Returns the same value in units that are `extra` places finer, or none if that doesn't fit.
@@ -98,7 +93,6 @@ pub fn scale(units: Height, extra: Places) -> Height? {
   claim (result is not none) == ((units * pow10(extra)).abs() <= max_height)
   claim if result is some(scaled) { scaled == units * pow10(extra) }
 
-  prove powers_of_ten[extra] == pow10(extra) by { cases extra }
   Height.of(try units.checked_mul(powers_of_ten[extra]))
 }
 

@@ -61,7 +61,6 @@ pub fn pack(contents: Contents, band_rows: Side) -> List<u8> {
   out.put_le32(crc.crc32(0, out))
   prove out[..out.size - 4] == checked
     and out[magic.size + 1..out.size - 4] == checked[magic.size + 1..]
-  prove if raster.header.reads_back() { is_file_of(out, layout) }
   out
 }
 
@@ -76,15 +75,6 @@ fn encode_bands(land: Grid, coarse_shift: Shift, band_size: Side) -> List<List<u
     band.encode(land.cells.chunk_up_to(k, band_size), land.columns, coarse_shift)
   })
 
-  prove every k in 0..streams.size {
-    cells = nth_band(land.cells, band_size, k)
-    band.is_stream_of(streams[k], cells, land.columns, coarse_shift)
-      and cells.size <= streams[k].size * entropy.max_symbols_per_byte
-  } by {
-    band_is_whole(land.cells.size, land.columns, band_size, k)
-  }
-
-  proof bytes_suffice(streams, land.cells, band_size, streams.size)
   streams
 }
 
@@ -140,7 +130,6 @@ fn unpack_body(body: [u8]) -> Contents {
 
   var cells = List.filled(count, Cell(0))
   band_size = min(band_rows, head.rows) * head.columns
-  proof bands_are_rows(head.columns, head.rows, band_rows)
   decode_bands(streams, head.columns, coarse_shift, band_size, edit cells)
   Contents {
     raster: Raster { header: head, places, grid: Grid { columns: head.columns, cells } },
@@ -197,16 +186,6 @@ fn decode_bands(
     }
 
     proof band_is_whole(cells.size, columns, band_size, k)
-    prove every wanted: Grid {
-      if are_streams_of(streams, wanted, coarse_shift, band_size) {
-        band.is_stream_of(
-          streams[k],
-          nth_band(wanted.cells, band_size, k),
-          wanted.columns,
-          coarse_shift,
-        )
-      }
-    }
 
     band.decode(streams[k], columns, coarse_shift, edit cells.chunk_up_to(k, band_size)) catch _ {
       is_corrupt[k] = true

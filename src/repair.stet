@@ -32,7 +32,6 @@ pub fn round_safely(land: Grid, crests: [Bool], limits: Limits, band_rows: Side)
   var rounded = List.filled(size, Cell(0)), unchecked = List.filled(size, false)
   band_size = band_rows * columns
   parallel.each_index(size.ceil_div(band_size), k => {
-    invariant rounded.size == size and unchecked.size == size
     invariant every j in 0..k { whole.is_nth_done(crests, rounded, unchecked, band_size, j) }
 
     spec (was_rounded, was_unchecked) = (rounded, unchecked)
@@ -87,6 +86,8 @@ fn round_band(
 
   round_coarsely(original.cells, crests[start..end], whole.limits, edit band)
   unchecked.fill(true)
+
+  // Between the margins, a cell has all its neighbors in the band.
   prove every at in columns..band.size - columns { original.can_mend(at) } by {
     prove whole.can_mend(start + at)
     drainage.band_drains_alike(whole.cells, columns, start, end, start + at, original.drains[at])
@@ -140,7 +141,6 @@ fn settle(original: Original, edit rounded: [Cell], edit unchecked: [Bool]) {
       spec waiting = unchecked.with_item_at(next, false)
       loop {
         invariant original.allows(rounded) and original.stays_exact(old rounded, rounded)
-        invariant original.is_sound(rounded, unchecked)
         invariant original.has_place(place)
           and every queued in queue.items() { original.has_place(queued) }
         invariant every at in 0..unchecked.size {
@@ -152,11 +152,7 @@ fn settle(original: Original, edit rounded: [Cell], edit unchecked: [Bool]) {
         decreases (total_error(original.cells, rounded), queue.items().size)
 
         mend(original, place, edit rounded, edit unchecked, edit queue)
-        prove every at in 0..unchecked.size {
-          if unchecked[at] { waiting[at] or is_queued(queue.items(), at) }
-        }
 
-        prove every queued in queue.items() { original.has_place(queued) }
         place = queue.pop_front() else break
       }
     }
@@ -182,11 +178,9 @@ inline fn mend(
   claim terminates
 
   loop {
-    invariant original.allows(rounded) and original.stays_exact(old rounded, rounded)
+    // Any cell whose drain a refinement changes is unchecked again, and is in the queue.
     invariant original.is_sound(rounded, unchecked)
-    invariant original.is_tracked(old unchecked, old queue.items(), unchecked, queue.items())
-    invariant total_error(original.cells, rounded) < total_error(original.cells, old rounded)
-      or (rounded == old rounded and queue.items() == old queue.items())
+      and original.is_tracked(old unchecked, old queue.items(), unchecked, queue.items())
     decreases total_error(original.cells, rounded)
 
     actual = drainage.drain_at(rounded, original.columns, place.at, place.column)
@@ -196,7 +190,6 @@ inline fn mend(
     spec was = rounded
     rounded[culprit.at] = original.limits.refine(original.cells[culprit.at], before)
     proof error_falls(original.cells, was, rounded, culprit.at)
-    prove rounded.with_item_at(culprit.at, before) == was
     queue_disturbed(original, rounded, culprit, before, edit unchecked, edit queue)
   }
 
@@ -218,8 +211,6 @@ fn most_to_blame(original: Original, rounded: [Cell], place: Place, actual: Drai
     drainage.three_heights_decide(
       original.cells, rounded, original.columns, place.at, wanted, actual,
     )
-    drainage.column_after_step(original.columns, place.at, wanted.dy, wanted.dx)
-    drainage.column_after_step(original.columns, place.at, actual.dy, actual.dx)
   }
 
   var culprit: Place? = none, most = Int.min_value()
@@ -259,19 +250,12 @@ inline fn queue_disturbed(
   claim never panics
 
   height = rounded[moved.at]
-  for _done, drain in Drain.all {
-    invariant original.is_tracked(old unchecked, old queue.items(), unchecked, queue.items())
-    invariant every at in 0..unchecked.size { unchecked[at] or not (old unchecked)[at] }
-    invariant every k in 0.._done {
-      original.is_seen_to(rounded, unchecked, moved, before, Drain.all[k])
-    }
-
+  for drain in Drain.all {
     (at, column) = (moved.at - drain.dy * original.columns - drain.dx, moved.column - drain.dx)
     if not (0 <= at < rounded.size and 0 <= column < original.columns) { continue }
     is_fed = original.drains[at] == drain
     is_at_risk = if height > before { is_fed } else { (not is_fed) & (rounded[at] > height) }
     if (is_at_risk | (drain == :sink)) & (not unchecked[at]) {
-      proof drainage.column_after_step(original.columns, moved.at, -drain.dy, -drain.dx)
       unchecked[at] = true
       queue.push_back(Place { at, column })
     }

@@ -68,7 +68,6 @@ pub proof fn written_is_exact(units: Int, places: Int) {
   claim means(word, units, places) and is_plain(word)
 
   size = units.abs()
-  unfold written(units, places)
   if places > 0 {
     point_splits_digits(size, places)
     text = with_point(size, places)
@@ -76,7 +75,6 @@ pub proof fn written_is_exact(units: Int, places: Int) {
     plain_value(word, units < 0, text[..point], true, text[point + 1..])
   } else {
     decimal_back(size)
-    plain_value(word, units < 0, decimal(size), false, [])
   }
 }
 
@@ -101,9 +99,6 @@ pub proof fn plain_value(
   prove is_plain(word)
   prove word.find_in_or_end(ascii_set("eE")) == word.size
   prove word[Int(is_negative)..word.size] == unsigned and unsigned[0] >= '.'
-  prove unsigned.find_or_end('.') == whole.size
-  prove unsigned.cut('.').0 == whole and (unsigned.cut('.').1 else []) == fraction
-  prove value_of(word) == Value { units, places: fraction.size } by { unfold value_of(word) }
 }
 
 proof fn point_splits_digits(size: Int, places: Int) {
@@ -116,15 +111,7 @@ proof fn point_splits_digits(size: Int, places: Int) {
   claim every i in 0..text.size { i == point or '0' <= text[i] <= '9' }
   claim point > 0 and value_of_digits(text[..point] + text[point + 1..], 10) == size
 
-  if places == 0 {
-    decimal_back(size)
-    prove text[..point] + text[point + 1..] == decimal(size)
-  } else {
-    point_splits_digits(size / 10, places - 1)
-    front = with_point(size / 10, places - 1)
-    prove text[..point] + text[point + 1..]
-      == front[..point] + front[point + 1..] + [u8(48 + size % 10)]
-  }
+  if places > 0 { point_splits_digits(size / 10, places - 1) }
 }
 
 // Two values can be compared in any place that's as fine as both.
@@ -157,7 +144,6 @@ pub proof fn one_meaning(word: [u8], units: Int, places: Int, other: Int, other_
     == (units * pow10(other_places - places) == other * pow10(places - other_places))
 
   (a, b) = (Value { units, places }, Value { units: other, places: other_places })
-  unfold is_same(a, b)
   if value_of(word) is some(value) { sameness_carries(value, a, b) }
 }
 

@@ -36,8 +36,6 @@ proof fn pieces_join(
     pieces_join(pieces, starts, no_data_word, cells, places, k)
     (front, back) = (cells[..starts[k]], cells[starts[k]..starts[k + 1]])
     grid_text.texts_join(joined(pieces[..k]), pieces[k], no_data_word, front, back, places)
-    prove front + back == cells[..starts[count]]
-    prove joined(pieces[..count]) == joined(pieces[..k]) + pieces[k]
   }
 }
 
@@ -62,7 +60,6 @@ proof fn text_grows(text: [u8], more: [u8], raster: Raster, start: Int, middle: 
   if is_text_of(text, raster, start, middle) and is_text_of(more, raster, middle, end) {
     (front, back) = (raster.grid.cells[start..middle], raster.grid.cells[middle..end])
     grid_text.texts_join(text, more, raster.header.no_data_word, front, back, raster.places)
-    prove front + back == raster.grid.cells[start..end]
   }
 }
 

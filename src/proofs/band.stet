@@ -82,17 +82,12 @@ spec fn has_residual(
 }
 
 proof fn noise_rejoins(code: u64, count: BitCount) {
-  claim with_noise(code >> count, count, entropy.low_bits(code, count)) == code by {
-    unfold entropy.low_bits(code, count)
-    cases count
-  }
+  claim with_noise(code >> count, count, entropy.low_bits(code, count)) == code
 }
 
 proof fn width_is_enough(excess: u64) {
   require excess < 1 << 63
   claim entropy.low_bits(excess, width_of(excess)) == excess
-
-  unfold entropy.low_bits(excess, width_of(excess))
 }
 
 proof fn residual_in_parts(start: Position, models: Models, spread: Spread, code: u64) {
@@ -101,22 +96,16 @@ proof fn residual_in_parts(start: Position, models: Models, spread: Spread, code
     has_residual(start, end, models, spread, code)
   }
 
-  unfold residual_coded(models, spread, code)
   noise_rejoins(code, noise_bits(spread))
   high = code >> noise_bits(spread)
   symbol = [span_of(models.residual[spread], Int(min(high, max_symbol)))]
   noise = bit_spans(code, 0, noise_bits(spread))
-  prove start.after(symbol) == start.after_one(symbol[0])
   if high >= max_symbol {
     excess = u64(high - max_symbol)
     width_is_enough(excess)
     width = count_coded(models.outlier_width, models.high_width, width_of(excess)).spans
     bits = bit_spans(excess, 0, width_of(excess))
-    entropy.after_both(start, symbol, width)
-    entropy.after_both(start, symbol + width, bits)
     entropy.after_both(start, symbol + width + bits, noise)
-  } else {
-    entropy.after_both(start, symbol, noise)
   }
 }
 
@@ -182,7 +171,6 @@ proof fn ladder_reads_back(prediction: Height, coarse_shift: Shift, height: Heig
   spec ladder = Ladder.of(prediction, level_of(height, coarse_shift), coarse_shift)
   claim ladder.code_of(height) < 1 << 63 and ladder.height_of(ladder.code_of(height)) == height
 
-  unfold rounding.needs_halvings(height, coarse_shift, rounding.extra_bits(height, coarse_shift))
   on_a_rung(prediction, height, ladder.shift, level_of(height, coarse_shift) == 1, ladder.nearest)
   rung_reads_back(ladder, height)
 }
@@ -227,7 +215,6 @@ proof fn cell_in_parts(
     has_cell(start, end, models, context, coarse_shift, cell)
   }
 
-  unfold cell_coded(models, context, coarse_shift, cell)
   level = level_of(cell, coarse_shift)
   if level > 0 {
     ladder_reads_back(context.prediction, coarse_shift, cell)
@@ -302,8 +289,6 @@ proof fn next_cell_is_there(
     cells[at],
   )
 
-  unfold is_stream_of(stream, cells, columns, coarse_shift)
-  unfold progress(cells, columns, coarse_shift, at + 1)
   if at + 1 < cells.size {
     next_cell_is_there(stream, cells, columns, coarse_shift, at + 1)
   }

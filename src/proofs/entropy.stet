@@ -13,17 +13,7 @@ proof fn estimate_is_close(state: Int, size: Int, reciprocal: Int) {
   claim 0 <= state - estimate * size < 2 * size
 
   prove (1 << 64) - size <= reciprocal * size < 1 << 64
-  prove state * ((1 << 64) - size) <= state * reciprocal * size <= state * (1 << 64)
   prove estimate * size * (1 << 64) <= state * reciprocal * size < (estimate + 1) * size * (1 << 64)
-  prove state * size < (1 << 64) * size
-}
-
-proof fn starts_rise(model: Model, low: Symbol, high: Symbol) {
-  require low <= high
-  decreases high
-  claim model.starts[low] <= model.starts[high]
-
-  if low < high { starts_rise(model, low, high - 1) }
 }
 
 pub proof fn after_both(start: Position, front: [Span], back: [Span]) {
@@ -32,7 +22,6 @@ pub proof fn after_both(start: Position, front: [Span], back: [Span]) {
     == if start.after(front) is some(middle) { middle.after(back) } else { none }
 
   if front.size > 0 {
-    prove (front + back)[1..] == front[1..] + back
     if start.after_one(front[0]) is some(next) { after_both(next, front[1..], back) }
   }
 }
@@ -65,18 +54,6 @@ proof fn span_reads_back(span: Span, was: Int, old_rest: [u8], kept: Int, rest: 
   spec state = with_span(kept, span)
   claim least_state <= state < 1 << 63
   claim Position { state, rest }.after_one(span) == Position { state: was, rest: old_rest }
-
-  (quotient, remainder) = (kept / span.size, kept % span.size)
-  prove span.size * (1 << 16) <= kept < span.size * (1 << 48)
-  prove 1 << 16 <= quotient < 1 << 48
-  prove state == quotient * slots + remainder + span.start
-  prove state / slots == quotient and state % slots == remainder + span.start
-  prove span.size * (state / slots) + remainder == kept
-  prove if kept != was {
-    rest.le32(0) == u32(was % (1 << 32)) and rest[4..] == old_rest
-  }
-
-  unfold Position { state, rest }.after_one(span)
 }
 
 proof fn bits_read_back(wanted: u64, done: BitCount, width: BitCount, slot: u64) {
@@ -89,9 +66,7 @@ proof fn bits_read_back(wanted: u64, done: BitCount, width: BitCount, slot: u64)
   claim bits_span(bits, width) == span
   claim low_bits(wanted, done) | (bits << done) == low_bits(wanted, done + width)
 
-  prove bits == (wanted >> done) & ((u64(1) << width) - 1) by { cases width }
-  unfold low_bits(wanted, done)
-  unfold low_bits(wanted, done + width)
+  prove bits == (wanted >> done) & ((u64(1) << width) - 1)
 }
 
 // The most spans that could have made a state this large: about 2,048 for each bit above 15.
@@ -121,7 +96,7 @@ proof fn room_is_limited(state: Int, bits: Int) {
 
 proof fn byte_frees_room(state: Int) {
   require state >= 1 << 24
-  claim room_in(state) == max_symbols_per_byte + room_in(state / 256) by { unfold room_in(state) 8 }
+  claim room_in(state) == max_symbols_per_byte + room_in(state / 256)
 }
 
 proof fn span_takes_room(span: Span, was: Int, kept: Int) {
@@ -130,16 +105,10 @@ proof fn span_takes_room(span: Span, was: Int, kept: Int) {
   claim room_in(with_span(kept, span)) + 4 * max_symbols_per_byte * Int(kept != was) > room_in(was)
 
   if kept != was {
-    byte_frees_room(was)
     byte_frees_room(was / (1 << 8))
     byte_frees_room(was / (1 << 16))
     byte_frees_room(was / (1 << 24))
   }
 
-  quotient = kept / span.size
-  prove span.size * (1 << 16) <= kept
-  prove quotient >= 1 << 16
-  prove kept < (quotient + 1) * (slots - max_symbol)
-  prove quotient * (slots - span.size) >= quotient * max_symbol
   growth_takes_room(kept, with_span(kept, span))
 }

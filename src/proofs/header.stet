@@ -25,11 +25,6 @@ proof fn word_is_first(text: [u8], gap: [u8], word: [u8], rest: [u8]) {
   require text == gap + word + rest, is_word(word), rest.size > 0, rest[0] <= ' '
   require every byte in gap { byte <= ' ' }
   claim first_word(text) == (word, rest)
-
-  prove text[gap.size] == word[0] and text[gap.size..] == word + rest
-  prove text.find_where(byte => not is_gap(byte)) == gap.size
-  prove (word + rest)[word.size] == rest[0]
-  prove (word + rest).find_where(byte => is_gap(byte)) == word.size
 }
 
 // The lines that `Header.lines` writes.
@@ -91,9 +86,7 @@ proof fn starts_in_ascii(head: Header) {
   prove every lines: List<Line> {
     if are_lines_of(lines, head) { head.written()[0] < 128 }
   } by {
-    prove lines.size > 0
     prove lines == [lines[0]] + lines[1..] and lines[0].is_valid()
-    prove listing(lines)[0] == lines[0].name[0]
   }
 }
 
@@ -101,19 +94,11 @@ spec fn place_alike(a: [Line], b: [Line]) -> Bool {
   every key: Key { key == :nodata_value or value_of(a, key) == value_of(b, key) }
 }
 
-proof fn same_float(a: [Line], b: [Line], key: Key) {
-  require value_of(a, key) == value_of(b, key)
-  claim if float(a, key) returns found { identical(float(b, key), found) }
-}
-
 proof fn same_edge(a: [Line], b: [Line], corner: Key, center: Key, cell_size: F64) {
   require value_of(a, corner) == value_of(b, corner), value_of(a, center) == value_of(b, center)
   claim if edge(a, corner, center, cell_size) returns found {
     identical(edge(b, corner, center, cell_size), found)
   }
-
-  same_float(a, b, corner)
-  same_float(a, b, center)
 }
 
 proof fn same_outline(a: [Line], b: [Line], columns: Side, rows: Side) {
@@ -122,11 +107,7 @@ proof fn same_outline(a: [Line], b: [Line], columns: Side, rows: Side) {
     identical(outline_of(b, columns, rows), found)
   }
 
-  same_float(a, b, :cellsize)
-  if float(a, :cellsize) returns cell_size {
-    same_edge(a, b, :xllcorner, :xllcenter, cell_size)
-    same_edge(a, b, :yllcorner, :yllcenter, cell_size)
-  }
+  if float(a, :cellsize) returns cell_size { same_edge(a, b, :xllcorner, :xllcenter, cell_size) }
 }
 
 proof fn rewritten_reads_back(lines: [Line], head: Header) {

@@ -74,13 +74,6 @@ spec fn streams_in(bytes: [u8]) -> List<List<u8>>? {
   [first] + try streams_in(rest)
 }
 
-proof fn frame_reads_back(bytes: [u8], rest: [u8]) {
-  require bytes.size <= Size.largest()
-  claim unframed(framed(bytes) + rest) == (bytes, rest)
-
-  leb128.reads_back(framed(bytes) + rest, u64(bytes.size))
-}
-
 proof fn streams_read_back(streams: [List<u8>]) {
   require streams.flat_map(framed).size <= Size.largest()
   decreases streams.size
@@ -88,8 +81,6 @@ proof fn streams_read_back(streams: [List<u8>]) {
 
   if streams.size > 0 {
     prove streams == [streams[0]] + streams[1..]
-    prove streams.flat_map(framed) == framed(streams[0]) + streams[1..].flat_map(framed)
-    frame_reads_back(streams[0], streams[1..].flat_map(framed))
     streams_read_back(streams[1..])
   }
 }
@@ -112,11 +103,6 @@ proof fn body_in_parts(body: [u8], layout: Layout) {
   require is_body_of(body, layout), body.size <= Size.largest()
   claim has_fields(body, layout)
 
-  unfold is_body_of(body, layout)
-  rest = layout.after_header()
-  frame_reads_back(layout.contents.raster.header.written(), rest)
-  leb128.reads_back(rest[2..], u64(layout.band_rows))
-  prove rest[2 + leb128.end(rest[2..], 0)..] == layout.streams.flat_map(framed)
   streams_read_back(layout.streams)
 }
 
@@ -129,29 +115,9 @@ proof fn bands_are_rows(columns: Side, rows: Side, band_rows: Side) {
 
   (count, height) = (rows.ceil_div(band_rows), min(band_rows, rows))
   prove (count - 1) * height < rows <= count * height
-  prove (count - 1) * band_size < columns * rows <= count * band_size
 }
 
 proof fn band_is_whole(size: Size, columns: Side, band_size: Side, k: Int) {
   require size % columns == 0, band_size % columns == 0, 0 <= k < size.ceil_div(band_size)
   claim k <= k * band_size < size and (size - k * band_size) % columns == 0
-
-  prove size - k * band_size == (size / columns - k * (band_size / columns)) * columns
-}
-
-proof fn bytes_suffice(streams: [List<u8>], cells: [Cell], band_size: Side, count: Int) {
-  require 0 <= count <= streams.size,
-    every k in 0..streams.size {
-      nth_band(cells, band_size, k).size <= streams[k].size * entropy.max_symbols_per_byte
-    }
-
-  decreases count
-  claim min(count * band_size, cells.size)
-    <= streams[..count].flat_map(framed).size * entropy.max_symbols_per_byte
-
-  if count > 0 {
-    bytes_suffice(streams, cells, band_size, count - 1)
-    prove nth_band(cells, band_size, count - 1).size
-      <= streams[count - 1].size * entropy.max_symbols_per_byte
-  }
 }

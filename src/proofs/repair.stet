@@ -93,11 +93,7 @@ proof fn error_falls(cells: [Cell], was: [Cell], now: [Cell], at: Int) {
   decreases at
   claim total_error(cells, now) < total_error(cells, was)
 
-  if at > 0 {
-    error_falls(cells[1..], was[1..], now[1..], at - 1)
-  } else {
-    prove now[1..] == was[1..]
-  }
+  if at > 0 { error_falls(cells[1..], was[1..], now[1..], at - 1) }
 }
 
 // Whether the neighbor that `way` leads from, to the cell that moved, is unchecked or unharmed.
@@ -139,14 +135,12 @@ proof fn still_mended(
   claim original.is_mended(rounded, at)
 
   (columns, drain) = (original.columns, original.drains[at])
-  prove original.is_seen_to(rounded, unchecked, moved, before, Drain.all[8])
   prove every k in 0..8 {
     if drainage.leads_to(rounded.size, columns, at, Drain.all[k], moved.at) {
       drainage.is_harmless(rounded[at], k == Int(drain), before, rounded[moved.at])
     }
   } by {
     drainage.column_after_step(columns, at, Drain.all[k].dy, Drain.all[k].dx)
-    prove original.is_seen_to(rounded, unchecked, moved, before, Drain.all[k])
   }
 
   drainage.drain_survives(
@@ -186,9 +180,6 @@ proof fn band_has_whole_rows(size: Size, columns: Side, band_rows: Side, k: Int)
 
   claim k * band_size < size
   claim k * band_size % columns == 0 and (k + 1) * band_size % columns == 0
-
-  prove k * band_size == k * band_rows * columns
-    and (k + 1) * band_size == (k + 1) * band_rows * columns
 }
 
 proof fn cell_of_band(
@@ -207,9 +198,6 @@ proof fn cell_of_band(
   claim if crests[at] { rounded[at] == whole.cells[at] }
   claim unchecked[at] or drains_by(rounded, whole.columns, at, whole.drains[at])
 
-  unfold whole.is_band_done(crests, start, rounded[start..end], unchecked[start..end])
-  prove rounded[start..end][at - start] == rounded[at]
-    and unchecked[start..end][at - start] == unchecked[at]
   if not unchecked[at] {
     drainage.band_drains_alike(rounded, whole.columns, start, end, at, whole.drains[at])
   }
@@ -252,10 +240,6 @@ proof fn bands_cover_grid(
   } by {
     n = at / band_size
     (start, end) = (n * band_size, min((n + 1) * band_size, size))
-    prove 0 <= n < size.ceil_div(band_size) and start <= at < end
-    band_has_whole_rows(size, whole.columns, band_rows, n)
-    prove whole.is_nth_done(crests, rounded, unchecked, band_size, n)
-    unfold whole.is_nth_done(crests, rounded, unchecked, band_size, n)
     cell_of_band(whole, crests, rounded, unchecked, start, end, at)
   }
 }
@@ -268,15 +252,6 @@ proof fn no_other_drains(whole: Original, rounded: [Cell]) {
   claim every at in 0..rounded.size {
     every drain in Drain.all {
       drains_by(rounded, columns, at, drain) == drains_by(whole.cells, columns, at, drain)
-    }
-  } by {
-    prove whole.is_mended(rounded, at)
-    if drains_by(rounded, columns, at, drain) {
-      drainage.only_one_way(rounded, columns, at, drain, whole.drains[at])
-    }
-
-    if drains_by(whole.cells, columns, at, drain) {
-      drainage.only_one_way(whole.cells, columns, at, drain, whole.drains[at])
     }
   }
 }
