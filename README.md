@@ -38,15 +38,24 @@ On the demo polder at 4,000 by 4,000 cells, which is 108 MB of text in millimete
 On four cores that takes about 1 s to encode and 0.25 s to decode. At 12,000 by 12,000 it takes 10 s and 2.7 GB of memory to encode, and 2 s to decode. Flat, noisy land gains least, since its drainage depends on the last digits. It hasn't been tried on surveyed land.
 
 ## What's proved, checked and tested
-**Checked on every run.** Before it saves, `encode` decodes its own bytes and compares the drainage, the crests, the tolerance and the cells with no data against the grid that it read. If any promise were broken, it would crash and save nothing.
+`stet prove --list-claims` lists the claims. None covers running out of memory, or another program changing the files during a run.
 
 **Proved.**
-- That check passes exactly when the promises are kept, and `encode` saves only bytes that passed it.
-- The direction that's found for each cell is its steepest way down under the tie rule. There's only one, and it never leads uphill, off the grid or into a cell with no data.
-- Converting the tolerance to the grid's decimal places never loosens it. Rounding stays within it, and each refinement moves a height closer to its true value.
-- No file can make unpacking crash or loop forever, short of running out of memory.
+- **Reading.** If a grid is accepted, each cell has exactly the value of its word in the text, or no data if its word marks that. The tolerance is read exactly too, and converting it to the grid's decimal places never loosens it. src/spelling.stet and src/grid_text.stet define what the text means.
+- **Drainage.** The direction that's found for each cell is its steepest way down under the tie rule. There's only one, and it never leads uphill, off the grid or into a cell with no data.
+- **`encode`.** The bytes that it hands over to be saved unpack to the land that you named, with the same drainage, exact crests, every height within your tolerance and the same cells with no data. The crests are the cells that the dikes' grid marks.
+- **Every grid that was read can be compressed.** The repairs finish and keep those promises, and unpacking gives back just what was packed, header and all.
+- **`decode`, `map` and `drains`.** They hand over the unpacked grid, each height's number of halvings, and each cell's direction. Each batch of cells that's turned into text gives their exact values, and no height of a grid that `encode` made is written as the NODATA_value.
+- **Files.** A run saves at most one file, the one after `-o`, and only after finding that it's none of the files that the run read.
+- **No input can crash the program,** and reading a grid or unpacking a file always ends. A file is only unpacked if its CRC-32 matches.
+
+**Checked on every run.** Before it saves, `encode` decodes its own bytes and compares them with the grid that it read. That check is proved to pass, so it only guards against a fault in the compiler or the machine.
 
 **Only tested.**
-- That the repairs finish and the check passes, on generated grids against a plain model, and on a large one against a model in awk.
-- Reading and writing the text of grids, lining the dikes up with the land, and the values in the two maps.
-- That a damaged file is refused, that a failed run leaves no half-written file, and that no input is overwritten.
+- That valid grids and command lines are accepted, and the messages, the summary and the exit codes.
+- What a header's keys mean, and whether the dikes line up with the land.
+- That the table of directions has the order and the codes that are given above.
+- The last step of saving: that the bytes, or the header and then each batch in order, reach the file, with a line for each row. Generated grids are checked from the text that goes in to the text that comes out, and a large one against a model in awk.
+- That a file which is cut short or has a bit flipped is refused. About one in four billion random changes would get past the checksum, and so would a deliberate one.
+- That a failed run leaves no half-written file, and that an input is recognized through a link.
+- That the format stays the same, on any number of cores, and how well it compresses.
