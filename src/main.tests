@@ -80,6 +80,15 @@ test "dikes that don't line up with the land are refused" with scenarios {
   })
 }
 
+test "an option that's given twice is refused, so that no dikes are dropped" with scenarios {
+  (again, name) = each(("-d none.asc", "--dikes"), ("-t 5", "--tolerance"), ("-o other", "--out"))
+  with_tool(() => {
+    write_file("none.asc", placement + "0 ".repeat(12))
+    expect run_command("{encode_land} {again}") == refusal(2, "{name} was given twice (see --help)")
+    expect read_file_bytes("land.dsh") is none and read_file_bytes("other") is none
+  })
+}
+
 test "a damaged file isn't decoded" with scenarios {
   with_tool(() => {
     expect run_command(encode_land).exit_code == 0
