@@ -55,7 +55,7 @@ claim never uses files except [io.is_same_file, io.read, io.save_or_print]
 claim never uses io.save_or_print except [save_packed, save_grid]
 
 fn main() -> u8 {
-  options = cli.read<Options>("drainsafe") catch e { return cli.report(e) }
+  options = cli.read<Options>("drainsafe", reject_repeats: true) catch e { return cli.report(e) }
   run(options.command) catch failure {
     return io.report(
       failure.trouble.exit_code,
