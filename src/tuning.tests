@@ -7,6 +7,25 @@ test "rough land gets all of a small tolerance, and gentle land only part of a h
   expect best_limits(gentle, crests, Limits { tolerance: 100_000 }).tolerance < 100
 }
 
+// A large grid that has `surround` everywhere but in `patch`.
+fn set_in(patch: Grid, surround: Cell, columns: Side, rows: Side, top: Int, left: Int) -> Grid {
+  var cells = List.filled(columns * rows, surround)
+  for at, cell in patch.cells {
+    cells[(top + at / patch.columns) * columns + left + at % patch.columns] = cell
+  }
+
+  Grid { columns, cells }
+}
+
+fn tolerance_used(land: Grid, allowed: rounding.Tolerance) -> Int {
+  best_limits(land, List.filled(land.cells.size, false), Limits { tolerance: allowed }).tolerance
+}
+
+test "a narrow survey in a large grid gets the tolerance" {
+  survey = model.rough_land(100, 20, 5000, 1)
+  expect tolerance_used(set_in(survey, no_data, 100, 3200, 1590, 0), 20) == 20
+}
+
 test "a sample stays small whatever the grid's shape, and keeps its crests in place" {
   (columns, rows) = each((1, 70_000), (70_000, 1), (3, 30_000), (2000, 40), (65, 1009), (300, 300))
   land = Grid { columns, cells: List.filled_by(columns * rows, at => Cell(at)) }
