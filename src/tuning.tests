@@ -26,6 +26,24 @@ test "a narrow survey in a large grid gets the tolerance" {
   expect tolerance_used(set_in(survey, no_data, 100, 3200, 1590, 0), 20) == 20
 }
 
+type PatchSide = Int where 20 <= it <= 80
+type Margin = Int where 0 <= it <= 400
+data Margins { north: Margin, south: Margin, west: Margin, east: Margin }
+
+test "rough land gets the tolerance wherever it lies, amid no data or a level sea" (
+  width: PatchSide,
+  height: PatchSide,
+  margins: Margins,
+  sea_level: i16?,
+  seed: u16,
+) {
+  (columns, rows) = (margins.west + width + margins.east, margins.north + height + margins.south)
+  surround: Cell = if sea_level is some(level) { Int(level) } else { no_data }
+  patch = model.rough_land(width, height, 5000, seed)
+  land = set_in(patch, surround, columns, rows, margins.north, margins.west)
+  expect tolerance_used(land, 7) == 7
+}
+
 test "a sample stays small whatever the grid's shape, and keeps its crests in place" {
   (columns, rows) = each((1, 70_000), (70_000, 1), (3, 30_000), (2000, 40), (65, 1009), (300, 300))
   land = Grid { columns, cells: List.filled_by(columns * rows, at => Cell(at)) }
