@@ -21,7 +21,7 @@ SPEC.md is a short brief, so these were decided without the owner.
 - A cell has no data if it has that value, however it's spelled. A word with too many digits to be a height also counts, if it's the same 64-bit float as the NODATA_value.
 - The dikes' grid has to have the same numbers of rows and columns as the land, and edges within a hundredth of a cell of the land's. A mark on a cell with no data has no effect.
 - A decoded grid keeps the header's values as they were written. Its heights all have the same number of decimal places, the fewest that the original needed, so a crest of 3.50 may come back as 3.5.
-- `encode` uses less than the whole tolerance if that makes its sample no larger.
+- `encode` uses less than the whole tolerance if that makes its sample no larger. The sample comes from wherever the heights vary, however much of the grid is no data or level water.
 - The same input gives the same file on any number of cores. The file doesn't record which cells were marked.
 - Both maps use -9999 for no data, whatever the land uses.
 - `encode` prints its summary on standard error, so `-o /dev/stdout` is safe in a pipe.

@@ -9,6 +9,8 @@ import ./rounding { Limits }
 const tile_count = 16
 const tile_side = 64
 
+type Tile = Int where 0 <= it < tile_count
+
 // Tries each step on a sample, and returns the limits that compress it best, or the tightest of
 // those that tie.
 pub fn best_limits(land: Grid, crests: [Bool], allowed: Limits) -> Limits {
@@ -37,8 +39,8 @@ fn tightened(allowed: Limits, shift: Int) -> Limits {
   Limits { ..allowed, tolerance: min(allowed.tolerance, (1 << shift) - 1) }
 }
 
-// A small grid is its own sample. From a larger one, this stacks tiles that are spread over all its
-// rows and columns, with a row of no data below each so that water can't run between them.
+// A small grid is its own sample. From a larger one, this stacks tiles that are spread evenly over
+// its detail, with a row of no data below each so that water can't run between them.
 fn sample_of(land: Grid, crests: [Bool]) -> (Grid, List<Bool>) {
   proved require has_whole_rows(land) and crests.size == land.cells.size
   claim has_whole_rows(result.0) and result.1.size == result.0.cells.size
@@ -48,13 +50,17 @@ fn sample_of(land: Grid, crests: [Bool]) -> (Grid, List<Bool>) {
   if land.cells.size <= tile_count * tile_size { return (land, crests) }
   width: Side = min(land.columns, max(tile_side, tile_size / land.rows()))
   height = min(land.rows(), tile_size / width)
+  row_details =
+    parallel.filled_by(land.rows(), row => Size(details_in(land, row).count(weight => weight > 0)))
   var cells = List<Cell>(), marks = List<Bool>()
   prove land.rows() * land.columns == land.cells.size and width <= tile_size and height >= 1
   for tile in 0..tile_count {
     invariant marks.size == cells.size and cells.size == tile * (height + 1) * width
 
-    top = (land.rows() - height) * (2 * tile + 1) / (2 * tile_count)
-    left = (land.columns - width) * (2 * (tile * 7 % tile_count) + 1) / (2 * tile_count)
+    middle_row = middle_of_share(row_details, tile)
+    middle_column = middle_of_share(details_in(land, middle_row), tile * 7 % tile_count)
+    top = (middle_row - height / 2).clamp(0, land.rows() - height)
+    left = (middle_column - width / 2).clamp(0, land.columns - width)
     prove 0 <= top <= land.rows() - height and 0 <= left <= land.columns - width
     for row in top..top + height {
       invariant marks.size == cells.size and cells.size == (tile * (height + 1) + row - top) * width
@@ -70,4 +76,33 @@ fn sample_of(land: Grid, crests: [Bool]) -> (Grid, List<Bool>) {
   }
 
   (Grid { columns: width, cells }, marks)
+}
+
+// Gives 1 for each height in a row that differs from the cell before, and 0 for the rest. Stretches
+// of no data or level water take almost no room, so they say nothing about the best step.
+fn details_in(land: Grid, row: Size) -> List<Size> {
+  proved require has_whole_rows(land) and row < land.rows()
+  claim result.size == land.columns
+  claim never panics
+
+  prove (row + 1) * land.columns <= land.cells.size
+  List.filled_by(land.columns, column => {
+    at = row * land.columns + column
+    Size(Int(land.cells[at] != no_data and (at == 0 or land.cells[at] != land.cells[at - 1])))
+  })
+}
+
+// Shares the total weight equally among the tiles, and returns where the middle of one share is.
+fn middle_of_share(weights: [Size], share: Tile) -> Size {
+  require weights.size > 0
+  claim result < weights.size
+  claim never panics
+
+  var left = weights.sum(weight => i128(weight)) * (2 * share + 1) / (2 * tile_count)
+  for at, weight in weights {
+    if left < weight { return at }
+    left -= weight
+  }
+
+  0  // Nothing has any weight, so any place will do.
 }
