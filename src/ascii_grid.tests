@@ -36,6 +36,11 @@ test "a word is only compared as a float if it can't be a height" {
   expect raster.grid.cells == [-99_990_000_000_000_001, no_data]
 }
 
+test "holes aren't taken for pits when the header gives their value to more digits" {
+  declared = each("-9999.8999999999996362", "-9999.900390625")
+  expect parse(file_of(3, 1, "NODATA_value {declared}\n1.5 -9999.9 2.5")) fails _
+}
+
 test "a mistake in the cells is refused, with its place" {
   size = each(1, 100)
   expect parse(file_of(2, 2, "1 2 3"), size) fails Problem.wrong_count(3, 2, 2)
