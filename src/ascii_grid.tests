@@ -41,6 +41,30 @@ test "holes aren't taken for pits when the header gives their value to more digi
   expect parse(file_of(3, 1, "NODATA_value {declared}\n1.5 -9999.9 2.5")) fails _
 }
 
+// How a program might print a float that it holds in 32 or 64 bits.
+type Digits = Int where 0 <= it <= 20
+data Printing { is_narrow: Bool, places: Digits? }
+
+fn printed(value: F64, how: Printing) -> Text {
+  held = if how.is_narrow { F64(F32(value)) } else { value }
+  if how.places is some(places) { held.to_fixed(places) } else { "{held}" }
+}
+
+test "what a GIS would take for the holes is never read as land" (
+  hundredths: i32,
+  in_header: Printing,
+  in_cells: Printing,
+) {
+  marker = F64(hundredths) / 100.0
+  (declared, used) = (printed(marker, in_header), printed(marker, in_cells))
+  raster = parse(file_of(2, 1, "NODATA_value {declared}\n{used} {used}")) catch _ {
+    expect used != declared
+    return
+  }
+
+  expect (raster.grid.cells[0] == no_data) == (used.to_f32() == declared.to_f32())
+}
+
 test "a mistake in the cells is refused, with its place" {
   size = each(1, 100)
   expect parse(file_of(2, 2, "1 2 3"), size) fails Problem.wrong_count(3, 2, 2)
