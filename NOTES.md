@@ -6,6 +6,7 @@ SPEC.md is a short brief, so these were decided without the owner.
 - **What is "steepest", and what is the tie rule?** Water leaves by the largest drop over distance among eight neighbors, where a diagonal is √2 cells away. A tie goes to the first of E, S, W, N, SE, SW, NW, NE.
 - **Does water leave the grid, or cross a flat?** No. A cell with no lower neighbor is a sink, even on a flat, at the edge or beside a cell with no data.
 - **How many digits may a height have?** Heights are kept as exact decimals, and have to fit in 17 digits when they're all written to the same number of places. A grid that needs more, such as 32-bit floats printed to 20 digits, is refused: rounding it on the way in could change its drainage.
+- **Is a height that's almost the NODATA_value a hole?** A GIS may take -9999.9 for a NODATA_value of -9999.900390625, since they're the same 32-bit float. If no cell has the exact value, a grid with such a height is refused, and the message says how to mend its header. If some cell does, the other is a height. The alternative is to make both holes, which would lose any real height that close.
 
 ## Rules that must always hold
 1. Every decoded cell drains to the same neighbor as before, or is still a sink.

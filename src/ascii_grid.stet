@@ -20,6 +20,7 @@ pub type Problem =
   | wrong_count(found: Size, columns: Size, rows: Size)
   | bad_cell(row: Size, column: Size, number.Problem)
   | too_many_digits
+  | nearly_no_data(Number)
 
 pub Problem is Shown {
   fn text(self) -> Text {
@@ -30,6 +31,9 @@ pub Problem is Shown {
       :too_many_digits =>
         "its values need more than {max_digits} digits, from the highest place to the finest. "
           + "Export the grid with fewer decimal places"
+      :nearly_no_data(height) =>
+        "has {height}, which is almost its NODATA_value. Set NODATA_value to that if it marks "
+          + "no data, or to something far from it if it's a height"
     }
   }
 }
@@ -72,7 +76,23 @@ pub fn parse(file: [u8], piece_size: PieceSize = 1 << 20) -> Raster {
 
   proof pieces_join(pieces, starts, head.no_data_word, cells, places, pieces.size)
   proof grid_text.none_is_reserved(body, head.no_data_word, cells, places)
+  if mistaken_hole(cells, places, head.no_data_word) is some(units) {
+    fail Problem.nearly_no_data(Number { units, places })
+  }
+
   Raster { header: head, places, grid: Grid { columns: head.columns, cells } }
+}
+
+// A GIS compares NODATA_value as a float, often of 32 bits, so a header may print it to other
+// digits than the cells do. If no cell has the exact value, this returns a height that's so close
+// that it may have been meant for it.
+fn mistaken_hole(cells: [Cell], places: Places, no_data_word: Str) -> Height? {
+  claim never panics
+  claim terminates
+
+  if cells.has(no_data) { return none }
+  (marker, unit) = (try no_data_word.to_f32(), F64(10.pow(places)))
+  Height.of(try cells.first_where(cell => F32(F64(cell) / unit) == marker))
 }
 
 // Returns the first cell of each piece, and then the number of cells.

@@ -38,7 +38,14 @@ test "a word is only compared as a float if it can't be a height" {
 
 test "holes aren't taken for pits when the header gives their value to more digits" {
   declared = each("-9999.8999999999996362", "-9999.900390625")
-  expect parse(file_of(3, 1, "NODATA_value {declared}\n1.5 -9999.9 2.5")) fails _
+  expect parse(
+    file_of(3, 1, "NODATA_value {declared}\n1.5 -9999.9 2.5")
+  ) fails Problem.nearly_no_data(Number { units: -99999, places: 1 })
+}
+
+test "a height may be close to a NODATA_value that the grid's holes have exactly" {
+  raster = parse(file_of(2, 1, "NODATA_value -999\n-999 -999.00001"))
+  expect raster.grid.cells == [no_data, -99_900_001]
 }
 
 // How a program might print a float that it holds in 32 or 64 bits.

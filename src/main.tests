@@ -89,6 +89,17 @@ test "an option that's given twice is refused, so that no dikes are dropped" wit
   })
 }
 
+test "a height that may be meant as no data is refused, with the cure" with scenarios {
+  with_tool(() => {
+    write_file("land.asc", placement + "NODATA_value -9999.900390625\n" + "1.5 -9999.9 ".repeat(6))
+    expect run_command(encode_land) == refusal(
+      1,
+      "land.asc: has -9999.9, which is almost its NODATA_value. Set NODATA_value to that if it "
+        + "marks no data, or to something far from it if it's a height",
+    )
+  })
+}
+
 test "a damaged file isn't decoded" with scenarios {
   with_tool(() => {
     expect run_command(encode_land).exit_code == 0
