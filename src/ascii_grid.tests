@@ -23,6 +23,8 @@ test "no data may be marked by any number, or by nan" {
     ("0", "-0.0"),
     ("0.125", "125e-3"),
     ("nan", "NaN"),
+    ("nan", "-nan"),
+    ("-1.79769313486232e+308", "-1.79769313486232e+308"),
     ("-3.4028234663852886e+38", "-3.4028234663852885981e+38"),
     ("-99999999999999999", "-99999999999999999.0"),
   )
