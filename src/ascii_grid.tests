@@ -33,6 +33,22 @@ test "no data may be marked by any number, or by nan" {
   expect raster.places == 1 and raster.grid.cells == [no_data, 15, no_data, -99990]
 }
 
+test "any number may mark no data, however large or small" (digits: Int, exponent: i16) {
+  word = "{digits}.5e{exponent}"
+  expect parse(file_of(2, 1, "NODATA_value {word}\n{word} 7e-9")).grid.cells == [no_data, 7]
+}
+
+test "nan and infinity mark no data in each of their spellings, and only for their own value" {
+  values = [["nan", "-nan", "+NaN"], ["inf", "+Inf", "infinity"], ["-inf", "-INF", "-Infinity"]]
+  (declared, used) = (each(0..3), each(0..3))
+  file = file_of(1, 1, "NODATA_value {values[declared][each(0..3)]}\n{values[used][each(0..3)]}")
+  if declared == used {
+    expect parse(file).grid.cells == [no_data]
+  } else {
+    expect parse(file) fails Problem.bad_cell(1, 1, :not_a_number)
+  }
+}
+
 test "a word is only compared as a float if it can't be a height" {
   raster = parse(file_of(2, 1, "-9999.0000000000001 -9999.00000000000000000001"))
   expect raster.grid.cells == [-99_990_000_000_000_001, no_data]
