@@ -18,8 +18,8 @@ SPEC.md is a short brief, so these were decided without the owner.
 7. A run that fails leaves no half-written file, and no run overwrites its input.
 
 ## Other rules
-- A grid with no NODATA_value uses -9999, as the format says. Any number, or nan, may be given instead.
-- A cell has no data if it has that value, however it's spelled. A word with too many digits to be a height also counts, if it's the same 64-bit float as the NODATA_value.
+- A grid with no NODATA_value uses -9999, as the format says. Any number, inf or nan may be given instead.
+- A cell has no data if it has that value, however it's spelled, so -nan counts as nan. A word with too many digits to be a height also counts, if it's the same 64-bit float as the NODATA_value.
 - The dikes' grid has to have the same numbers of rows and columns as the land, and edges within a hundredth of a cell of the land's. A mark on a cell with no data has no effect.
 - A decoded grid keeps the header's values as they were written. Its heights all have the same number of decimal places, the fewest that the original needed, so a crest of 3.50 may come back as 3.5.
 - `encode` uses less than the whole tolerance if that makes its sample no larger. The sample comes from wherever the heights vary, however much of the grid is no data or level water.

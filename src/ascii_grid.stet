@@ -346,7 +346,10 @@ fn parse_word(word: [u8], no_data_word: [u8]) -> Number? fails number.Problem {
 
   if word.equals_no_case_ascii(no_data_word) { return none }
   value = number.parse(word) catch problem {
-    if word.to_float() is some(float) and no_data_word.to_float() == float { return none }
+    if float_of(word) is some(found) and float_of(no_data_word) is some(marker) {
+      if found == marker or (found.is_nan() and marker.is_nan()) { return none }
+    }
+
     fail problem
   }
 
@@ -355,6 +358,8 @@ fn parse_word(word: [u8], no_data_word: [u8]) -> Number? fails number.Problem {
   proof number.only_finer(no_data_word, reserved, value.units, value.places)
   if value == reserved { none } else { value }
 }
+
+fn float_of(word: [u8]) -> F64? { word.to_float() else word.to_inf_or_nan() }
 
 fn rescale(edit cells: [Cell], extra: Places) {
   claim if succeeds { are_finer(old cells, cells, extra) }

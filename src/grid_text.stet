@@ -26,8 +26,12 @@ pub spec fn marks_no_data(word: [u8], no_data_word: [u8]) -> Bool {
     or (is_no_number(word) and is_same_float(word, no_data_word))
 }
 
+// Every nan counts as the same, whatever its sign.
 spec fn is_same_float(a: [u8], b: [u8]) -> Bool {
-  max(a.size, b.size) <= Size.max_items() and a.to_float() is some(float) and b.to_float() == float
+  max(a.size, b.size) <= Size.max_items()
+    and (a.to_float() else a.to_inf_or_nan()) is some(x)
+    and (b.to_float() else b.to_inf_or_nan()) is some(y)
+    and (x == y or (x.is_nan() and y.is_nan()))
 }
 
 // The runs of bytes between spaces and control characters.

@@ -3,6 +3,7 @@ part proofs/header
 
 import ./grid { Side }
 import ./grid_text { is_word }
+import ./number
 
 // The words are kept as they were written, so that no coordinate is ever rounded.
 pub data Header {
@@ -171,7 +172,11 @@ fn outline_of(lines: [Line], columns: Side, rows: Side) -> Outline fails Problem
 }
 
 fn can_mark_no_data(word: Str) -> Bool {
-  word.to_float() is not none or word.bytes.to_inf_or_nan() is not none
+  if word.to_float() is not none or word.bytes.to_inf_or_nan() is not none { return true }
+
+  // A number may be too large even for a float.
+  _ = number.parse(word) catch problem { return problem == :too_many_digits }
+  true
 }
 
 fn placement_of(lines: [Line]) -> Text {
