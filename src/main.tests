@@ -1,8 +1,10 @@
 // These tests run the real main on a simulated machine.
 import decimal
 import server/scenarios {
-  CommandResult, check_all_or_nothing, read_file, read_file_bytes, run_command, write_file,
+  CommandResult, check_all_or_nothing, main_host, read_file, read_file_bytes, remove_file,
+  run_command, start_command, wait, write_file,
 }
+import unix
 import ./grid { Cell, Grid, no_data }
 import ./model { Small, Width }
 
@@ -18,6 +20,12 @@ const land_drains = placement + "NODATA_value -9999\n4 1 4 16\n0 1 4 16\n-9999 1
 
 fn with_tool(scene: fn()) {
   scenarios.run(main, autostart: false, files: [("land.asc", land), ("dikes.asc", dikes)], scene)
+}
+
+fn file_names() -> List<Text> {
+  var names = List<Text>()
+  main_host().edit_disk(disk => { names = disk.files.keys().sorted() })
+  names
 }
 
 fn refusal(exit_code: u8, message: Str) -> CommandResult {
@@ -129,6 +137,31 @@ test "whatever fails, a map isn't left half written" with scenarios {
   with_tool(() => {
     expect run_command(encode_land).exit_code == 0
     check_all_or_nothing(command)
+  })
+}
+
+test "whenever a command is told to stop, it leaves its whole output or nothing" with scenarios {
+  command = each("encode land.asc -t 0.25", "decode land.dsh", "map land.dsh", "drains land.asc")
+
+  (signal, stopped_code) = each((unix.SignalKind.int, 130), (:term, 143), (:hup, 129))
+  with_tool(() => {
+    expect run_command(encode_land).exit_code == 0
+    expect run_command("{command} -o whole").exit_code == 0
+    before = file_names()
+    for delay in 0..20 {
+      process = start_command("{command} -o out")
+      wait(1ms * delay)
+      process.signal(signal)
+      code = process.wait_for_exit(1s)
+      if read_file_bytes("out") is some(saved) {
+        expect saved == read_file_bytes("whole")
+        remove_file("out")
+      } else {
+        expect code == stopped_code
+      }
+
+      expect file_names() == before
+    }
   })
 }
 
