@@ -24,5 +24,7 @@ SPEC.md is a short brief, so these were decided without the owner.
 - A decoded grid keeps the header's values as they were written. Its heights all have the same number of decimal places, the fewest that the original needed, so a crest of 3.50 may come back as 3.5.
 - `encode` uses less than the whole tolerance if that makes its sample no larger. The sample comes from wherever the heights vary, however much of the grid is no data or level water.
 - The same input gives the same file on any number of cores. The file doesn't record which cells were marked.
+- Ctrl-C, SIGTERM or SIGHUP leaves no temporary file. SIGKILL or a power cut may leave a hidden one beside the output, until the next save to that name.
+- An option that's given twice is refused. Dikes from several grids have to be merged into one.
 - Both maps use -9999 for no data, whatever the land uses.
 - `encode` prints its summary on standard error, so `-o /dev/stdout` is safe in a pipe.

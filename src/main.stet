@@ -3,7 +3,9 @@ must not panic
 
 import cli
 import io
+import sockets
 import system
+import tasks
 import ./ascii_grid { Raster }
 import ./coder { Distance }
 import ./maps
@@ -51,7 +53,7 @@ claim before io.save_or_print(out, _) {
     and every io.read(path, _) returned _ { io.is_same_file(path, written) returned false }
 }
 
-claim never uses files except [io.is_same_file, io.read, io.save_or_print]
+claim never uses files except [io.is_same_file, io.read, io.save_or_print, io.stat]
 claim never uses io.save_or_print except [save_packed, save_grid]
 
 fn main() -> u8 {
@@ -188,13 +190,27 @@ fn read_packed(file: cli.File, out: Path) -> Contents fails Failure {
 fn save_packed(bytes: [u8], out: Path) fails Failure {
   claim before io.save_or_print(path, _) { path == out }
 
-  io.save_or_print(out, add => add(bytes)) catch e { fail cant_write(e.unquoted()) }
+  until_stopped(out, () => io.save_or_print(out, add => add(bytes)))
 }
 
 fn save_grid(raster: Raster, out: Path) fails Failure {
   claim before io.save_or_print(path, _) { path == out }
 
-  io.save_or_print(out, add => ascii_grid.write(raster, add)) catch e {
+  until_stopped(out, () => io.save_or_print(out, add => ascii_grid.write(raster, piece => {
+    // A large grid takes a while, and a signal is only noticed at a wait.
+    if not tasks.yield_now() { fail io.error(out, :canceled) }
+    add(piece)
+  })))
+}
+
+// A signal cancels the save, which then removes its temporary file. A pipe or a terminal has none,
+// so there a signal ends the program at once, as it does before the save.
+inline fn until_stopped(out: Path, save: fn() fails io.Error) fails Failure {
+  {
+    if io.stat(out) is some(found) and found.kind != :file { return save() }
+    (_, received) = sockets.until_signal([:int, :term, :hup], 5s, save)
+    if received is some(signal) { Signals.exit_with_signal(signal) }
+  } catch e {
     fail cant_write(e.unquoted())
   }
 }

@@ -12,4 +12,6 @@ cmp before.asc after.asc
 test "$(wc -w < precision.asc)" = "$(wc -w < land.asc)"
 
 cat land.asc | "$PROGRAM" encode /dev/stdin -d dikes.asc -t 0.1 -o /dev/stdout | cmp - land.dsh
+"$PROGRAM" decode land.dsh -o /dev/stdout 2> message | head -n 1 | grep -q ncols
+test ! -s message
 "$PROGRAM" --help | grep -q usage
