@@ -1,5 +1,6 @@
 #!/bin/sh
-# The built program, $PROGRAM, refuses to write to its input under another name.
+# The built program, $PROGRAM, refuses to write to its input under another name, or to a link that
+# leads nowhere.
 set -e
 
 "$(dirname "$0")/../demo/polder.sh" 20
@@ -24,3 +25,8 @@ done
 
 is_refused drains /dev/stdin -o land.asc < land.asc
 is_refused drains land.asc -o /dev/stdout >> land.asc
+
+ln -s loop loop
+code=0
+"$PROGRAM" drains land.asc -o loop || code=$?
+test "$code" = 3
