@@ -178,6 +178,22 @@ test "each kind of trouble has its exit code" with scenarios {
   })
 }
 
+test "a path that can't be used gives 2 as an input, and 3 as the output" with scenarios {
+  path = each("x".repeat(300), "missing/file", "land.asc/file", ".")
+  (command, input) = each(
+    ("encode -t 1", "land.asc"),
+    ("decode", "land.dsh"),
+    ("map", "land.dsh"),
+    ("drains", "land.asc"),
+  )
+
+  with_tool(() => {
+    expect run_command(encode_land).exit_code == 0
+    expect run_command("{command} {path} -o out").exit_code == 2
+    expect run_command("{command} {input} -o {path}").exit_code == 3
+  })
+}
+
 test "an input is never overwritten" with scenarios {
   with_tool(() => {
     expect run_command("drains land.asc -o ./land.asc")
