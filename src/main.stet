@@ -169,12 +169,15 @@ fn encode(file: cli.File, options: Encode) fails Failure {
 
 // Every input is read through here, so that none can be the file that the run will write.
 fn read_input(file: cli.File, out: Path) -> List<u8> fails Failure {
-  is_output = io.is_same_file(file.path(), out) catch e { fail cant_start(e.unquoted()) }
+  bytes = io.read(file.path()) catch e { fail cant_start(e.unquoted()) }
+
+  // The input could be read, so if this fails, the fault is in the output's path.
+  is_output = io.is_same_file(file.path(), out) catch e { fail cant_write(e.unquoted()) }
   if is_output {
     fail cant_start("{file.text()}: the output would overwrite this input")
   }
 
-  io.read(file.path()) catch e { fail cant_start(e.unquoted()) }
+  bytes
 }
 
 fn read_grid(file: cli.File, out: Path) -> Raster fails Failure {
