@@ -194,6 +194,16 @@ test "a path that can't be used gives 2 as an input, and 3 as the output" with s
   })
 }
 
+test "a tolerance that's refused is told the whole rule" with scenarios {
+  tolerance = each("-1", "5cm", "1e30", "0.0003333333333333333")
+  with_tool(() => {
+    expect run_command("encode land.asc -t {tolerance} -o out") == refusal(
+      2,
+      "--tolerance must be a number that's 0 or more, of up to 17 digits, such as 0.05 (see --help)",
+    )
+  })
+}
+
 test "an input is never overwritten" with scenarios {
   with_tool(() => {
     expect run_command("drains land.asc -o ./land.asc")
