@@ -17,7 +17,7 @@ pub Distance is Shown {
 }
 
 pub Distance is FromText {
-  misfit = "must be a number that's 0 or more, such as 0.05"
+  misfit = "must be a number that's 0 or more, of up to 17 digits, such as 0.05"
 
   fn read(text: Str) -> Distance? {
     claim if result is some(found) { spelling.means(text, found.value.units, found.value.places) }
