@@ -16,8 +16,8 @@ Compresses a grid of land heights without changing where water runs. After decod
     ./drainsafe drains decoded.asc -o after.asc
     cmp before.asc after.asc
 
-- **Heights** are an Esri ASCII grid with square cells. They're read as exact decimals of up to 17 digits. GDAL writes floats with more than that, so export with `-co DECIMAL_PRECISION=3` or the like.
-- **`--dikes`** is an optional grid over the same cells. Any value but 0 or no data marks a crest.
+- **Heights** are an Esri ASCII grid with square cells. They're read as exact decimals of up to 17 digits. GDAL writes floats with more than that, so export with `-co DECIMAL_PRECISION=3` or the like. The promises are about those decimals, so a model that reads them as 32-bit floats may see a few near ties go the other way.
+- **`--dikes`** is an optional grid over the same cells. Any value but 0 or no data marks a crest. Only one grid can be given.
 - **`--tolerance`** is in the heights' own units. With 0, nothing is lost.
 - **`map`** shows where extra precision went. A cell has 0 if its height is on the coarse step that `encode` reported, 1 if it's on half of that, 2 if a quarter, and so on.
 - **`drains`** gives each cell's steepest way down, over eight neighbors: E 1, SE 2, S 4, SW 8, W 16, NW 32, N 64, NE 128, or 0 for a sink. A tie goes to the first of E, S, W, N, SE, SW, NW, NE.
@@ -52,10 +52,11 @@ On four cores that takes about 1 s to encode and 0.25 s to decode. At 12,000 by 
 **Checked on every run.** Before it saves, `encode` decodes its own bytes and compares them with the grid that it read. That check is proved to pass, so it only guards against a fault in the compiler or the machine.
 
 **Only tested.**
-- That valid grids and command lines are accepted, and the messages, the summary and the exit codes.
+- That valid grids are accepted, how the command line is split into options, and the messages, the summary and the exit codes.
+- That a grid is refused if its holes only come close to its NODATA_value.
 - What a header's keys mean, and whether the dikes line up with the land.
 - That the table of directions has the order and the codes that are given above.
 - The last step of saving: that the bytes, or the header and then each batch in order, reach the file, with a line for each row. Generated grids are checked from the text that goes in to the text that comes out, and a large one against a model in awk.
 - That a file which is cut short or has a bit flipped is refused. About one in four billion random changes would get past the checksum, and so would a deliberate one.
-- That a failed run leaves no half-written file, and that an input is recognized through a link.
-- That the format stays the same, on any number of cores, and how well it compresses.
+- That a failed or interrupted run leaves no half-written file, and that an input is recognized through a link.
+- That the format stays the same, on any number of cores, and how well it compresses. Rounding nothing at all would meet every claim.
