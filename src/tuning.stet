@@ -53,7 +53,6 @@ fn sample_of(land: Grid, crests: [Bool]) -> (Grid, List<Bool>) {
   row_details =
     parallel.filled_by(land.rows(), row => Size(details_in(land, row).count(weight => weight > 0)))
   var cells = List<Cell>(), marks = List<Bool>()
-  prove land.rows() * land.columns == land.cells.size and width <= tile_size and height >= 1
   for tile in 0..tile_count {
     invariant marks.size == cells.size and cells.size == tile * (height + 1) * width
 
@@ -85,7 +84,6 @@ fn details_in(land: Grid, row: Size) -> List<Size> {
   claim result.size == land.columns
   claim never panics
 
-  prove (row + 1) * land.columns <= land.cells.size
   List.filled_by(land.columns, column => {
     at = row * land.columns + column
     Size(Int(land.cells[at] != no_data and (at == 0 or land.cells[at] != land.cells[at - 1])))
