@@ -66,6 +66,17 @@ test "a height may be close to a NODATA_value that the grid's holes have exactly
   expect raster.grid.cells == [no_data, -99_900_001]
 }
 
+test "a near value is refused as such, even if it has too many digits to be a height" {
+  (declared, cells) = each(
+    ("-3.4028234663852886e+38", "-3.4028235e+38 1"),
+    ("-9999", "-9999.000100000000000001 1"),
+    ("-2147483648", "-2147483647 1.123456789"),
+    ("-2147483648", "1.123456789 -2147483647"),
+  )
+
+  expect parse(file_of(2, 1, "NODATA_value {declared}\n{cells}")) fails Problem.nearly_no_data(_)
+}
+
 // How a program might print a float that it holds in 32 or 64 bits.
 type Digits = Int where 0 <= it <= 20
 data Printing { is_narrow: Bool, places: Digits? }

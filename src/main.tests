@@ -108,6 +108,32 @@ test "a height that may be meant as no data is refused, with the cure" with scen
   })
 }
 
+const small_placement = "ncols 3\nnrows 2\nxllcorner 0\nyllcorner 0\ncellsize 1\n"
+
+fn small_grid(no_data_word: Str, rows: Str) -> Text {
+  "{small_placement}NODATA_value {no_data_word}\n{rows}\n"
+}
+
+test "a near value is refused and named, even beside an exact hole" with scenarios {
+  command = each("encode near.asc -t 0.1", "encode flat.asc -d near.asc -t 0.1", "drains near.asc")
+  with_tool(() => {
+    write_file("flat.asc", small_grid("-9999", "1 1 1\n1 1 1"))
+    write_file("near.asc", small_grid("-9999", "-9999 -9999.0001 7.76\n7.06 4.36 3.07"))
+    before = file_names()
+    outcome = run_command("{command} -o out")
+    expect outcome.exit_code == 1 and outcome.stderr.contains("near.asc: has -9999.0001")
+    expect file_names() == before
+  })
+}
+
+test "a value just outside the NODATA_value's float is a height" with scenarios {
+  with_tool(() => {
+    write_file("land.asc", small_grid("-9999", "-9999 -9999.0005 7.76\n7.06 4.36 3.07"))
+    expect run_command("drains land.asc -o /dev/stdout")
+      == CommandResult { stdout: small_grid("-9999", "-9999 0 16\n128 64 32") }
+  })
+}
+
 test "a damaged file isn't decoded" with scenarios {
   with_tool(() => {
     expect run_command(encode_land).exit_code == 0
