@@ -1,4 +1,4 @@
-import ./model { Spot, Width }
+import ./model { Marker, Offset, Spot, Width }
 
 fn file_of(columns: Int, rows: Int, rest: Str) -> Text {
   "ncols {columns}\nnrows {rows}\nxllcorner 0\nyllcorner 0\ncellsize 1\n{rest}"
@@ -99,6 +99,47 @@ test "what a GIS would take for the holes is never read as land" (
   }
 
   expect (raster.grid.cells[0] == no_data) == (used.to_f32() == declared.to_f32())
+}
+
+type Entry = hole | close(Offset) | close_with_exponent(Offset) | elsewhere(i16)
+
+test "a grid is refused if it has a near value, and otherwise has the holes that a GIS shows" (
+  marker: Marker,
+  first: Entry,
+  others: List<Entry>,
+  piece_size: Width,
+) {
+  (declared, places) = (marker.word(), marker.center.places)
+  var cells = List<Text>(), near_words = List<Text>()
+  for entry in [first] + others {
+    units = match entry {
+      :hole => {
+        cells.push(declared)
+        continue
+      }
+      :close(offset) | :close_with_exponent(offset) => marker.units_at(offset)
+      :elsewhere(height) => Int(height)
+    }
+
+    word = if entry is :close_with_exponent(_) {
+      "{units}e-{places}"
+    } else {
+      "{Number { units, places }}"
+    }
+
+    is_exact = units == marker.center.units and not marker.has_extra_digit
+    if model.looks_like_hole(word, declared) and not is_exact { near_words.push(word) }
+    cells.push(word)
+  }
+
+  file = file_of(cells.size, 1, "NODATA_value {declared}\n{cells.join(" ")}")
+  raster = parse(file, 9 * piece_size) catch problem {
+    expect near_words.first() is some(word) and "{problem}".starts_with("has {word},")
+    return
+  }
+
+  expect raster.grid.cells.map(cell => cell == no_data)
+    == cells.map(word => model.looks_like_hole(word, declared))
 }
 
 test "a mistake in the cells is refused, with its place" {

@@ -2,9 +2,9 @@
 // that it's compared with.
 import random
 import ./ascii_grid { Raster }
-import ./grid { Cell, Grid, max_height, no_data }
+import ./grid { Cell, Grid, Height, max_height, no_data }
 import ./header
-import ./number { Places }
+import ./number { Number, Places }
 
 // Returns the steps south and east to the neighbor that a cell drains to, or (0, 0) for a sink.
 pub fn way_down(land: Grid, row: Int, column: Int) -> (Int, Int) {
@@ -86,4 +86,32 @@ pub fn raster_of(take land: Grid, places: Places = 2, no_data_word: Str = "nan")
   )
 
   Raster { header: head, places, grid: land }
+}
+
+// ## Grids that crowd around their NODATA_value
+
+// A GIS takes a cell for a hole if it's the same 32-bit float as the NODATA_value.
+pub fn looks_like_hole(word: Str, no_data_word: Str) -> Bool {
+  word.to_f32() is some(float) and float == no_data_word.to_f32()
+}
+
+// The NODATA_value is `center`, or has one more digit, so that no height is exactly that.
+pub data Marker { center: Number, has_extra_digit: Bool }
+
+pub fn Marker.word(self) -> Text {
+  (units, places) = (@center.units, @center.places)
+  if @has_extra_digit { "{units}1e-{places + 1}" } else { "{@center}" }
+}
+
+// This is `halves` half steps from the NODATA_value's float, and then `nudge` units of the last
+// place. A step is the gap between two floats, so the near values end at -1 and 1.
+pub data Offset { halves: Nudge, nudge: Nudge }
+pub type Nudge = Int where -4 <= it <= 4
+
+pub fn Marker.units_at(self, offset: Offset) -> Height {
+  float = @word().to_f32() else panic("a height is never too large for a float")
+  next = float.nextafter(if offset.halves < 0 { -F32.infinity() } else { F32.infinity() })
+  value = F64(float) + F64(offset.halves.abs()) * (F64(next) - F64(float)) / 2.0
+  units = (value * F64(10.pow(@center.places))).to_int() else panic("it's about a height's size")
+  (units + offset.nudge).clamp(-max_height, max_height)
 }
