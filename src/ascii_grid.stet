@@ -5,6 +5,7 @@ import parallel
 import ./grid { Cell, Grid, Height, max_digits, max_height, no_data }
 import ./grid_text { are_finer, marks_no_data, spells, spells_cell, word_size, words }
 import ./header { Header, is_gap }
+import ./near_values { NearValues }
 import ./number { Number, Places }
 import ./spelling { are_digits, means }
 
@@ -20,7 +21,7 @@ pub type Problem =
   | wrong_count(found: Size, columns: Size, rows: Size)
   | bad_cell(row: Size, column: Size, number.Problem)
   | too_many_digits
-  | nearly_no_data(Number)
+  | nearly_no_data(word: Text, no_data_word: Text)
 
 pub Problem is Shown {
   fn text(self) -> Text {
@@ -31,9 +32,10 @@ pub Problem is Shown {
       :too_many_digits =>
         "its values need more than {max_digits} digits, from the highest place to the finest. "
           + "Export the grid with fewer decimal places"
-      :nearly_no_data(height) =>
-        "has {height}, which is almost its NODATA_value. Set NODATA_value to that if it marks "
-          + "no data, or to something far from it if it's a height"
+      :nearly_no_data(word, no_data_word) =>
+        "has {word}, which a GIS would take for its NODATA_value. If such cells have no data, "
+          + "change them to {no_data_word}. If they're heights, set NODATA_value, and any cells "
+          + "that do have no data, to a value far from every height"
     }
   }
 }
@@ -76,23 +78,7 @@ pub fn parse(file: [u8], piece_size: PieceSize = 1 << 20) -> Raster {
 
   proof pieces_join(pieces, starts, head.no_data_word, cells, places, pieces.size)
   proof grid_text.none_is_reserved(body, head.no_data_word, cells, places)
-  if mistaken_hole(cells, places, head.no_data_word) is some(units) {
-    fail Problem.nearly_no_data(Number { units, places })
-  }
-
   Raster { header: head, places, grid: Grid { columns: head.columns, cells } }
-}
-
-// A GIS compares NODATA_value as a float, often of 32 bits, so a header may print it to other
-// digits than the cells do. If no cell has the exact value, this returns a height that's so close
-// that it may have been meant for it.
-fn mistaken_hole(cells: [Cell], places: Places, no_data_word: Str) -> Height? {
-  claim never panics
-  claim terminates
-
-  if cells.has(no_data) { return none }
-  (marker, unit) = (try no_data_word.to_f32(), F64(10.pow(places)))
-  Height.of(try cells.first_where(cell => F32(F64(cell) / unit) == marker))
 }
 
 // Returns the first cell of each piece, and then the number of cells.
@@ -127,8 +113,9 @@ fn parse_pieces(pieces: [[u8]], head: Header, starts: [Int], edit cells: [Cell])
     }
   }
 
+  near = near_values.of(head.no_data_word)
   outcomes = parallel.map_parts(edit cells, starts, (k, edit part) => {
-    Outcome.parsed(parse_piece(pieces[k], head, starts[k], edit part)) catch e { :refused(e) }
+    Outcome.parsed(parse_piece(pieces[k], head, near, starts[k], edit part)) catch e { :refused(e) }
   })
 
   prove every k in 0..pieces.size {
@@ -210,7 +197,13 @@ simd fn count_words(text: [u8]) -> Size {
 }
 
 // Fills a cell for each word, and returns the fewest places that they can all be written in.
-fn parse_piece(text: [u8], head: Header, first_cell: Size, edit cells: [Cell]) -> Places {
+fn parse_piece(
+  text: [u8],
+  head: Header,
+  near: NearValues,
+  first_cell: Size,
+  edit cells: [Cell],
+) -> Places {
   proved require words(text).size == cells.size and first_cell + cells.size <= Size.largest()
   claim if succeeds { spells(text, head.no_data_word, cells, result) }
   claim never panics
@@ -238,6 +231,7 @@ fn parse_piece(text: [u8], head: Header, first_cell: Size, edit cells: [Cell]) -
     if plain_height(text, at, places) is some((height, end)) {
       prove end == word_end
       proof grid_text.marked_by_value(text[at..end], head.no_data_word, height, places)
+      if height != reserved and near.has(height, places) { fail near_value(text[at..end], head) }
       cells[i] = if height == reserved { no_data } else { height }
       at = end
       continue
@@ -247,6 +241,7 @@ fn parse_piece(text: [u8], head: Header, first_cell: Size, edit cells: [Cell]) -
     prove word == text[at..word_end]
     at += word.size
     found = parse_word(word, head.no_data_word) catch problem {
+      if near_values.is_near(word, head.no_data_word) { fail near_value(word, head) }
       cell = first_cell + i
       fail Problem.bad_cell(cell / head.columns + 1, cell % head.columns + 1, problem)
     }
@@ -256,6 +251,7 @@ fn parse_piece(text: [u8], head: Header, first_cell: Size, edit cells: [Cell]) -
       continue
     }
 
+    if near.has(value.units, value.places) { fail near_value(word, head) }
     if value.places > places {
       rescale(edit cells[..i], value.places - places)
 
@@ -269,6 +265,10 @@ fn parse_piece(text: [u8], head: Header, first_cell: Size, edit cells: [Cell]) -
   }
 
   places
+}
+
+fn near_value(word: [u8], head: Header) -> Problem {
+  :nearly_no_data(word.utf8_lossy(), head.no_data_word)
 }
 
 // The fast path, for a word such as -12.50 that needs no more than `places`. It returns the height

@@ -49,21 +49,18 @@ test "nan and infinity mark no data in each of their spellings, and only for the
   }
 }
 
-test "a word is only compared as a float if it can't be a height" {
-  raster = parse(file_of(2, 1, "-9999.0000000000001 -9999.00000000000000000001"))
-  expect raster.grid.cells == [-99_990_000_000_000_001, no_data]
+test "the same 64-bit float only marks no data if its word can't be a height" {
+  expect parse(file_of(1, 1, "-9999.00000000000000000001")).grid.cells == [no_data]
+  expect parse(
+    file_of(2, 1, "-9999.0000000000001 -9999.00000000000000000001")
+  ) fails Problem.nearly_no_data("-9999.0000000000001", "-9999")
 }
 
 test "holes aren't taken for pits when the header gives their value to more digits" {
   declared = each("-9999.8999999999996362", "-9999.900390625")
   expect parse(
     file_of(3, 1, "NODATA_value {declared}\n1.5 -9999.9 2.5")
-  ) fails Problem.nearly_no_data(Number { units: -99999, places: 1 })
-}
-
-test "a height may be close to a NODATA_value that the grid's holes have exactly" {
-  raster = parse(file_of(2, 1, "NODATA_value -999\n-999 -999.00001"))
-  expect raster.grid.cells == [no_data, -99_900_001]
+  ) fails Problem.nearly_no_data("-9999.9", _)
 }
 
 test "a near value is refused as such, even if it has too many digits to be a height" {
@@ -74,7 +71,7 @@ test "a near value is refused as such, even if it has too many digits to be a he
     ("-2147483648", "1.123456789 -2147483647"),
   )
 
-  expect parse(file_of(2, 1, "NODATA_value {declared}\n{cells}")) fails Problem.nearly_no_data(_)
+  expect parse(file_of(2, 1, "NODATA_value {declared}\n{cells}")) fails Problem.nearly_no_data(_, _)
 }
 
 // How a program might print a float that it holds in 32 or 64 bits.

@@ -102,8 +102,9 @@ test "a height that may be meant as no data is refused, with the cure" with scen
     write_file("land.asc", placement + "NODATA_value -9999.900390625\n" + "1.5 -9999.9 ".repeat(6))
     expect run_command(encode_land) == refusal(
       1,
-      "land.asc: has -9999.9, which is almost its NODATA_value. Set NODATA_value to that if it "
-        + "marks no data, or to something far from it if it's a height",
+      "land.asc: has -9999.9, which a GIS would take for its NODATA_value. If such cells have no "
+        + "data, change them to -9999.900390625. If they're heights, set NODATA_value, and any "
+        + "cells that do have no data, to a value far from every height",
     )
   })
 }
@@ -123,6 +124,19 @@ test "a near value is refused and named, even beside an exact hole" with scenari
     outcome = run_command("{command} -o out")
     expect outcome.exit_code == 1 and outcome.stderr.contains("near.asc: has -9999.0001")
     expect file_names() == before
+  })
+}
+
+test "either cure for a near value works, and keeps the exact hole" with scenarios {
+  (declared, cells, codes) = each(
+    ("-9999", "-9999 -9999 7.76", "-9999 -9999 4\n1 1 0"),
+    ("-32768", "-32768 -9999.0001 7.76", "-9999 0 16\n128 64 32"),
+  )
+
+  with_tool(() => {
+    write_file("land.asc", small_grid(declared, "{cells}\n7.06 4.36 3.07"))
+    expect run_command("drains land.asc -o /dev/stdout")
+      == CommandResult { stdout: small_grid("-9999", codes) }
   })
 }
 

@@ -96,6 +96,11 @@ pub fn scale(units: Height, extra: Places) -> Height? {
   Height.of(try units.checked_mul(powers_of_ten[extra]))
 }
 
+// Returns the same value in units of 10^-17, in which any two numbers can be compared.
+pub fn in_finest_units(units: Height, places: Places) -> i128 {
+  i128(units) * powers_of_ten[max_digits - places]
+}
+
 // Writes exactly `places` digits after the point.
 pub fn put(edit out: List<u8>, units: Height, places: Places) {
   claim out == old out + written(units, places)

@@ -1,0 +1,46 @@
+// A GIS compares a cell with NODATA_value as a 32-bit float, so it takes a whole range of values
+// for holes. Those that don't mark no data here are called near.
+import ./grid { Height, max_digits, max_height }
+import ./number { Places }
+
+// The range `start..end`, which has the NODATA_value itself too. It counts in units of 10^-17, so
+// it suits any number of places.
+pub data NearValues { start: i128 = 0, end: i128 = 0 }
+
+// Every height is closer to 0 than this, in those units.
+const bound = i128(max_height + 1) * (max_height + 1)
+
+pub fn of(no_data_word: Str) -> NearValues {
+  claim never panics
+  claim terminates
+
+  marker = no_data_word.to_f32() else return NearValues {}
+  NearValues { start: end_of(float => float < marker), end: end_of(float => float <= marker) }
+}
+
+pub fn NearValues.has(self, units: Height, places: Places) -> Bool {
+  @start <= number.in_finest_units(units, places) < @end
+}
+
+// For a word that has too many digits to be a height.
+pub fn is_near(word: [u8], no_data_word: Str) -> Bool {
+  word.to_f32() is some(float) and float == no_data_word.to_f32()
+}
+
+// Returns the first value whose float isn't `is_low`. Each is read from text, since dividing floats
+// would round more than once, and could misplace the range's edge.
+fn end_of(is_low: fn(F32) -> Bool) -> i128 {
+  var low = -bound, high = bound
+  while low < high {
+    decreases high - low
+
+    middle = low + (high - low) / 2
+    if "{middle}e-{max_digits}".to_f32() is some(float) and is_low(float) {
+      low = middle + 1
+    } else {
+      high = middle
+    }
+  }
+
+  low
+}
