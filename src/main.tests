@@ -1,4 +1,5 @@
 // These tests run the real main on a simulated machine.
+import codec
 import decimal
 import server/scenarios {
   CommandResult, check_all_or_nothing, main_host, read_file, read_file_bytes, remove_file,
@@ -145,6 +146,40 @@ test "a value just outside the NODATA_value's float is a height" with scenarios 
     write_file("land.asc", small_grid("-9999", "-9999 -9999.0005 7.76\n7.06 4.36 3.07"))
     expect run_command("drains land.asc -o /dev/stdout")
       == CommandResult { stdout: small_grid("-9999", "-9999 0 16\n128 64 32") }
+  })
+}
+
+test "land doesn't come back as a near value, with or without holes" with scenarios {
+  (rows, codes) = each(
+    ("9999.04560 9999.04478 9998.95566\n9998.95849 9999.03355 9999.00060", "4 1 0\n0 16 64"),
+    ("9999 9998.98502 9998.99695\n9999.03888 9998.99951 9998.99940", "-9999 0 16\n1 64 32"),
+  )
+
+  with_tool(() => {
+    write_file("land.asc", small_grid("9999", rows))
+    expect run_command("encode land.asc -t 0.0005 -o land.dsh").exit_code == 0
+    expect run_command("decode land.dsh -o back.asc") == CommandResult {}
+    for name in ["land.asc", "back.asc"] {
+      expect run_command("drains {name} -o /dev/stdout")
+        == CommandResult { stdout: small_grid("-9999", codes) }
+    }
+
+    expect run_command("encode back.asc -t 0.0005 -o again.dsh").exit_code == 0
+  })
+}
+
+test "a file from an earlier version decodes as it did, even to a near value" with scenarios {
+  file = codec.from_hex(
+    "4453484301456e636f6c7320330a6e726f777320320a786c6c636f726e657220300a796c6c636f726e657220300a"
+      + "63656c6c73697a6520310a4e4f444154415f76616c756520393939390a0506aad50a189b8a7fcd24c192023d"
+      + "77b02c5f80270987bb672bee805001dda15a52"
+  ) else panic("it's hex")
+
+  rows = "9999.04576 9999.04448 9998.95552\n9998.95872 9999.03360 9999.00032"
+  with_tool(() => {
+    write_file("old.dsh", file)
+    expect run_command("decode old.dsh -o /dev/stdout")
+      == CommandResult { stdout: small_grid("9999", rows) }
   })
 }
 
