@@ -1,5 +1,6 @@
-import ./grid { Grid, no_data }
-import ./model { Spot, Width }
+import ./grid { Cell, Grid, no_data }
+import ./header
+import ./model { Marker, Offset, Spot, Width }
 
 fn distance(text: Str) -> Distance { Distance.read(text) else panic("not a distance") }
 
@@ -35,6 +36,40 @@ test "land at sea level survives a NODATA_value of 0" (roughness: u8, tolerance:
   var text = List<u8>()
   ascii_grid.write(packed.unpack(file).raster, piece => text.extend(piece))
   model.expect_faithful(land, crests, tolerance, ascii_grid.parse(text).grid)
+}
+
+test "land around any NODATA_value decodes to the same holes in a GIS, and is accepted again" (
+  marker: Marker,
+  columns: Width,
+  offsets: List<Offset>,
+  marks: List<u8>,
+  reach: Offset,
+) {
+  (declared, places) = (marker.word(), marker.center.places)
+  var cells: List<Cell> = offsets.map(offset => marker.units_at(offset))
+  cells.grow_to(max(cells.size, 1).round_up(columns), marker.center.units)
+  for edit cell in cells {
+    if model.looks_like_hole("{cell}e-{places}", declared) { cell = no_data }
+  }
+
+  land = Grid { columns, cells }
+  crests = model.crests_at(land, marks)
+  tolerance = (marker.units_at(reach) - marker.center.units).abs()
+  raster = model.raster_of(land, places, declared)
+  file = encode(raster, crests, distance("{tolerance}e-{places}")).file
+  var text = List<u8>()
+  ascii_grid.write(packed.unpack(file).raster, piece => text.extend(piece))
+  (_, body) = header.parse(text)
+  expect body.utf8_lossy().words().map(word => model.looks_like_hole(word, declared))
+    == cells.map(cell => cell == no_data)
+
+  // The decoded heights may need fewer places than the land did.
+  var back = ascii_grid.parse(text)
+  for edit cell in back.grid.cells {
+    if cell != no_data { cell *= 10.pow(places - back.places) }
+  }
+
+  model.expect_faithful(land, crests, tolerance, back.grid)
 }
 
 test "a looser tolerance makes a smaller file" {
