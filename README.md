@@ -17,7 +17,7 @@ Compresses a grid of land heights without changing where water runs. After decod
     cmp before.asc after.asc
 
 - **Heights** are an Esri ASCII grid with square cells. They're read as exact decimals of up to 17 digits. GDAL writes floats with more than that, so export with `-co DECIMAL_PRECISION=3` or the like. The promises are about those decimals, so a model that reads them as 32-bit floats may see a few near ties go the other way.
-- **Holes** are the cells that have the NODATA_value. A GIS also sees a hole in any other value that's the same 32-bit float, such as -9999.0001 for -9999. Nothing says whether such a *near* value is a hole or a height, so its grid is refused, with advice on mending it.
+- **Holes** are the cells that have the NODATA_value. A GIS also sees a hole in any other value that's the same 32-bit float, such as -9999.0001 for -9999. Nothing says whether such a *near* value is a hole or a height, so its grid is refused, with advice on mending it. No height is ever rounded onto one.
 - **`--dikes`** is an optional grid over the same cells. Any value but 0 or no data marks a crest. Only one grid can be given.
 - **`--tolerance`** is in the heights' own units. With 0, nothing is lost.
 - **`map`** shows where extra precision went. A cell has 0 if its height is on the coarse step that `encode` reported, 1 if it's on half of that, 2 if a quarter, and so on.

@@ -209,6 +209,7 @@ fn parse_piece(
   claim never panics
 
   var places: Places = 0, reserved = reserved_height(head, 0), at: Size = 0
+  var near_heights = near.in_places(0)
   for i in 0..cells.size {
     invariant every height: Height {
       (reserved == height) == means(head.no_data_word, height, places)
@@ -231,7 +232,7 @@ fn parse_piece(
     if plain_height(text, at, places) is some((height, end)) {
       prove end == word_end
       proof grid_text.marked_by_value(text[at..end], head.no_data_word, height, places)
-      if height != reserved and near.has(height, places) { fail near_value(text[at..end], head) }
+      if near_heights.has(height) and height != reserved { fail near_value(text[at..end], head) }
       cells[i] = if height == reserved { no_data } else { height }
       at = end
       continue
@@ -257,6 +258,7 @@ fn parse_piece(
 
       places = value.places
       reserved = reserved_height(head, places)
+      near_heights = near.in_places(places)
     }
 
     cells[i] = number.scale(value.units, places - value.places) else fail Problem.too_many_digits

@@ -13,7 +13,7 @@ pub spec fn is_faithful(land: Grid, crests: [Bool], limits: Limits, decoded: Gri
       (now - was).abs() <= limits.tolerance
         and (if crests[at] { now == was })
         and (now == no_data) == (was == no_data)
-        and (now == was or now != limits.reserved)
+        and (now == was or not limits.reserved.has(now))
         and every drain in drainage.Drain.all {
           drains_by(decoded.cells, land.columns, at, drain)
             == drains_by(land.cells, land.columns, at, drain)
@@ -31,7 +31,7 @@ pub fn passes(land: Grid, crests: [Bool], limits: Limits, decoded: Grid) -> Bool
 
   for at in 0..size {
     (was, now) = (land.cells[at], decoded.cells[at])
-    is_fixed = crests[at] or was == no_data or now == no_data or now == limits.reserved
+    is_fixed = crests[at] or was == no_data or now == no_data or limits.reserved.has(now)
     if (now - was).abs() > if is_fixed { 0 } else { limits.tolerance } { return false }
   }
 

@@ -2,10 +2,11 @@
 import ./ascii_grid { Raster, is_writable }
 import ./audit
 import ./grid { Side, max_height }
+import ./near_values
 import ./number { Number, Places }
 import ./packed { Contents }
 import ./repair
-import ./rounding { Limits, Tolerance }
+import ./rounding { Limits, Reserved, Tolerance }
 import ./spelling
 import ./tuning
 
@@ -49,7 +50,10 @@ pub fn limits_for(land: Raster, tolerance: Distance) -> Limits {
 
   Limits {
     tolerance: tolerance.in_units(land.places),
-    reserved: ascii_grid.reserved_height(land.header, land.places),
+    reserved: Reserved {
+      exact: ascii_grid.reserved_height(land.header, land.places),
+      near: near_values.of(land.header.no_data_word).in_places(land.places),
+    },
   }
 }
 

@@ -22,6 +22,23 @@ pub fn NearValues.has(self, units: Height, places: Places) -> Bool {
   @start <= number.in_finest_units(units, places) < @end
 }
 
+// The same range in one grid's units, which is quicker to test.
+pub data NearHeights { start: Int = 0, end: Int = 0 }
+
+pub fn NearHeights.has(self, height: Height) -> Bool { height < @end and height >= @start }
+
+pub fn NearValues.in_places(self, places: Places) -> NearHeights {
+  claim every height: Height { result.has(height) == @has(height, places) }
+
+  NearHeights { start: first_height_from(@start, places), end: first_height_from(@end, places) }
+}
+
+// Returns the lowest height that's at least `value`, or one past the highest.
+fn first_height_from(value: i128, places: Places) -> Int {
+  count = 2 * max_height + 1
+  count.partition_point(i => number.in_finest_units(i - max_height, places) < value) - max_height
+}
+
 // For a word that has too many digits to be a height.
 pub fn is_near(word: [u8], no_data_word: Str) -> Bool {
   word.to_f32() is some(float) and float == no_data_word.to_f32()

@@ -2,6 +2,7 @@
 // them a step at a time. A rounded height's trailing zero bits say how coarse it is, so its
 // precision needn't be kept anywhere else.
 import ./grid { Height, max_height }
+import ./near_values { NearHeights }
 
 // A step of 2^shift. The largest is still a Height.
 pub type Shift = Int where 0 <= it <= max_shift
@@ -9,15 +10,20 @@ pub const max_shift = 56
 
 pub type Tolerance = Int where 0 <= it <= max_height
 
-// No height may be rounded to `reserved`, because it would be read as a cell with no data.
-pub data Limits { tolerance: Tolerance, reserved: Height? = none }
+// The heights that would be read as no data, here or in a GIS.
+pub data Reserved { exact: Height? = none, near: NearHeights = NearHeights {} }
+
+pub fn Reserved.has(self, height: Height) -> Bool { height == @exact or @near.has(height) }
+
+// No height may be rounded to a reserved one.
+pub data Limits { tolerance: Tolerance, reserved: Reserved = Reserved {} }
 
 // The largest step that can't move a height by more than the tolerance.
 pub fn Limits.coarse_shift(self) -> Shift { min(u64(@tolerance).bit_width(), max_shift) }
 
 pub fn Limits.round(self, height: Height) -> Height {
   claim (result - height).abs() <= @tolerance
-  claim result == height or result != @reserved
+  claim result == height or not @reserved.has(result)
 
   @coarsest_within(height, @coarse_shift(), @tolerance)
 }
@@ -26,7 +32,7 @@ pub fn Limits.round(self, height: Height) -> Height {
 pub fn Limits.refine(self, height: Height, rounded: Height) -> Height {
   require rounded != height
   claim (result - height).abs() < (rounded - height).abs()
-  claim result == height or result != @reserved
+  claim result == height or not @reserved.has(result)
 
   @coarsest_within(height, shift_of(rounded, @coarse_shift()), (rounded - height).abs() - 1)
 }
@@ -57,7 +63,7 @@ fn Limits.coarsest_within(self, height: Height, from: Shift, max_error: Int) -> 
   for shift in reverse 1..from + 1 {
     step = 1 << shift
     some(nearest) = Height.of((height + step / 2) & -step) else continue
-    if (nearest - height).abs() <= max_error and nearest != @reserved { return nearest }
+    if (nearest - height).abs() <= max_error and not @reserved.has(nearest) { return nearest }
   }
 
   height

@@ -13,9 +13,20 @@ test "refining passes over steps that get no closer" {
 }
 
 test "a height isn't rounded to the mark for no data, or out of range" {
-  limits = Limits { tolerance: 100, reserved: 0 }
+  limits = Limits { tolerance: 100, reserved: Reserved { exact: 0 } }
   expect limits.round(20) == 32 and limits.round(-1) == -1
   expect Limits { tolerance: max_height }.round(max_height) == 1 << 56
+}
+
+test "neither rounding nor refining lands on a near value" {
+  limits = Limits {
+    tolerance: 50,
+    reserved: Reserved { near: near_values.of("9999").in_places(5) },
+  }
+
+  expect limits.round(999_900_060) == 999_900_064
+  expect limits.round(999_899_951) == 999_899_936
+  expect limits.refine(999_899_951, 999_899_936) == 999_899_951
 }
 
 test "each refinement takes a smaller step, so the exact height is soon reached" (

@@ -6,7 +6,7 @@ spec fn is_near(limits: Limits, was: Cell, now: Cell) -> Bool {
   now == was
     or (was != no_data
       and now != no_data
-      and now != limits.reserved
+      and not limits.reserved.has(now)
       and (now - was).abs() <= limits.tolerance)
 }
 
