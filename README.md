@@ -45,6 +45,7 @@ On four cores that takes about 1 s to encode and 0.25 s to decode. At 12,000 by 
 - **Reading.** If a grid is accepted, each cell has exactly the value of its word in the text, or no data if its word marks that. The tolerance is read exactly too, and converting it to the grid's decimal places never loosens it. src/spelling.stet and src/grid_text.stet define what the text means.
 - **Drainage.** The direction that's found for each cell is its steepest way down under the tie rule. There's only one, and it never leads uphill, off the grid or into a cell with no data.
 - **`encode`.** The bytes that it hands over to be saved unpack to the land that you named, with the same drainage, exact crests, every height within your tolerance and the same cells with no data. The crests are the cells that the dikes' grid marks.
+- **Near values.** One range of values is worked out from the NODATA_value. No height of an accepted grid lies in it, and no height of a grid that `encode` made. That it's the right range is only tested.
 - **Every grid that was read can be compressed.** The repairs finish and keep those promises, and unpacking gives back just what was packed, header and all.
 - **`decode`, `map` and `drains`.** They hand over the unpacked grid, each height's number of halvings, and each cell's direction. Each batch of cells that's turned into text gives their exact values, and no height of a grid that `encode` made is written as the NODATA_value.
 - **Files.** A run saves at most one file, the one after `-o`, and only after finding that it's none of the files that the run read.
@@ -54,7 +55,7 @@ On four cores that takes about 1 s to encode and 0.25 s to decode. At 12,000 by 
 
 **Only tested.**
 - That valid grids are accepted, how the command line is split into options, and the messages, the summary and the exit codes.
-- That a grid is refused if it has a value that's near its NODATA_value.
+- That the range of near values has just those that are the same 32-bit float as the NODATA_value, and that a decoded grid is accepted again.
 - What a header's keys mean, and whether the dikes line up with the land.
 - That the table of directions has the order and the codes that are given above.
 - The last step of saving: that the bytes, or the header and then each batch in order, reach the file, with a line for each row. Generated grids are checked from the text that goes in to the text that comes out, and a large one against a model in awk.

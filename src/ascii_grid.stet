@@ -5,7 +5,7 @@ import parallel
 import ./grid { Cell, Grid, Height, max_digits, max_height, no_data }
 import ./grid_text { are_finer, marks_no_data, spells, spells_cell, word_size, words }
 import ./header { Header, is_gap }
-import ./near_values { NearValues }
+import ./near_values { NearValues, are_clear }
 import ./number { Number, Places }
 import ./spelling { are_digits, means }
 
@@ -52,6 +52,7 @@ pub fn parse(file: [u8], piece_size: PieceSize = 1 << 20) -> Raster {
   }
 
   claim if succeeds { is_writable(result) and result.header.reads_back() }
+  claim if succeeds { has_no_near_value(result) }
   claim terminates
 
   (head, body) = header.parse(file)
@@ -65,18 +66,22 @@ pub fn parse(file: [u8], piece_size: PieceSize = 1 << 20) -> Raster {
   }
 
   var cells = List.filled(count, Cell(0))
-  piece_places = parse_pieces(pieces, head, starts, edit cells)
+  near = near_values.of(head.no_data_word)
+  piece_places = parse_pieces(pieces, head, near, starts, edit cells)
   places = piece_places.max() else panic("a grid has at least one cell")
   spec coarse = cells
   rescale_pieces(piece_places, places, starts, edit cells)
   prove every k in 0..pieces.size {
     spells(pieces[k], head.no_data_word, cells[starts[k]..starts[k + 1]], places)
+      and are_clear(near, cells[starts[k]..starts[k + 1]], places)
   } by {
     (was, now) = (coarse[starts[k]..starts[k + 1]], cells[starts[k]..starts[k + 1]])
     grid_text.still_spells(pieces[k], head.no_data_word, was, piece_places[k], now, places)
+    near_values.still_clear(near, was, piece_places[k], now, places)
   }
 
   proof pieces_join(pieces, starts, head.no_data_word, cells, places, pieces.size)
+  proof pieces_are_clear(near, starts, cells, places, pieces.size)
   proof grid_text.none_is_reserved(body, head.no_data_word, cells, places)
   Raster { header: head, places, grid: Grid { columns: head.columns, cells } }
 }
@@ -104,16 +109,22 @@ fn first_cells(pieces: [[u8]]) -> List<Int> {
 type Outcome = parsed(Places) | refused(Problem)
 
 // Returns the places that each piece's cells count in.
-fn parse_pieces(pieces: [[u8]], head: Header, starts: [Int], edit cells: [Cell]) -> List<Places> {
+fn parse_pieces(
+  pieces: [[u8]],
+  head: Header,
+  near: NearValues,
+  starts: [Int],
+  edit cells: [Cell],
+) -> List<Places> {
   proved require starts.size == pieces.size + 1 and are_bounds(starts, cells.size)
   proved require every k in 0..pieces.size { starts[k + 1] == starts[k] + words(pieces[k]).size }
   claim if succeeds {
     result.size == pieces.size and every k in 0..pieces.size {
       spells(pieces[k], head.no_data_word, cells[starts[k]..starts[k + 1]], result[k])
+        and are_clear(near, cells[starts[k]..starts[k + 1]], result[k])
     }
   }
 
-  near = near_values.of(head.no_data_word)
   outcomes = parallel.map_parts(edit cells, starts, (k, edit part) => {
     Outcome.parsed(parse_piece(pieces[k], head, near, starts[k], edit part)) catch e { :refused(e) }
   })
@@ -121,6 +132,7 @@ fn parse_pieces(pieces: [[u8]], head: Header, starts: [Int], edit cells: [Cell])
   prove every k in 0..pieces.size {
     if outcomes[k] is :parsed(places) {
       spells(pieces[k], head.no_data_word, cells[starts[k]..starts[k + 1]], places)
+        and are_clear(near, cells[starts[k]..starts[k + 1]], places)
     }
   }
 
@@ -205,7 +217,10 @@ fn parse_piece(
   edit cells: [Cell],
 ) -> Places {
   proved require words(text).size == cells.size and first_cell + cells.size <= Size.largest()
-  claim if succeeds { spells(text, head.no_data_word, cells, result) }
+  claim if succeeds {
+    spells(text, head.no_data_word, cells, result) and are_clear(near, cells, result)
+  }
+
   claim never panics
 
   var places: Places = 0, reserved = reserved_height(head, 0), at: Size = 0
@@ -215,6 +230,7 @@ fn parse_piece(
       (reserved == height) == means(head.no_data_word, height, places)
     }
 
+    invariant near_heights == near.in_places(places) and are_clear(near, cells[..i], places)
     invariant at <= text.size and i <= words(text).size and words(text[at..]) == words(text)[i..]
     invariant every j in 0..i {
       spells_cell(words(text)[j], head.no_data_word, cells[j], places)
@@ -254,7 +270,9 @@ fn parse_piece(
 
     if near.has(value.units, value.places) { fail near_value(word, head) }
     if value.places > places {
+      spec coarse = cells[..i]
       rescale(edit cells[..i], value.places - places)
+      proof near_values.still_clear(near, coarse, places, cells[..i], value.places)
 
       places = value.places
       reserved = reserved_height(head, places)
@@ -264,6 +282,7 @@ fn parse_piece(
     cells[i] = number.scale(value.units, places - value.places) else fail Problem.too_many_digits
     spec extra = places - value.places
     proof grid_text.finer_is_same(word, head.no_data_word, value.units, value.places, extra)
+    proof near_values.same_in_finer_places(near, value.units, value.places, cells[i], places)
   }
 
   places
@@ -381,6 +400,11 @@ pub spec fn is_writable(raster: Raster) -> Bool {
   grid_text.is_word(raster.header.no_data_word) and every cell in raster.grid.cells {
     cell == no_data or not means(raster.header.no_data_word, cell, raster.places)
   }
+}
+
+// No height is among those that a GIS would take for the grid's NODATA_value.
+pub spec fn has_no_near_value(raster: Raster) -> Bool {
+  are_clear(near_values.of(raster.header.no_data_word), raster.grid.cells, raster.places)
 }
 
 // Whether `text` gives the cells in `start..end` exactly, and ends between words.

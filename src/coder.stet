@@ -1,5 +1,5 @@
 // Compresses a grid, and checks the very bytes that will be saved.
-import ./ascii_grid { Raster, is_writable }
+import ./ascii_grid { Raster, has_no_near_value, is_writable }
 import ./audit
 import ./grid { Side, max_height }
 import ./near_values
@@ -67,6 +67,7 @@ pub spec fn keeps_promises(file: [u8], land: Raster, crests: [Bool], tolerance: 
     and decoded.raster.header == land.header
     and decoded.raster.places == land.places
     and (if is_writable(land) { is_writable(decoded.raster) })
+    and (if has_no_near_value(land) { has_no_near_value(decoded.raster) })
     and audit.is_faithful(land.grid, crests, limits_for(land, tolerance), decoded.raster.grid)
 }
 

@@ -1,6 +1,7 @@
 // A GIS compares a cell with NODATA_value as a 32-bit float, so it takes a whole range of values
 // for holes. Those that don't mark no data here are called near.
-import ./grid { Height, max_digits, max_height }
+import ./grid { Cell, Height, max_digits, max_height, no_data }
+import ./grid_text { are_finer }
 import ./number { Places }
 
 // The range `start..end`, which has the NODATA_value itself too. It counts in units of 10^-17, so
@@ -60,4 +61,40 @@ fn end_of(is_low: fn(F32) -> Bool) -> i128 {
   }
 
   low
+}
+
+// No height is in the range.
+pub spec fn are_clear(near: NearValues, cells: [Cell], places: Places) -> Bool {
+  opaque
+
+  every cell in cells { cell == no_data or not near.has(cell, places) }
+}
+
+pub proof fn same_in_finer_places(
+  near: NearValues,
+  was: Height,
+  places: Places,
+  now: Height,
+  finest: Places,
+) {
+  require places <= finest, now == was * pow10(finest - places)
+  claim near.has(now, finest) == near.has(was, places)
+
+  pow10_of_sum(finest - places, max_digits - finest)
+}
+
+// So a height that was checked as it was read needn't be checked again after rescaling.
+pub proof fn still_clear(
+  near: NearValues,
+  was: [Cell],
+  places: Places,
+  now: [Cell],
+  finest: Places,
+) {
+  require are_clear(near, was, places), places <= finest, are_finer(was, now, finest - places)
+  claim are_clear(near, now, finest)
+
+  prove every i in 0..now.size { now[i] == no_data or not near.has(now[i], finest) } by {
+    if now[i] != no_data { same_in_finer_places(near, was[i], places, now[i], finest) }
+  }
 }

@@ -98,6 +98,8 @@ pub fn scale(units: Height, extra: Places) -> Height? {
 
 // Returns the same value in units of 10^-17, in which any two numbers can be compared.
 pub fn in_finest_units(units: Height, places: Places) -> i128 {
+  claim result == units * pow10(max_digits - places)
+
   i128(units) * powers_of_ten[max_digits - places]
 }
 

@@ -39,6 +39,21 @@ proof fn pieces_join(
   }
 }
 
+proof fn pieces_are_clear(
+  near: NearValues,
+  starts: [Int],
+  cells: [Cell],
+  places: Places,
+  count: Int,
+) {
+  require are_bounds(starts, cells.size), 0 <= count < starts.size
+  require every k in 0..count { are_clear(near, cells[starts[k]..starts[k + 1]], places) }
+  decreases count
+  claim are_clear(near, cells[..starts[count]], places)
+
+  if count > 0 { pieces_are_clear(near, starts, cells, places, count - 1) }
+}
+
 spec fn adds_up(digits: [u8], units: Int) -> Bool {
   opaque
 
