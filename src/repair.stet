@@ -99,7 +99,7 @@ fn round_band(
 fn round_coarsely(cells: [Cell], crests: [Bool], limits: Limits, edit rounded: [Cell]) {
   require crests.size == cells.size, rounded.size == cells.size
   claim every at, cell in cells {
-    is_near(limits, cell, rounded[at]) and if crests[at] { rounded[at] == cell }
+    is_allowed(limits, cell, rounded[at]) and if crests[at] { rounded[at] == cell }
   }
 
   for at, cell in cells {
