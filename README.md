@@ -16,7 +16,7 @@ Compresses a grid of land heights without changing where water runs. After decod
     ./drainsafe drains decoded.asc -o after.asc
     cmp before.asc after.asc
 
-- **Heights** are an Esri ASCII grid with square cells. They're read as exact decimals of up to 17 digits. GDAL writes floats with more than that, so export with `-co DECIMAL_PRECISION=3` or the like. The promises are about those decimals, so a model that reads them as 32-bit floats may see a few near ties go the other way.
+- **Heights** are an Esri ASCII grid with square cells. They're read as exact decimals of up to 17 digits. GDAL writes floats with more than that, so export with `-co DECIMAL_PRECISION=9`. Fewer places can change the drainage before drainsafe sees it. On a lowland of 90,000 32-bit floats, 3 places changed it in 1,936 cells. With 9 none changed, and the file at `-t 0.1` was no larger.
 - **Holes** are the cells that have the NODATA_value. A GIS also sees a hole in any other value that's the same 32-bit float, such as -9999.0001 for -9999. Nothing says whether such a *near* value is a hole or a height, so its grid is refused, with advice on mending it. No height is ever rounded onto one.
 - **`--dikes`** is an optional grid over the same cells. Any value but 0 or no data marks a crest. Only one grid can be given.
 - **`--tolerance`** is in the heights' own units. With 0, nothing is lost.
@@ -24,6 +24,15 @@ Compresses a grid of land heights without changing where water runs. After decod
 - **`drains`** gives each cell's steepest way down, over eight neighbors: E 1, SE 2, S 4, SW 8, W 16, NW 32, N 64, NE 128, or 0 for a sink. A tie goes to the first of E, S, W, N, SE, SW, NW, NE.
 
 The exit code is 1 for invalid or damaged input, 2 for a wrong command line or a file that can't be read, and 3 if the output can't be written.
+
+## Limits
+- Only Esri ASCII grids are read and written, and the tie order is fixed.
+- A cell with no lower neighbor is a sink, even on a flat, at the grid's edge or beside a hole.
+- Heights have to fit in 17 digits when they're all written to the same number of places, so 9 places leave 8 before the point. A grid that needs more is refused.
+- Drainage, crests and the tolerance are promised for the exact decimals, and not for their 32-bit floats. A model that reads heights as such floats may see a close tie go the other way.
+- A grid needn't end with a newline, so one that's cut off inside its last number is accepted.
+- The checksum only guards against accidents, and not against deliberate changes.
+- The step is chosen by an estimate, so a looser tolerance may sometimes give a larger file.
 
 ## How it works
 Heights are rounded to a step that's a power of two, chosen on a sample (src/tuning.stet). A work queue then takes each cell whose drainage changed, refines whichever height is most to blame, and queues the cells that this disturbs (src/repair.stet). Each height is predicted from its neighbors, and the difference is entropy coded (src/band.stet). The file's layout is at the top of src/packed.stet.
