@@ -1,14 +1,7 @@
 # Notes
 
 ## Open questions
-SPEC.md is a short brief, so these were decided without the owner.
-- **Which grid format?** Esri ASCII grids, which GIS tools and flood models read and write. Dikes are marked by a second grid over the same cells.
-- **What is "steepest", and what is the tie rule?** Water leaves by the largest drop over distance among eight neighbors, where a diagonal is √2 cells away. A tie goes to the first of E, S, W, N, SE, SW, NW, NE.
-- **Does water leave the grid, or cross a flat?** No. A cell with no lower neighbor is a sink, even on a flat, at the edge or beside a cell with no data.
-- **How many digits may a height have?** Heights are kept as exact decimals, and have to fit in 17 digits when they're all written to the same number of places. A grid that needs more, such as 32-bit floats printed to 20 digits, is refused: rounding it on the way in could change its drainage.
-- **Must the promises also hold for a model that reads heights as 32-bit floats?** They're kept for the exact decimals. Such a model can settle a near tie differently before and after: on gentle land at 1,500 m, in millimeters, 845 of 250,000 cells changed direction, and none did with 64-bit floats. The alternative is to repair for both readings, which makes files larger.
-- **Must a grid end with a newline?** No, so one that's cut off inside its last number is accepted, with 32.633 read as 32. Requiring one would catch that, but refuse grids from tools that leave it out.
-- **Must a file resist deliberate changes?** No. Its CRC-32 only catches accidents. Resisting them needs a signature and a key.
+None.
 
 ## Rules that must always hold
 1. Every decoded cell drains to the same neighbor as before, or is still a sink.
@@ -22,13 +15,19 @@ SPEC.md is a short brief, so these were decided without the owner.
 9. Whatever `encode` accepts decodes to a grid that drainsafe accepts again, with the same drainage.
 
 ## Other rules
+- Grids are Esri ASCII grids. Dikes are marked by a second grid over the same cells.
+- Water leaves by the largest drop over distance among eight neighbors, where a diagonal is √2 cells away. A tie goes to the first of E, S, W, N, SE, SW, NW, NE. It never leaves the grid or crosses a flat.
+- Heights are exact decimals of up to 17 digits. A grid that needs more is refused, since rounding it on the way in could change its drainage.
+- Rules 1 to 3 are about those exact decimals, and not their 32-bit floats.
+- A grid's final newline isn't required.
+- The damage in rule 6 is accidental. A file needn't resist deliberate changes.
 - A grid with no NODATA_value uses -9999, as the format says. Any number, inf or nan may be given instead.
 - A cell has no data if it has that value, however it's spelled, so -nan counts as nan. A word with too many digits to be a height also counts, if it's the same 64-bit float as the NODATA_value.
 - A value is *near* if it doesn't mark no data, but is the same 32-bit float as the NODATA_value. A grid of heights or dikes that has one is refused, whether or not it has exact holes, and the message names the first as it was written. A value's float is the one nearest to its exact decimal, with a tie going to the even one. Nothing is near a NODATA_value that's too large for such a float.
 - A height that would be rounded or repaired onto a near value gets a finer step instead. `decode` doesn't look for near values, so a file from an earlier version may still give one.
 - The dikes' grid has to have the same numbers of rows and columns as the land, and edges within a hundredth of a cell of the land's. A mark on a cell with no data has no effect.
 - A decoded grid keeps the header's values as they were written. Its heights all have the same number of decimal places, the fewest that the original needed, so a crest of 3.50 may come back as 3.5.
-- `encode` uses less than the whole tolerance if that makes its sample no larger. The sample comes from wherever the heights vary, however much of the grid is no data or level water. On a grid of only one or two rows it can mislead, so that a loose tolerance makes a larger file than a tight one.
+- `encode` uses less than the whole tolerance if that makes its sample no larger. The sample comes from wherever the heights vary, however much of the grid is no data or level water. It's only an estimate, so a looser tolerance may sometimes make a larger file.
 - The same input gives the same file on any number of cores. The file doesn't record which cells were marked.
 - Ctrl-C, SIGTERM or SIGHUP leaves no temporary file. SIGKILL or a power cut may leave a hidden one beside the output, until the next save to that name.
 - An option that's given twice is refused. Dikes from several grids have to be merged into one.
