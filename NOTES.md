@@ -13,12 +13,14 @@ None.
 7. A run that fails leaves no half-written file, and no run overwrites its input.
 8. A cell that a GIS would take for a hole is never compressed as land, and land never comes back as such a cell.
 9. Whatever `encode` accepts decodes to a grid that drainsafe accepts again, with the same drainage.
+10. With `--keep-spills`, every hollow overflows at the same place and level after decoding, and fills to the same level.
+11. Following the listed spills from any basin leads outside, and water at its sink has no way out that stays below the level that it fills to.
 
 ## Other rules
 - Grids are Esri ASCII grids. Dikes are marked by a second grid over the same cells.
 - Water leaves by the largest drop over distance among eight neighbors, where a diagonal is √2 cells away. A tie goes to the first of E, S, W, N, SE, SW, NW, NE. It never leaves the grid or crosses a flat.
-- Heights are exact decimals of up to 17 digits. A grid that needs more is refused, since rounding it on the way in could change its drainage.
-- Rules 1 to 3 are about those exact decimals, and not their 32-bit floats.
+- Heights are exact decimals of up to 17 digits. A grid that needs more is refused, since rounding it on the way in could change its drainage. The message advises 9 decimal places, or as many as fit.
+- Rules 1 to 3, 10 and 11 are about those exact decimals, and not their 32-bit floats.
 - A grid's final newline isn't required.
 - The damage in rule 6 is accidental. A file needn't resist deliberate changes.
 - A grid with no NODATA_value uses -9999, as the format says. Any number, inf or nan may be given instead.
@@ -33,3 +35,9 @@ None.
 - An option that's given twice is refused. Dikes from several grids have to be merged into one.
 - Both maps use -9999 for no data, whatever the land uses.
 - `encode` prints its summary on standard error, so `-o /dev/stdout` is safe in a pipe.
+- A *basin* is a sink with every cell that drains to it, so each sink on a flat has its own. *Outside* is everything off the grid, and every cell with no data.
+- A *crossing* is a cell with data and a direction that leads to another basin or outside. Its *level* is the higher of the two heights, or the cell's own if it leads outside.
+- Crossings are taken by level, row, column and then the tie order of directions. Each is opened, both ways, unless opened ones already link its sides, with all of outside as one place. A basin's *spill* is the first crossing on its one way outside, and it *fills to* the highest level on that way.
+- `spills` refuses what `drains` refuses, with the same exit codes. For a grid with no data at all, it writes only the line of column names.
+- `--keep-spills` works with or without dikes, at any tolerance, and leaves the file's format as it is. The summary counts the cells that it makes finer as refined, not as crests, and gains a fourth line with the number of spills.
+- On the demo polder with its dikes at `-t 0.1`, `--keep-spills` makes the file at most 20% larger. At 4,000 by 4,000, it and `spills` each take under 20 seconds, even if half the grid is level water.
