@@ -31,7 +31,7 @@ pub Problem is Shown {
       :bad_cell(row, column, problem) => "row {row}, column {column} {problem.message}"
       :too_many_digits =>
         "its values need more than {max_digits} digits, from the highest place to the finest. "
-          + "Export the grid with fewer decimal places"
+          + "Export the grid with 9 decimal places, or as many as fit"
       :nearly_no_data(word, no_data_word) =>
         "has {word}, which a GIS would take for its NODATA_value. If such cells have no data, "
           + "change them to {no_data_word}. If they're heights, set NODATA_value, and any cells "

@@ -116,6 +116,22 @@ fn small_grid(no_data_word: Str, rows: Str) -> Text {
   "{small_placement}NODATA_value {no_data_word}\n{rows}\n"
 }
 
+test "a grid with too many digits is told how many places to export" with scenarios {
+  (cells, fault) = each(
+    ("12.340000152587890625 1 1", "row 1, column 1 has more than 17 digits"),
+    (
+      "1234567890 1e-8 1",
+      "its values need more than 17 digits, from the highest place to the finest",
+    ),
+  )
+
+  with_tool(() => {
+    write_file("land.asc", small_grid("-9999", "{cells}\n1 1 1"))
+    expect run_command("drains land.asc -o out")
+      == refusal(1, "land.asc: {fault}. Export the grid with 9 decimal places, or as many as fit")
+  })
+}
+
 test "a near value is refused and named, even beside an exact hole" with scenarios {
   command = each("encode near.asc -t 0.1", "encode flat.asc -d near.asc -t 0.1", "drains near.asc")
   with_tool(() => {

@@ -9,7 +9,7 @@ pub data Number { units: Height, places: Places }
 
 pub table Problem | message: LogLine {
   not_a_number    | "isn't a number"
-  too_many_digits | "has more than 17 digits. Export the grid with fewer decimal places"
+  too_many_digits | "has more than 17 digits. Export the grid with 9 decimal places, or as many as fit"
 }
 
 const powers_of_ten: List<Int> = List.filled_by(max_digits + 1, n => 10.pow(n))
