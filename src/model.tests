@@ -115,3 +115,20 @@ pub fn Marker.units_at(self, offset: Offset) -> Height {
   units = (value * F64(10.pow(@center.places))).to_int() else panic("it's about a height's size")
   (units + offset.nudge).clamp(-max_height, max_height)
 }
+
+// ## Basins and spills
+
+// Returns the place of the sink that a cell drains to, or none outside.
+pub fn sink_of(land: Grid, row: Int, column: Int) -> Size? {
+  if not (0 <= row < land.rows() and 0 <= column < land.columns) { return none }
+  if land.cells[row * land.columns + column] == no_data { return none }
+  (south, east) = way_down(land, row, column)
+  if (south, east) == (0, 0) { return Size(row * land.columns + column) }
+  sink_of(land, row + south, column + east)
+}
+
+pub fn sinks(land: Grid) -> List<Size> {
+  List
+    .filled_by(land.cells.size, at => Size(at))
+    .filter(at => sink_of(land, at / land.columns, at % land.columns) == at)
+}
