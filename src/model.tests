@@ -6,13 +6,25 @@ import ./grid { Cell, Grid, Height, max_height, no_data }
 import ./header
 import ./number { Number, Places }
 
+// Each direction's steps south and east.
+const tie_order: List<(Int, Int)> = [
+  (0, 1),
+  (1, 0),
+  (0, -1),
+  (-1, 0),
+  (1, 1),
+  (1, -1),
+  (-1, -1),
+  (-1, 1),
+]
+
 // Returns the steps south and east to the neighbor that a cell drains to, or (0, 0) for a sink.
 pub fn way_down(land: Grid, row: Int, column: Int) -> (Int, Int) {
   rows = land.cells.size / land.columns
   here = land.cells[row * land.columns + column]
   var best = (0, 0), best_drop = i128(0), best_distance_squared = i128(1)
   if here == no_data { return best }
-  for (south, east) in [(0, 1), (1, 0), (0, -1), (-1, 0), (1, 1), (1, -1), (-1, -1), (-1, 1)] {
+  for (south, east) in tie_order {
     if not (0 <= row + south < rows and 0 <= column + east < land.columns) { continue }
     there = land.cells[(row + south) * land.columns + column + east]
     if there == no_data or there >= here { continue }
@@ -131,4 +143,92 @@ pub fn sinks(land: Grid) -> List<Size> {
   List
     .filled_by(land.cells.size, at => Size(at))
     .filter(at => sink_of(land, at / land.columns, at % land.columns) == at)
+}
+
+// A basin's spill. `way` is a place in the tie order.
+pub data Overflow { sink: Int, at: Int, way: Int, level: Int, fills_to: Int }
+
+// A crossing, whose sides are named by their sinks, or by none for outside.
+data Gate { at: Int, way: Int, level: Int, from: Size?, to: Size? }
+
+fn gates(land: Grid) -> List<Gate> {
+  var found = List<Gate>()
+  for at, height in land.cells {
+    (row, column) = (at / land.columns, at % land.columns)
+    for way, (south, east) in tie_order {
+      (from, to) = (sink_of(land, row, column), sink_of(land, row + south, column + east))
+      if from is none or from == to { continue }
+      there = if to is none { height } else { land.cells[at + south * land.columns + east] }
+      found.push(Gate { at, way, level: max(height, there), from, to })
+    }
+  }
+
+  found
+}
+
+// Returns the gates that lead from one side to another, each as it's seen on the way.
+fn route(land: Grid, opened: [Gate], from: Size?, to: Size?) -> List<Gate>? {
+  var routes: List<(Size?, List<Gate>)> = [(from, [])], done = 0
+  while done < routes.size {
+    (side, so_far) = copy routes[done]
+    if side == to { return so_far }
+    for gate in opened {
+      if gate.from != side and gate.to != side { continue }
+      ahead = if gate.from == side { gate } else { turned_around(land, gate) }
+      if not routes.any(known => known.0 == ahead.to) { routes.push((ahead.to, so_far + [ahead])) }
+    }
+
+    done += 1
+  }
+
+  none
+}
+
+fn turned_around(land: Grid, gate: Gate) -> Gate {
+  (south, east) = tie_order[gate.way]
+  way = tie_order.find((-south, -east)) else panic("each direction has an opposite")
+  Gate { ..gate, at: gate.at + south * land.columns + east, way, from: gate.to, to: gate.from }
+}
+
+// Takes the crossings in order, and opens each whose sides aren't yet linked.
+pub fn overflows(land: Grid) -> List<Overflow> {
+  var opened = List<Gate>()
+  for gate in gates(land).sorted_by(gate => (gate.level, gate.at, gate.way)) {
+    if route(land, opened, gate.from, gate.to) is none { opened.push(gate) }
+  }
+
+  sinks(land).map(sink => {
+    way_out = route(land, opened, sink, none) else panic("each basin has a way outside")
+    fills_to = way_out.map(gate => gate.level).max() else panic("no basin is outside")
+    Overflow { sink, at: way_out[0].at, way: way_out[0].way, level: way_out[0].level, fills_to }
+  })
+}
+
+// Whether water can get outside from a cell, over only those that are lower than `level`. This
+// knows nothing of basins.
+pub fn escapes_below(land: Grid, start: Int, level: Int) -> Bool {
+  var wet: List<Int> = if land.cells[start] < level { [start] } else { [] }, done = 0
+  while wet.get(done) is some(at) {
+    for (south, east) in tie_order {
+      (row, column) = (at / land.columns + south, at % land.columns + east)
+      if not (0 <= row < land.rows() and 0 <= column < land.columns) { return true }
+      next = row * land.columns + column
+      if land.cells[next] == no_data { return true }
+      if land.cells[next] < level { wet.push_unique(next) }
+    }
+
+    done += 1
+  }
+
+  false
+}
+
+// Level land with bumps of up to `roughness`, and a few holes. Many of its hollows lie inland.
+pub fn pitted_land(columns: Int, rows: Int, roughness: Int, seed: Int) -> Grid {
+  var rng = random.new(seed)
+  cells: List<Cell> = List.filled_by(columns * rows, _ => {
+    if rng.below(60) == 0 { no_data } else { rng.below(roughness + 1) - 20 }
+  })
+
+  Grid { columns, cells }
 }
