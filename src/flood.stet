@@ -5,10 +5,10 @@
 // Prim's and Kruskal's ways to the same tree. The crossing that lets it in is that basin's spill.
 import ./basins { Basins, outside }
 import ./crossing { Crossing }
-import ./grid { Cell, Grid, no_data }
+import ./grid { Grid, Height, no_data }
 
 // The crossing's cell is in the basin that overflows.
-pub data Spill { crossing: Crossing, level: Cell, fills_to: Cell }
+pub data Spill { crossing: Crossing, level: Height, fills_to: Height }
 
 // The spills are in the order that the flood took them. A basin's turn is the place of its own.
 pub data Flood { basins: Basins, turns: List<Int>, spills: List<Spill> }

@@ -1,3 +1,4 @@
+import ./grid { Cell }
 import ./model { Overflow, Small, Spot, Width }
 
 fn overflows(land: Grid) -> List<Overflow> {

@@ -8,8 +8,10 @@ import system
 import tasks
 import ./ascii_grid { Raster }
 import ./coder { Distance }
+import ./flood { Flood }
 import ./maps
 import ./packed { Contents }
+import ./spill_list
 import ./summary
 
 // Compresses land heights without changing where water runs, or the crests of marked dikes.
@@ -20,6 +22,7 @@ type Command =
   | decode(packed: cli.File, Output)  // turn a compressed grid back into an Esri ASCII grid
   | map(packed: cli.File, Output)     // map where a compressed grid has extra bits of precision
   | drains(grid: cli.File, Output)    // map the direction in which each cell of a grid drains
+  | spills(grid: cli.File, Output)    // list where each hollow of a grid overflows
 
 data Encode {
   tolerance: Distance,  // how far a height may move, in the grid's own units
@@ -54,7 +57,7 @@ claim before io.save_or_print(out, _) {
 }
 
 claim never uses files except [io.is_same_file, io.read, io.save_or_print, io.stat]
-claim never uses io.save_or_print except [save_packed, save_grid]
+claim never uses io.save_or_print except [save_packed, save_grid, save_spills]
 
 fn main() -> u8 {
   options = cli.read<Options>("drainsafe", reject_repeats: true) catch e { return cli.report(e) }
@@ -78,7 +81,7 @@ fn run(command: Command) fails Failure {
 
   claim before save_grid(raster, out) {
     match command {
-      :encode(_, _) => false
+      :encode(_, _) | :spills(_, _) => false
       :decode(file, output) => out == output.out.path() and any read_packed returned contents {
         holds_packed(file, contents) and identical(raster, contents.raster)
       }
@@ -107,6 +110,11 @@ fn run(command: Command) fails Failure {
     :drains(file, output) => {
       out = output.out.path()
       save_grid(maps.drain_map(read_grid(file, out)), out)
+    }
+    :spills(file, output) => {
+      out = output.out.path()
+      land = read_grid(file, out)
+      save_spills(land, flood.of(land.grid), out)
     }
   }
 }
@@ -200,10 +208,23 @@ fn save_grid(raster: Raster, out: Path) fails Failure {
   claim before io.save_or_print(path, _) { path == out }
 
   until_stopped(out, () => io.save_or_print(out, add => ascii_grid.write(raster, piece => {
-    // A large grid takes a while, and a signal is only noticed at a wait.
-    if not tasks.yield_now() { fail io.error(out, :canceled) }
+    fail_if_stopped(out)
     add(piece)
   })))
+}
+
+fn save_spills(land: Raster, found: Flood, out: Path) fails Failure {
+  claim before io.save_or_print(path, _) { path == out }
+
+  until_stopped(out, () => io.save_or_print(out, add => spill_list.write(land, found, piece => {
+    fail_if_stopped(out)
+    add(piece)
+  })))
+}
+
+// A large output takes a while, and a signal is only noticed at a wait.
+fn fail_if_stopped(out: Path) fails io.Error {
+  if not tasks.yield_now() { fail io.error(out, :canceled) }
 }
 
 // A signal cancels the save, which then removes its temporary file. A pipe or a terminal has none,

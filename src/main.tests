@@ -133,7 +133,12 @@ test "a grid with too many digits is told how many places to export" with scenar
 }
 
 test "a near value is refused and named, even beside an exact hole" with scenarios {
-  command = each("encode near.asc -t 0.1", "encode flat.asc -d near.asc -t 0.1", "drains near.asc")
+  command = each(
+    "encode near.asc -t 0.1",
+    "encode flat.asc -d near.asc -t 0.1",
+    "drains near.asc",
+    "spills near.asc",
+  )
   with_tool(() => {
     write_file("flat.asc", small_grid("-9999", "1 1 1\n1 1 1"))
     write_file("near.asc", small_grid("-9999", "-9999 -9999.0001 7.76\n7.06 4.36 3.07"))
@@ -223,8 +228,8 @@ test "whatever fails, a decoded grid isn't left half written" with scenarios {
   })
 }
 
-test "whatever fails, a map isn't left half written" with scenarios {
-  command = each("map land.dsh -o map.asc", "drains land.asc -o map.asc")
+test "whatever fails, a map or a list isn't left half written" with scenarios {
+  command = each("map land.dsh -o map.asc", "drains land.asc -o map.asc", "spills land.asc -o list")
   with_tool(() => {
     expect run_command(encode_land).exit_code == 0
     check_all_or_nothing(command)
@@ -232,7 +237,13 @@ test "whatever fails, a map isn't left half written" with scenarios {
 }
 
 test "whenever a command is told to stop, it leaves its whole output or nothing" with scenarios {
-  command = each("encode land.asc -t 0.25", "decode land.dsh", "map land.dsh", "drains land.asc")
+  command = each(
+    "encode land.asc -t 0.25",
+    "decode land.dsh",
+    "map land.dsh",
+    "drains land.asc",
+    "spills land.asc",
+  )
 
   (signal, stopped_code) = each((unix.SignalKind.int, 130), (:term, 143), (:hup, 129))
   with_tool(() => {
@@ -276,6 +287,7 @@ test "a path that can't be used gives 2 as an input, and 3 as the output" with s
     ("decode", "land.dsh"),
     ("map", "land.dsh"),
     ("drains", "land.asc"),
+    ("spills", "land.asc"),
   )
 
   with_tool(() => {
@@ -299,6 +311,8 @@ test "an input is never overwritten" with scenarios {
   with_tool(() => {
     expect run_command("drains land.asc -o ./land.asc")
       == refusal(2, "land.asc: the output would overwrite this input")
+    expect run_command("spills land.asc -o land.asc")
+      == refusal(2, "land.asc: the output would overwrite this input")
     expect run_command("encode land.asc -t 1 -d dikes.asc -o dikes.asc")
       == refusal(2, "dikes.asc: the output would overwrite this input")
     expect read_file("land.asc") == land and read_file("dikes.asc") == dikes
@@ -315,6 +329,105 @@ test "a compressed file is never overwritten by what's made from it" with scenar
     }
 
     expect read_file_bytes("land.dsh") == file
+  })
+}
+
+// ## Spills
+
+const spill_columns = "sink_row,sink_col,row,col,direction,level,fills_to\n"
+
+fn grid_of(rows: Str) -> Text {
+  lines = rows.lines()
+  "ncols {lines[0].words().count()}\nnrows {lines.size}\nxllcorner 0\nyllcorner 0\ncellsize 1\n"
+    + "NODATA_value -9999\n{rows}\n"
+}
+
+fn expect_spills(rows: Str, lines: Str) {
+  with_tool(() => {
+    write_file("land.asc", grid_of(rows))
+    expect run_command("spills land.asc -o /dev/stdout")
+      == CommandResult { stdout: "{spill_columns}{lines}\n" }
+  })
+}
+
+test "hollows spill into each other, and then off the grid" with scenarios {
+  rows = """
+    9 9 9 9 9 9 9
+    9 1 4.50 2 6.25 3 9
+    9 9 9 9 9 5.0 9
+    9 9 9 9 9 5.5 9
+    """
+
+  expect_spills(rows, """
+    2,2,2,3,1,4.5,6.25
+    2,4,2,5,1,6.25,6.25
+    2,6,4,6,4,5.5,5.5
+    4,1,4,1,64,9,9
+    4,2,4,2,32,9,9
+    4,3,4,3,32,9,9
+    4,4,4,4,32,9,9
+    """)
+}
+
+test "a hollow spills into a hole, and levels are as short as they can be" with scenarios {
+  rows = """
+    5 5 5 5 5 5
+    5 -1.50 -1.50 5 5 5
+    5 5 5 5 -0.25 -9999
+    5 5 5 5 5 5
+    0.00 5 5 5 5 5
+    """
+
+  expect_spills(rows, """
+    1,5,1,5,16,5,5
+    1,6,1,6,16,5,5
+    2,2,1,1,16,5,5
+    2,3,2,3,16,-1.5,5
+    3,5,3,5,1,-0.25,-0.25
+    4,3,4,3,32,5,5
+    5,1,5,1,4,0,0
+    5,3,5,3,32,5,5
+    5,4,5,4,32,5,5
+    5,5,5,5,32,5,5
+    5,6,5,6,32,5,5
+    """)
+}
+
+test "on a flat, spills go by row, column and direction" with scenarios {
+  rows = """
+    3 3 3
+    3 3 3
+    3 3 3
+    """
+
+  expect_spills(rows, """
+    1,1,1,1,16,3,3
+    1,2,1,2,16,3,3
+    1,3,1,3,16,3,3
+    2,1,2,1,64,3,3
+    2,2,2,2,32,3,3
+    2,3,2,3,32,3,3
+    3,1,3,1,64,3,3
+    3,2,3,2,32,3,3
+    3,3,3,3,32,3,3
+    """)
+}
+
+test "a grid with no data has no spills" with scenarios {
+  with_tool(() => {
+    write_file("land.asc", grid_of("-9999 -9999"))
+    expect run_command("spills land.asc -o list") == CommandResult {}
+    expect read_file("list") == spill_columns
+  })
+}
+
+test "spills refuses what drains refuses, in the same way" with scenarios {
+  text = each("", land.replace("3.11", "3,11"), land + "1", grid_of("1 -9999.0001\n2 3"))
+  with_tool(() => {
+    write_file("bad.asc", text)
+    outcome = run_command("spills bad.asc -o out")
+    expect outcome.exit_code == 1 and outcome == run_command("drains bad.asc -o out")
+    expect read_file("out") is none
   })
 }
 

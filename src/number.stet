@@ -103,6 +103,13 @@ pub fn in_finest_units(units: Height, places: Places) -> i128 {
   i128(units) * powers_of_ten[max_digits - places]
 }
 
+// Returns the same value in as few places as it can have.
+pub fn Number.shortest(self) -> Number {
+  var units = @units, places = @places
+  while places > 0 and units % 10 == 0 { (units, places) = (units / 10, places - 1) }
+  Number { units, places }
+}
+
 // Writes exactly `places` digits after the point.
 pub fn put(edit out: List<u8>, units: Height, places: Places) {
   claim out == old out + written(units, places)

@@ -31,3 +31,8 @@ test "what's written reads back as the same value" (number: Number) {
   back = parse("{number}")
   expect scale(back.units, number.places - back.places) == number.units
 }
+
+test "a number's shortest form is the one that reading gives" (units: i16, places: Places) {
+  number = Number { units: Int(units) * each(1, 10, 1000), places }
+  expect number.shortest() == parse("{number}")
+}
