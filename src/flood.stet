@@ -20,10 +20,10 @@ pub fn of(land: Grid) -> Flood {
   members = Members.of(found)
   var flood = Flood { turns: List.filled(found.sinks.size, unreached), basins: found, spills: [] }
   var shore = shore_of_outside(land, flood.basins)
-  while shore.offers.pop(is_earlier) is some(offer) {
-    basin = flood.basins.of_cell[offer.crossing.at]
+  while shore.take_first(flood.basins) is some(way_out) {
+    basin = flood.basins.of_cell[way_out.at]
     if flood.turns[basin] != unreached { continue }
-    flood.take_spill(land, offer.crossing)
+    flood.take_spill(land, way_out)
     var at = members.first[basin]
     while at < land.cells.size {
       shore.add_around(land, flood, at)
@@ -42,15 +42,15 @@ fn Flood.take_spill(edit self, land: Grid, way_out: Crossing) {
   @spills.push(Spill { crossing: way_out, level, fills_to })
 }
 
-// The crossings that lead from unreached basins to the flood. One is only offered if it beats the
-// best rank that its basin has had, which keeps the heap small.
-data Shore { offers: Heap<Offer>, best: List<i128> }
+// The crossings that lead from unreached basins to the flood, and the best rank that each basin has
+// had. The heap is slow once it's large, so an offer waits in `fresh`, where most are soon beaten.
+data Shore { offers: Heap<Offer> = Heap(), fresh: List<Offer> = [], best: List<i128> }
 data Offer { rank: i128, crossing: Crossing }
 
 fn is_earlier(a: Offer, b: Offer) -> Bool { a.rank < b.rank }
 
 fn shore_of_outside(land: Grid, found: Basins) -> Shore {
-  var shore = Shore { offers: Heap(), best: List.filled(found.sinks.size, i128.max_value()) }
+  var shore = Shore { best: List.filled(found.sinks.size, i128.max_value()) }
   for at, cell in land.cells {
     if cell == no_data { continue }
     for way in 0..8 {
@@ -76,8 +76,18 @@ inline fn Shore.add(edit self, land: Grid, found: Basins, way_out: Crossing) {
   (basin, rank) = (found.of_cell[way_out.at], way_out.rank(land))
   if rank < @best[basin] {
     @best[basin] = rank
-    @offers.push(Offer { rank, crossing: way_out }, is_earlier)
+    @fresh.push(Offer { rank, crossing: way_out })
   }
+}
+
+// The flood may have reached the crossing's basin since it was offered.
+fn Shore.take_first(edit self, found: Basins) -> Crossing? {
+  for offer in @fresh {
+    if offer.rank == @best[found.of_cell[offer.crossing.at]] { @offers.push(offer, is_earlier) }
+  }
+
+  @fresh.clear()
+  @offers.pop(is_earlier)?.crossing
 }
 
 // The first cell of each basin, and the next of the same basin after each cell. Where there's none,
