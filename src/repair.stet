@@ -9,17 +9,31 @@ import parallel
 import ./audit
 import ./drainage { Drain, drains_by }
 import ./grid { Cell, Grid, Height, Side, no_data }
-import ./rounding { Limits }
+import ./rounding { Limits, Window, are_windows_for, window_at, windows_in }
 
 data Place { at: Size, column: Size }
 
 // Some whole rows of the grid, with the drain that each cell has to keep. The first and last
 // `margin` cells can't be checked, since they have neighbors in other rows.
-data Original { cells: [Cell], drains: [Drain], columns: Side, limits: Limits, margin: Size = 0 }
+data Original {
+  cells: [Cell],
+  drains: [Drain],
+  columns: Side,
+  limits: Limits,
+  windows: [Window],
+  margin: Size = 0,
+}
 
 // Bands of `band_rows` rows are repaired side by side. The rows along their seams depend on two
 // bands, so they wait for a last pass over the whole grid.
-pub fn round_safely(land: Grid, crests: [Bool], limits: Limits, band_rows: Side) -> Grid {
+pub fn round_safely(
+  land: Grid,
+  crests: [Bool],
+  limits: Limits,
+  band_rows: Side,
+  windows: [Window] = [],
+) -> Grid {
+  proved require are_windows_for(windows, land.cells.size)
   require crests.size == land.cells.size, land.cells.size % land.columns == 0
   require band_rows * land.columns <= Size.largest()
   claim audit.is_faithful(land, crests, limits, result)
@@ -28,7 +42,7 @@ pub fn round_safely(land: Grid, crests: [Bool], limits: Limits, band_rows: Side)
 
   (columns, size) = (land.columns, land.cells.size)
   drains = drainage.drains(land)
-  whole = Original { cells: land.cells, drains, columns, limits }
+  whole = Original { cells: land.cells, drains, columns, limits, windows }
   var rounded = List.filled(size, Cell(0)), unchecked = List.filled(size, false)
   band_size = band_rows * columns
   parallel.each_index(size.ceil_div(band_size), k => {
@@ -81,10 +95,11 @@ fn round_band(
     ..whole,
     cells: whole.cells[start..end],
     drains: whole.drains[start..end],
+    windows: windows_in(whole.windows, start, end),
     margin: columns,
   }
 
-  round_coarsely(original.cells, crests[start..end], whole.limits, edit band)
+  round_coarsely(original, crests[start..end], edit band)
   unchecked.fill(true)
 
   // Between the margins, a cell has all its neighbors in the band.
@@ -96,14 +111,19 @@ fn round_band(
   settle(original, edit band, edit unchecked)
 }
 
-fn round_coarsely(cells: [Cell], crests: [Bool], limits: Limits, edit rounded: [Cell]) {
-  require crests.size == cells.size, rounded.size == cells.size
-  claim every at, cell in cells {
-    is_allowed(limits, cell, rounded[at]) and if crests[at] { rounded[at] == cell }
+fn round_coarsely(original: Original, crests: [Bool], edit rounded: [Cell]) {
+  require crests.size == original.cells.size, rounded.size == original.cells.size
+  claim every at, cell in original.cells {
+    is_allowed(original.limits, cell, rounded[at]) and if crests[at] { rounded[at] == cell }
   }
 
-  for at, cell in cells {
-    rounded[at] = if crests[at] or cell == no_data { cell } else { limits.round(cell) }
+  for at, cell in original.cells {
+    window = window_at(original.windows, at)
+    rounded[at] = if crests[at] or cell == no_data {
+      cell
+    } else {
+      original.limits.round(cell, window)
+    }
   }
 }
 
@@ -188,7 +208,8 @@ inline fn mend(
     culprit = most_to_blame(original, rounded, place, actual)
     before = rounded[culprit.at]
     spec was = rounded
-    rounded[culprit.at] = original.limits.refine(original.cells[culprit.at], before)
+    window = window_at(original.windows, culprit.at)
+    rounded[culprit.at] = original.limits.refine(original.cells[culprit.at], before, window)
     proof error_falls(original.cells, was, rounded, culprit.at)
     queue_disturbed(original, rounded, culprit, before, edit unchecked, edit queue)
   }

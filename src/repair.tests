@@ -1,3 +1,4 @@
+import random
 import ./model { Spot, Width }
 
 fn round_row(take cells: List<Cell>, tolerance: Int) -> List<Cell> {
@@ -40,4 +41,22 @@ test "rough land keeps its promises" (roughness: u8, tolerance: u8, band_rows: W
   crests = model.crests_at(land, [30, 40, 50, 60])
   rounded = round_safely(land, crests, Limits { tolerance }, band_rows)
   model.expect_faithful(land, crests, tolerance, rounded)
+}
+
+test "each cell stays in its window through every repair" (
+  roughness: u8,
+  tolerance: u8,
+  band_rows: Width,
+  seed: u16,
+) {
+  land = model.rough_land(9, 14, roughness, seed)
+  var rng = random.new(seed)
+  windows = land.cells.map(cell => {
+    Window { low: cell - rng.below(40), high: min(cell + rng.below(40), no_data) }
+  })
+
+  crests = model.crests_at(land, [30, 40])
+  rounded = round_safely(land, crests, Limits { tolerance }, band_rows, windows)
+  model.expect_faithful(land, crests, tolerance, rounded)
+  for at, window in windows { expect window.low <= rounded.cells[at] <= window.high }
 }

@@ -1,7 +1,7 @@
 // Rounds heights to multiples of a power of two, as coarsely as the tolerance allows, and refines
 // them a step at a time. A rounded height's trailing zero bits say how coarse it is, so its
 // precision needn't be kept anywhere else.
-import ./grid { Height, max_height }
+import ./grid { Cell, Height, max_height, no_data }
 import ./near_values { NearHeights }
 
 // A step of 2^shift. The largest is still a Height.
@@ -18,23 +18,42 @@ pub fn Reserved.has(self, height: Height) -> Bool { height == @exact or @near.ha
 // No height may be rounded to a reserved one.
 pub data Limits { tolerance: Tolerance, reserved: Reserved = Reserved {} }
 
+// The heights that one cell may be rounded to, whatever else the limits allow.
+pub data Window { low: Cell = -max_height, high: Cell = no_data }
+
+pub fn Window.has(self, height: Cell) -> Bool { @low <= height <= @high }
+
+// A grid has a window for each cell, or none at all, which leaves every cell free and takes no
+// room.
+pub spec fn are_windows_for(windows: [Window], size: Int) -> Bool {
+  windows.size == 0 or windows.size == size
+}
+
+pub inline fn window_at(windows: [Window], at: Size) -> Window {
+  if windows.is_empty() { Window {} } else { windows[at] }
+}
+
+pub fn windows_in(windows: [Window], start: Size, end: Size) -> [Window] {
+  if windows.is_empty() { windows } else { windows[start..end] }
+}
+
 // The largest step that can't move a height by more than the tolerance.
 pub fn Limits.coarse_shift(self) -> Shift { min(u64(@tolerance).bit_width(), max_shift) }
 
-pub fn Limits.round(self, height: Height) -> Height {
+pub fn Limits.round(self, height: Height, window: Window = Window {}) -> Height {
   claim (result - height).abs() <= @tolerance
-  claim result == height or not @reserved.has(result)
+  claim result == height or (window.has(result) and not @reserved.has(result))
 
-  @coarsest_within(height, @coarse_shift(), @tolerance)
+  @coarsest_within(height, window, @coarse_shift(), @tolerance)
 }
 
 // Returns the coarsest rounding of `height` that's closer to it than `rounded` is.
-pub fn Limits.refine(self, height: Height, rounded: Height) -> Height {
+pub fn Limits.refine(self, height: Height, rounded: Height, window: Window = Window {}) -> Height {
   require rounded != height
   claim (result - height).abs() < (rounded - height).abs()
-  claim result == height or not @reserved.has(result)
+  claim result == height or (window.has(result) and not @reserved.has(result))
 
-  @coarsest_within(height, shift_of(rounded, @coarse_shift()), (rounded - height).abs() - 1)
+  @coarsest_within(height, window, shift_of(rounded, @coarse_shift()), (rounded - height).abs() - 1)
 }
 
 // Returns the largest step, up to the coarse one, that `rounded` is a multiple of.
@@ -59,11 +78,21 @@ pub fn extra_bits(rounded: Height, coarse_shift: Shift) -> Shift {
   coarse_shift - shift_of(rounded, coarse_shift)
 }
 
-fn Limits.coarsest_within(self, height: Height, from: Shift, max_error: Int) -> Height {
+fn Limits.coarsest_within(
+  self,
+  height: Height,
+  window: Window,
+  from: Shift,
+  max_error: Int,
+) -> Height {
   for shift in reverse 1..from + 1 {
     step = 1 << shift
     some(nearest) = Height.of((height + step / 2) & -step) else continue
-    if (nearest - height).abs() <= max_error and not @reserved.has(nearest) { return nearest }
+    if (nearest - height).abs() <= max_error
+        and window.has(nearest)
+        and not @reserved.has(nearest) {
+      return nearest
+    }
   }
 
   height

@@ -29,6 +29,13 @@ test "neither rounding nor refining lands on a near value" {
   expect limits.refine(999_899_951, 999_899_936) == 999_899_951
 }
 
+test "a height gets the coarsest step that keeps it in its window" {
+  limits = Limits { tolerance: 100 }
+  expect limits.round(1101, Window { high: 1151 }) == 1088
+  expect limits.refine(1101, 1152, Window { low: 1101 }) == 1104
+  expect limits.round(1101, Window { low: 1101, high: 1101 }) == 1101
+}
+
 test "each refinement takes a smaller step, so the exact height is soon reached" (
   limits: Limits,
   height: Height,

@@ -4,7 +4,7 @@ import parallel
 import ./band
 import ./grid { Cell, Grid, Side, no_data }
 import ./repair
-import ./rounding { Limits }
+import ./rounding { Limits, Window, are_windows_for, windows_in }
 
 const tile_count = 16
 const tile_side = 64
@@ -13,17 +13,18 @@ type Tile = Int where 0 <= it < tile_count
 
 // Tries each step on a sample, and returns the limits that compress it best, or the tightest of
 // those that tie.
-pub fn best_limits(land: Grid, crests: [Bool], allowed: Limits) -> Limits {
+pub fn best_limits(land: Grid, crests: [Bool], allowed: Limits, windows: [Window] = []) -> Limits {
   proved require has_whole_rows(land) and crests.size == land.cells.size
+  proved require are_windows_for(windows, land.cells.size)
   claim result.tolerance <= allowed.tolerance and result.reserved == allowed.reserved
   claim never panics
   claim terminates
 
   if allowed.tolerance == 0 { return allowed }
-  (sample, sample_crests) = sample_of(land, crests)
+  (sample, sample_crests, sample_windows) = sample_of(land, crests, windows)
   sizes = parallel.filled_by(allowed.coarse_shift() + 1, shift => {
     limits = tightened(allowed, shift)
-    rounded = repair.round_safely(sample, sample_crests, limits, sample.rows())
+    rounded = repair.round_safely(sample, sample_crests, limits, sample.rows(), sample_windows)
     band.encode(rounded.cells, rounded.columns, limits.coarse_shift()).size
   })
 
@@ -41,18 +42,20 @@ fn tightened(allowed: Limits, shift: Int) -> Limits {
 
 // A small grid is its own sample. From a larger one, this stacks tiles that are spread evenly over
 // its detail, with a row of no data below each so that water can't run between them.
-fn sample_of(land: Grid, crests: [Bool]) -> (Grid, List<Bool>) {
+fn sample_of(land: Grid, crests: [Bool], windows: [Window]) -> (Grid, List<Bool>, List<Window>) {
   proved require has_whole_rows(land) and crests.size == land.cells.size
+  proved require are_windows_for(windows, land.cells.size)
   claim has_whole_rows(result.0) and result.1.size == result.0.cells.size
+  claim are_windows_for(result.2, result.0.cells.size)
   claim never panics
 
   tile_size = tile_side * tile_side
-  if land.cells.size <= tile_count * tile_size { return (land, crests) }
+  if land.cells.size <= tile_count * tile_size { return (land, crests, windows) }
   width: Side = min(land.columns, max(tile_side, tile_size / land.rows()))
   height = min(land.rows(), tile_size / width)
   row_details =
     parallel.filled_by(land.rows(), row => Size(details_in(land, row).count(weight => weight > 0)))
-  var cells = List<Cell>(), marks = List<Bool>()
+  var cells = List<Cell>(), marks = List<Bool>(), kept = List<Window>()
   for tile in 0..tile_count {
     invariant marks.size == cells.size and cells.size == tile * (height + 1) * width
 
@@ -68,13 +71,15 @@ fn sample_of(land: Grid, crests: [Bool]) -> (Grid, List<Bool>) {
       start = row * land.columns + left
       cells.extend(land.cells[start..start + width])
       marks.extend(crests[start..start + width])
+      kept.extend(windows_in(windows, start, start + width))
     }
 
     cells.grow_by(width, no_data)
     marks.grow_by(width, false)
+    if not windows.is_empty() { kept.grow_by(width, Window {}) }
   }
 
-  (Grid { columns: width, cells }, marks)
+  (Grid { columns: width, cells }, marks, kept)
 }
 
 // Gives 1 for each height in a row that differs from the cell before, and 0 for the rest. Stretches
