@@ -37,6 +37,11 @@ pub inline fn Crossing.rank(self, land: Grid) -> i128 {
   i128(@level(land)) * ranks_per_level + @tie_rank(land)
 }
 
+// Returns how low its level could be without its rank falling below `rank`.
+pub inline fn Crossing.lowest_level_for(self, land: Grid, rank: i128) -> Cell {
+  Cell(Int((rank - @tie_rank(land) + ranks_per_level - 1) >> 60))
+}
+
 const ranks_per_level = 1 << 60
 
 // A crossing between two cells comes up twice, and only the first time can open it.

@@ -13,6 +13,11 @@ pub data Spill { crossing: Crossing, level: Height, fills_to: Height }
 // The spills are in the order that the flood took them. A basin's turn is the place of its own.
 pub data Flood { basins: Basins, turns: List<Int>, spills: List<Spill> }
 
+// The flood starts outside, before the first turn.
+pub inline fn Flood.turn_of(self, basin: Int) -> Int {
+  if basin == outside { -1 } else { @turns[basin] }
+}
+
 const unreached = Int.max_value()
 
 pub fn of(land: Grid) -> Flood {
