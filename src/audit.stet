@@ -2,7 +2,7 @@
 // the grid was rounded, repaired or coded.
 import ./drainage { drains_by }
 import ./grid { Grid, no_data }
-import ./rounding { Limits }
+import ./rounding { Limits, Window }
 
 pub spec fn is_faithful(land: Grid, crests: [Bool], limits: Limits, decoded: Grid) -> Bool {
   decoded.columns == land.columns
@@ -36,4 +36,12 @@ pub fn passes(land: Grid, crests: [Bool], limits: Limits, decoded: Grid) -> Bool
   }
 
   drainage.drains(decoded) == drainage.drains(land)
+}
+
+pub fn fits_windows(windows: [Window], decoded: Grid) -> Bool {
+  for at, window in windows {
+    if not (decoded.cells.get(at) is some(cell) and window.has(cell)) { return false }
+  }
+
+  true
 }

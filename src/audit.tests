@@ -29,3 +29,10 @@ test "each broken promise is caught" {
   expect not accepts([9, no_data, no_data], [9, no_data, max_height])
   expect not accepts([90, 50, 20], [90, 50, 20, 90, 50, 20])
 }
+
+test "a height outside its window is caught" {
+  windows = [Window { low: 50 }, Window { high: 20 }]
+  expect fits_windows(windows, Grid { columns: 2, cells: [50, 20] })
+  expect not fits_windows(windows, Grid { columns: 2, cells: [49, 20] })
+  expect not fits_windows(windows, Grid { columns: 2, cells: [50, 21] })
+}

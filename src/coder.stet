@@ -1,13 +1,15 @@
 // Compresses a grid, and checks the very bytes that will be saved.
 import ./ascii_grid { Raster, has_no_near_value, is_writable }
 import ./audit
-import ./grid { Side, max_height }
+import ./flood
+import ./grid { Grid, Side, max_height }
 import ./near_values
 import ./number { Number, Places }
 import ./packed { Contents }
 import ./repair
-import ./rounding { Limits, Reserved, Tolerance }
+import ./rounding { Limits, Reserved, Tolerance, Window, are_windows_for }
 import ./spelling
+import ./spill_windows
 import ./tuning
 
 // How far a height may move, in the units that the grid's text uses.
@@ -57,8 +59,8 @@ pub fn limits_for(land: Raster, tolerance: Distance) -> Limits {
   }
 }
 
-// `decoded` is what unpacking `file` gives.
-pub data Encoded { file: List<u8>, decoded: Contents }
+// `decoded` is what unpacking `file` gives. The spills are only counted if they were kept.
+pub data Encoded { file: List<u8>, decoded: Contents, spill_count: Size? }
 
 pub spec fn keeps_promises(file: [u8], land: Raster, crests: [Bool], tolerance: Distance) -> Bool {
   opaque
@@ -71,7 +73,12 @@ pub spec fn keeps_promises(file: [u8], land: Raster, crests: [Bool], tolerance: 
     and audit.is_faithful(land.grid, crests, limits_for(land, tolerance), decoded.raster.grid)
 }
 
-pub fn encode(land: Raster, crests: [Bool], tolerance: Distance) -> Encoded {
+pub fn encode(
+  land: Raster,
+  crests: [Bool],
+  tolerance: Distance,
+  keep_spills: Bool = false,
+) -> Encoded {
   proved require land.is_whole() and land.header.reads_back()
   proved require crests.size == land.grid.cells.size
   claim packed.unpack(result.file) == result.decoded
@@ -82,23 +89,32 @@ pub fn encode(land: Raster, crests: [Bool], tolerance: Distance) -> Encoded {
   claim terminates
 
   limits = limits_for(land, tolerance)
-  file = compress(land, crests, tuning.best_limits(land.grid, crests, limits))
+  (windows, spill_count) = spills_to_keep(land.grid, keep_spills)
+  file = compress(land, crests, tuning.best_limits(land.grid, crests, limits, windows), windows)
   decoded = packed.unpack(file) catch e { panic("the compressed grid {e.message}") }
   back = decoded.raster
   is_same_place = back.header == land.header and back.places == land.places
-  if not (is_same_place and audit.passes(land.grid, crests, limits, back.grid)) {
+  is_faithful = audit.passes(land.grid, crests, limits, back.grid)
+  if not (is_same_place and is_faithful and audit.fits_windows(windows, back.grid)) {
     panic("the compressed grid failed its final check")
   }
 
-  Encoded { file, decoded }
+  Encoded { file, decoded, spill_count }
 }
 
-fn compress(land: Raster, crests: [Bool], limits: Limits) -> List<u8> {
+// Returns the windows that keep the spills, and how many spills that is.
+fn spills_to_keep(land: Grid, keep_spills: Bool) -> (List<Window>, Size?) {
+  if not keep_spills { return ([], none) }
+  found = flood.of(land)
+  (spill_windows.of(land, found), found.spills.size)
+}
+
+fn compress(land: Raster, crests: [Bool], limits: Limits, windows: [Window]) -> List<u8> {
   proved require land.is_whole() and land.header.reads_back()
-  proved require crests.size == land.grid.cells.size
+  proved require crests.size == land.grid.cells.size and are_windows_for(windows, crests.size)
 
   rows = band_rows(land.grid.columns)
-  rounded = repair.round_safely(land.grid, crests, limits, rows)
+  rounded = repair.round_safely(land.grid, crests, limits, rows, windows)
   raster = Raster { header: land.header, places: land.places, grid: rounded }
   packed.pack(Contents { raster, coarse_shift: limits.coarse_shift() }, rows)
 }

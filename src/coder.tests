@@ -24,6 +24,24 @@ test "any small grid decodes with its promises kept" (
   model.expect_faithful(land, crests, centimeters, packed.unpack(file).raster.grid)
 }
 
+test "pitted land keeps its spills along with every other promise" (
+  roughness: u8,
+  tolerance: u8,
+  marks: List<u8>,
+  seed: u16,
+) {
+  var land = model.pitted_land(7, 6, roughness, seed)
+  for edit cell in land.cells {
+    if cell == 0 { cell = no_data }
+  }
+
+  crests = model.crests_at(land, marks.first_items(4))
+  file = encode(model.raster_of(land, 0, "0"), crests, distance("{tolerance}"), true).file
+  back = packed.unpack(file).raster.grid
+  model.expect_faithful(land, crests, tolerance, back)
+  expect model.overflows(back) == model.overflows(land) and not back.cells.has(0)
+}
+
 // This goes all the way to the decoded text, where a height of 0 would turn into a hole.
 test "land at sea level survives a NODATA_value of 0" (roughness: u8, tolerance: u8, seed: u16) {
   var land = model.rough_land(8, 8, roughness, seed)

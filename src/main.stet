@@ -27,6 +27,7 @@ type Command =
 data Encode {
   tolerance: Distance,  // how far a height may move, in the grid's own units
   dikes: cli.File?,     // a grid of the same cells, which isn't 0 where the height must stay exact
+  keep_spills: Bool,    // also keep where each hollow overflows, and at what level
   out: cli.File,        // the file to write
 }
 
@@ -122,7 +123,7 @@ fn run(command: Command) fails Failure {
 // Whether `bytes` unpack to the land in `file`, with every promise kept for the dikes and the
 // tolerance that the user gave.
 spec fn encodes(bytes: [u8], file: cli.File, options: Encode) -> Bool {
-  any coder.encode(land, crests, _) returned _ {
+  any coder.encode(land, crests, _, _) returned _ {
     holds_grid(file, land)
       and are_crests(crests, land, options.dikes)
       and coder.keeps_promises(bytes, land, crests, options.tolerance)
@@ -156,7 +157,8 @@ spec fn holds_packed(file: cli.File, contents: Contents) -> Bool {
 fn encode(file: cli.File, options: Encode) fails Failure {
   // Nothing is written but the bytes that passed the final check, at the user's tolerance.
   claim before save_packed(bytes, _) {
-    last coder.encode(_, _, options.tolerance) returned checked and bytes == checked.file
+    last coder.encode(_, _, options.tolerance, options.keep_spills) returned checked
+      and bytes == checked.file
   }
 
   claim never uses files except [files.read, save_packed]
@@ -170,7 +172,7 @@ fn encode(file: cli.File, options: Encode) fails Failure {
     List.filled(land.grid.cells.size, false)
   }
 
-  encoded = coder.encode(land, crests, options.tolerance)
+  encoded = coder.encode(land, crests, options.tolerance, options.keep_spills)
   save_packed(encoded.file, out)
   io.print_error(summary.of(land.grid, crests, encoded))
 }

@@ -431,6 +431,62 @@ test "spills refuses what drains refuses, in the same way" with scenarios {
   })
 }
 
+test "with --keep-spills, the decoded land has the same list" with scenarios {
+  rows = """
+    1.498 0.996 1.549 0.785 0.717 1.306 1.014
+    1.133 0.388 0.542 0.366 0.133 0.743 0.896
+    0.973 0.455 0.014 0.226 0.635 0.465 0.725
+    0.808 0.087 0.727 0.510 0.431 0.020 1.224
+    1.342 0.751 0.441 0.367 0.789 0.058 0.910
+    -9999 0.736 1.303 1.077 1.373 0.876 1.335
+    """
+
+  lines = """
+    2,5,1,5,64,0.717,0.717
+    3,3,3,4,128,0.226,0.717
+    4,6,4,5,32,0.431,0.717
+    5,4,5,4,128,0.431,0.717
+    """
+
+  options = each("-d dikes.asc -t 0.1", "-t 0.1", "-t 0", "-t 100")
+  with_tool(() => {
+    write_file("land.asc", grid_of(rows))
+    write_file("dikes.asc", grid_of("0 0 0 0 0 0 1\n".repeat(6).trim_end()))
+    outcome = run_command("encode land.asc {options} --keep-spills -o land.dsh")
+    expect outcome.exit_code == 0 and outcome.stdout == ""
+    expect outcome.stderr.lines()[3..] == ["4 spills kept exact"]
+    expect run_command("decode land.dsh -o back.asc") == CommandResult {}
+    for name in ["land.asc", "back.asc"] {
+      expect run_command("spills {name} -o /dev/stdout")
+        == CommandResult { stdout: "{spill_columns}{lines}\n" }
+    }
+  })
+}
+
+test "a spill's precision is on the map, and counts as refined and not as a crest" with scenarios {
+  with_tool(() => {
+    write_file("land.asc", grid_of("900 900 900\n900 100 501\n900 900 900"))
+    outcome = run_command("encode land.asc -t 100 --keep-spills -o land.dsh")
+    expect outcome.stderr.lines()[1..] == [
+      "0 crest cells kept exact, and 1 other cell refined",
+      "the rest rounded to steps of 64, and no height moved by more than 28",
+      "1 spill kept exact",
+    ]
+
+    expect run_command("map land.dsh -o /dev/stdout")
+      == CommandResult { stdout: grid_of("0 0 0\n0 0 6\n0 0 0") }
+  })
+}
+
+test "the summary counts the spills, even if there are none" with scenarios {
+  (rows, line) =
+    each(("-9999", "0 spills kept exact"), ("7 ".repeat(1001), "1,001 spills kept exact"))
+  with_tool(() => {
+    write_file("land.asc", grid_of(rows))
+    expect run_command("encode land.asc -t 1 --keep-spills -o out").stderr.lines()[3..] == [line]
+  })
+}
+
 // ## From text to text
 // These write and read the grids without the program's own code for that.
 
@@ -465,11 +521,30 @@ fn grid_in(path: Str, columns: Width, no_data_value: Int) -> Grid {
   Grid { columns, cells }
 }
 
+fn spill_list_of(hundredths: Grid) -> Text {
+  var text = copy spill_columns
+  for found in model.overflows(hundredths) {
+    for at in [found.sink, found.at] {
+      text.add("{at / hundredths.columns + 1},{at % hundredths.columns + 1},")
+    }
+
+    text.add("{[1, 4, 16, 64, 2, 8, 32, 128][found.way]}")
+    for level in [found.level, found.fills_to] {
+      text.add(",{spelled(level, :plain).trim_end_chars("0").trim_suffix(".")}")
+    }
+
+    text.add("\n")
+  }
+
+  text
+}
+
 test "the text that comes out keeps every promise about the text that went in" (
   columns: Width,
   squares: Squares,
   no_data_value: Small,
   tolerance: u8,
+  keep_spills: Bool,
 ) with scenarios {
   rows = max(squares.size, 1).ceil_div(columns)
   head = "ncols {columns}\nnrows {rows}\nxllcorner 0.10\nyllcenter 2e3\ncellsize 5\n"
@@ -493,7 +568,8 @@ test "the text that comes out keeps every promise about the text that went in" (
   with_tool(() => {
     write_file("land.asc", land_text)
     write_file("dikes.asc", dikes_text)
-    expect run_command("encode land.asc -t {tolerance}e-2 -d dikes.asc -o land.dsh").exit_code == 0
+    options = "-t {tolerance}e-2 -d dikes.asc{if keep_spills { " --keep-spills" } else { "" }}"
+    expect run_command("encode land.asc {options} -o land.dsh").exit_code == 0
     expect run_command("decode land.dsh -o back.asc") == CommandResult {}
     expect read_file("back.asc") is some(text) and text.starts_with(land_head)
     model.expect_faithful(before, crests, tolerance, grid_in("back.asc", columns, no_data_value))
@@ -504,5 +580,8 @@ test "the text that comes out keeps every promise about the text that went in" (
       code = [[32, 64, 128], [16, 0, 1], [8, 4, 2]][south + 1][east + 1]
       expect codes[at] == if before.cells[at] == no_data { no_data } else { 100 * code }
     }
+
+    expect run_command("spills {if keep_spills { "back" } else { "land" }}.asc -o /dev/stdout")
+      == CommandResult { stdout: spill_list_of(before) }
   })
 }

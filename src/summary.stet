@@ -22,10 +22,16 @@ pub fn of(land: Grid, crests: [Bool], encoded: Encoded) -> Text {
   bits = 8.0 * F64(encoded.file.size) / F64(land.cells.size)
   change = Number { units: Height(largest_change), places: decoded.raster.places }
   step = Number { units: 1 << decoded.coarse_shift, places: decoded.raster.places }
+  spills = if encoded.spill_count is some(count) {
+    "\n{counted(count, "spill")} kept exact"
+  } else {
+    ""
+  }
+
   """
     {counted(land.cells.size, "cell")} in {counted(encoded.file.size, "byte")}, {bits.to_fixed(2)} bits for each
     {counted(crest_count, "crest cell")} kept exact, and {counted(refined_count, "other cell")} refined
-    the rest rounded to steps of {step}, and no height moved by more than {change}
+    the rest rounded to steps of {step}, and no height moved by more than {change}{spills}
     """
 }
 
