@@ -7,7 +7,9 @@ size="${SIZE:-1100}"
 "$(dirname "$0")/../demo/polder.sh" "$size"
 
 # Each cell of the water is a sink, with its own spill.
-awk 'NR > 6 { for (x = int(NF / 2) + 1; x <= NF; x++) $x = "-1.37" } { print }' land.asc > wet.asc
+awk 'NR <= 6 { print; next } {
+  for (x = 1; x <= NF; x++) printf "%s%s", (x > NF / 2 ? "-1.37" : $x), (x == NF ? "\n" : " ")
+}' land.asc > wet.asc
 
 for grid in wet land; do
   timeout 20 "$PROGRAM" spills $grid.asc -o before.csv
