@@ -9,7 +9,7 @@ import parallel
 import ./audit
 import ./drainage { Drain, drains_by }
 import ./grid { Cell, Grid, Height, Side, no_data }
-import ./rounding { Limits, Window, are_windows_for, window_at, windows_in }
+import ./rounding { Limits, Window, are_windows_for, fits, window_at, windows_in }
 
 data Place { at: Size, column: Size }
 
@@ -37,6 +37,7 @@ pub fn round_safely(
   require crests.size == land.cells.size, land.cells.size % land.columns == 0
   require band_rows * land.columns <= Size.largest()
   claim audit.is_faithful(land, crests, limits, result)
+  claim every at, cell in result.cells { cell == land.cells[at] or fits(windows, at, cell) }
   claim never panics
   claim terminates
 
@@ -83,6 +84,7 @@ fn round_band(
   edit unchecked: [Bool],
 ) {
   proved require crests.size == whole.cells.size and whole.drains.size == whole.cells.size
+  proved require are_windows_for(whole.windows, whole.cells.size)
   proved require unchecked.size == band.size and start + band.size <= whole.cells.size
   proved require start % whole.columns == 0 and (start + band.size) % whole.columns == 0
   proved require every at in 0..whole.cells.size { whole.can_mend(at) }
@@ -112,9 +114,10 @@ fn round_band(
 }
 
 fn round_coarsely(original: Original, crests: [Bool], edit rounded: [Cell]) {
+  proved require are_windows_for(original.windows, original.cells.size)
   require crests.size == original.cells.size, rounded.size == original.cells.size
   claim every at, cell in original.cells {
-    is_allowed(original.limits, cell, rounded[at]) and if crests[at] { rounded[at] == cell }
+    original.is_allowed(at, rounded[at]) and if crests[at] { rounded[at] == cell }
   }
 
   for at, cell in original.cells {

@@ -29,6 +29,11 @@ pub spec fn are_windows_for(windows: [Window], size: Int) -> Bool {
   windows.size == 0 or windows.size == size
 }
 
+// Whether the cell at `at` is in its window, if it has one.
+pub spec fn fits(windows: [Window], at: Int, height: Cell) -> Bool {
+  if 0 <= at < windows.size { windows[at].has(height) }
+}
+
 pub inline fn window_at(windows: [Window], at: Size) -> Window {
   if windows.is_empty() { Window {} } else { windows[at] }
 }

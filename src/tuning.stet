@@ -58,6 +58,7 @@ fn sample_of(land: Grid, crests: [Bool], windows: [Window]) -> (Grid, List<Bool>
   var cells = List<Cell>(), marks = List<Bool>(), kept = List<Window>()
   for tile in 0..tile_count {
     invariant marks.size == cells.size and cells.size == tile * (height + 1) * width
+    invariant kept.size == if windows.size == 0 { 0 } else { cells.size }
 
     middle_row = middle_of_share(row_details, tile)
     middle_column = middle_of_share(details_in(land, middle_row), tile * 7 % tile_count)
@@ -66,6 +67,7 @@ fn sample_of(land: Grid, crests: [Bool], windows: [Window]) -> (Grid, List<Bool>
     prove 0 <= top <= land.rows() - height and 0 <= left <= land.columns - width
     for row in top..top + height {
       invariant marks.size == cells.size and cells.size == (tile * (height + 1) + row - top) * width
+      invariant kept.size == if windows.size == 0 { 0 } else { cells.size }
 
       prove (row + 1) * land.columns <= land.cells.size
       start = row * land.columns + left

@@ -1,19 +1,23 @@
 // The terms that the proof of the repairs is stated in.
 part of repair
 
-// A height is either exact, or rounded within the limits.
-spec fn is_allowed(limits: Limits, was: Cell, now: Cell) -> Bool {
+// A height is either exact, or rounded within the limits and its window.
+spec fn Original.is_allowed(self, at: Int, now: Cell) -> Bool {
+  if not (0 <= at < @cells.size) { return false }
+  was = @cells[at]
   now == was
     or (was != no_data
       and now != no_data
-      and not limits.reserved.has(now)
-      and (now - was).abs() <= limits.tolerance)
+      and not @limits.reserved.has(now)
+      and fits(@windows, at, now)
+      and (now - was).abs() <= @limits.tolerance)
 }
 
 spec fn Original.allows(self, rounded: [Cell]) -> Bool {
   rounded.size == @cells.size
     and @drains.size == @cells.size
-    and every at in 0..rounded.size { is_allowed(@limits, @cells[at], rounded[at]) }
+    and are_windows_for(@windows, @cells.size)
+    and every at in 0..rounded.size { @is_allowed(at, rounded[at]) }
 }
 
 spec fn Original.stays_exact(self, before: [Cell], after: [Cell]) -> Bool {
@@ -167,7 +171,7 @@ spec fn Original.is_band_done(
     and unchecked.size == band.size
     and every i in 0..band.size {
       is_inside = @columns <= i < band.size - @columns
-      is_allowed(@limits, @cells[start + i], band[i])
+      @is_allowed(start + i, band[i])
         and (if crests[start + i] { band[i] == @cells[start + i] })
         and (unchecked[i] or (is_inside and drains_by(band, @columns, i, @drains[start + i])))
     }
@@ -194,7 +198,7 @@ proof fn cell_of_band(
   require 0 <= start <= at < end <= min(rounded.size, unchecked.size)
   require start % whole.columns == 0, end % whole.columns == 0
   require whole.is_band_done(crests, start, rounded[start..end], unchecked[start..end])
-  claim is_allowed(whole.limits, whole.cells[at], rounded[at])
+  claim whole.is_allowed(at, rounded[at])
   claim if crests[at] { rounded[at] == whole.cells[at] }
   claim unchecked[at] or drains_by(rounded, whole.columns, at, whole.drains[at])
 
@@ -234,7 +238,7 @@ proof fn bands_cover_grid(
   }
 
   claim every at in 0..size {
-    is_allowed(whole.limits, whole.cells[at], rounded[at])
+    whole.is_allowed(at, rounded[at])
       and (if crests[at] { rounded[at] == whole.cells[at] })
       and (unchecked[at] or drains_by(rounded, whole.columns, at, whole.drains[at]))
   } by {
