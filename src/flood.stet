@@ -3,7 +3,7 @@
 // The flood always takes the first crossing, by rank, into a basin that it hasn't reached. No two
 // crossings tie, so it takes just those that would be opened if all were taken in order: these are
 // Prim's and Kruskal's ways to the same tree. The crossing that lets it in is that basin's spill.
-part proofs/flood
+part flood_rules, proofs/flood
 
 import ./basins { Basins, outside }
 import ./crossing { Crossing, level_of, rank_of, target_of }
