@@ -39,6 +39,9 @@ pub fn passes(land: Grid, crests: [Bool], limits: Limits, decoded: Grid) -> Bool
 }
 
 pub fn fits_windows(windows: [Window], decoded: Grid) -> Bool {
+  claim result
+    == every at, window in windows { at < decoded.cells.size and window.has(decoded.cells[at]) }
+
   for at, window in windows {
     if not (decoded.cells.get(at) is some(cell) and window.has(cell)) { return false }
   }

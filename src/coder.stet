@@ -1,7 +1,7 @@
 // Compresses a grid, and checks the very bytes that will be saved.
 import ./ascii_grid { Raster, has_no_near_value, is_writable }
 import ./audit
-import ./flood
+import ./flood { Flood }
 import ./grid { Grid, Side, max_height }
 import ./near_values
 import ./number { Number, Places }
@@ -73,6 +73,23 @@ pub spec fn keeps_promises(file: [u8], land: Raster, crests: [Bool], tolerance: 
     and audit.is_faithful(land.grid, crests, limits_for(land, tolerance), decoded.raster.grid)
 }
 
+// The decoded grid has the same basins as the land, with the same spills and levels.
+pub spec fn keeps_spills(file: [u8], land: Grid) -> Bool {
+  opaque
+
+  packed.unpack(file) returns decoded and have_same_spills(land, decoded.raster.grid)
+}
+
+spec fn have_same_spills(a: Grid, b: Grid) -> Bool {
+  opaque
+
+  every before: Flood {
+    every after: Flood {
+      if before.is_of(a) and after.is_of(b) { before == after }
+    }
+  }
+}
+
 pub fn encode(
   land: Raster,
   crests: [Bool],
@@ -83,6 +100,7 @@ pub fn encode(
   proved require crests.size == land.grid.cells.size
   claim packed.unpack(result.file) == result.decoded
   claim keeps_promises(result.file, land, crests, tolerance)
+  claim if keep_spills { keeps_spills(result.file, land.grid) }
 
   // So the final check never fails. It stays, to catch a fault in the compiler or the machine.
   claim never panics
@@ -99,14 +117,48 @@ pub fn encode(
     panic("the compressed grid failed its final check")
   }
 
+  proof if keep_spills { spills_are_kept(land.grid, windows, back.grid) }
   Encoded { file, decoded, spill_count }
 }
 
 // Returns the windows that keep the spills, and how many spills that is.
 fn spills_to_keep(land: Grid, keep_spills: Bool) -> (List<Window>, Size?) {
+  claim are_windows_for(result.0, land.cells.size)
+  claim every at, window in result.0 { window.has(land.cells[at]) }
+  claim if keep_spills { keep_spills_of(result.0, land) }
+  claim never panics
+  claim terminates
+
   if not keep_spills { return ([], none) }
   found = flood.of(land)
-  (spill_windows.of(land, found), found.spills.size)
+  windows = spill_windows.of(land, found)
+  prove every other: Flood {
+    if other.is_of(land) { other == found }
+  } by {
+    flood.only_one_flood(land, other, found)
+  }
+
+  (windows, found.basins.sinks.size)
+}
+
+spec fn keep_spills_of(windows: [Window], land: Grid) -> Bool {
+  windows.size == land.cells.size and every found: Flood {
+    if found.is_of(land) { spill_windows.keep_flood(windows, land, found) }
+  }
+}
+
+proof fn spills_are_kept(land: Grid, windows: [Window], back: Grid) {
+  require keep_spills_of(windows, land), spill_windows.is_within(windows, land, back)
+  claim have_same_spills(land, back)
+
+  prove every before: Flood {
+    every after: Flood {
+      if before.is_of(land) and after.is_of(back) { before == after }
+    }
+  } by {
+    spill_windows.flood_is_kept(land, before, windows, back)
+    flood.only_one_flood(back, before, after)
+  }
 }
 
 fn compress(land: Raster, crests: [Bool], limits: Limits, windows: [Window]) -> List<u8> {

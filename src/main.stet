@@ -8,10 +8,9 @@ import system
 import tasks
 import ./ascii_grid { Raster }
 import ./coder { Distance }
-import ./flood { Flood }
 import ./maps
 import ./packed { Contents }
-import ./spill_list
+import ./spill_list { SpillList }
 import ./summary
 
 // Compresses land heights without changing where water runs, or the crests of marked dikes.
@@ -95,6 +94,12 @@ fn run(command: Command) fails Failure {
     }
   }
 
+  claim before save_spills(list, out) {
+    command is :spills(file, output) and out == output.out.path() and any read_grid returned land {
+      holds_grid(file, land) and spill_list.shows_spills(list, land)
+    }
+  }
+
   claim io.save_or_print.calls.size <= 1
   claim if succeeds { io.save_or_print returned _ }
 
@@ -114,8 +119,7 @@ fn run(command: Command) fails Failure {
     }
     :spills(file, output) => {
       out = output.out.path()
-      land = read_grid(file, out)
-      save_spills(land, flood.of(land.grid), out)
+      save_spills(spill_list.of(read_grid(file, out)), out)
     }
   }
 }
@@ -127,6 +131,7 @@ spec fn encodes(bytes: [u8], file: cli.File, options: Encode) -> Bool {
     holds_grid(file, land)
       and are_crests(crests, land, options.dikes)
       and coder.keeps_promises(bytes, land, crests, options.tolerance)
+      and if options.keep_spills { coder.keeps_spills(bytes, land.grid) }
   }
 }
 
@@ -215,10 +220,10 @@ fn save_grid(raster: Raster, out: Path) fails Failure {
   })))
 }
 
-fn save_spills(land: Raster, found: Flood, out: Path) fails Failure {
+fn save_spills(list: SpillList, out: Path) fails Failure {
   claim before io.save_or_print(path, _) { path == out }
 
-  until_stopped(out, () => io.save_or_print(out, add => spill_list.write(land, found, piece => {
+  until_stopped(out, () => io.save_or_print(out, add => spill_list.write(list, piece => {
     fail_if_stopped(out)
     add(piece)
   })))

@@ -105,8 +105,16 @@ pub fn in_finest_units(units: Height, places: Places) -> i128 {
 
 // Returns the same value in as few places as it can have.
 pub fn Number.shortest(self) -> Number {
+  claim result.places <= @places and result.units * pow10(@places - result.places) == @units
+  claim result.places == 0 or result.units % 10 != 0
+
   var units = @units, places = @places
-  while places > 0 and units % 10 == 0 { (units, places) = (units / 10, places - 1) }
+  while places > 0 and units % 10 == 0 {
+    invariant places <= @places and units * pow10(@places - places) == @units
+
+    (units, places) = (units / 10, places - 1)
+  }
+
   Number { units, places }
 }
 
