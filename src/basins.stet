@@ -60,9 +60,6 @@ pub fn of(land: Grid) -> Basins {
   prove every at in 0..drains.size { leads_on(land, drains, at) } by { one_step(land, drains, at) }
   var found = number_sinks(land, drains)
   for start, cell in land.cells {
-    invariant found.are_begun(land, drains)
-    invariant every at in 0..start { land.cells[at] == no_data or found.of_cell[at] != outside }
-
     if cell != no_data { found.follow(land, drains, start) }
   }
 
@@ -78,13 +75,6 @@ fn number_sinks(land: Grid, drains: [Drain]) -> Basins {
   for at, cell in land.cells {
     invariant are_rising(sinks) and of_cell.size == land.cells.size
     invariant every basin, sink in sinks { sink < at and of_cell[sink] == basin }
-    invariant every done, basin in of_cell {
-      if done < at and land.cells[done] != no_data and drains[done] == :sink {
-        0 <= basin < sinks.size and sinks[basin] == done
-      } else {
-        basin == outside
-      }
-    }
 
     if cell != no_data and drains[at] == :sink {
       of_cell[at] = sinks.size
@@ -117,7 +107,6 @@ inline fn Basins.follow(edit self, land: Grid, drains: [Drain], start: Size) {
   while @of_cell[at] == outside {
     invariant is_on_way(land, start, at) and @are_begun(land, drains) and @sinks == old @sinks
     invariant at == start or @of_cell[start] != outside
-    invariant every other, basin in old @of_cell { basin == outside or @of_cell[other] != outside }
     decreases land.cells[at] + max_height
 
     @of_cell[at] = found

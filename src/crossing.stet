@@ -119,9 +119,7 @@ pub proof fn same_both_ways(land: Grid, pass: Crossing) {
   claim level_of(land, back) == level_of(land, pass) and rank_of(land, back) == rank_of(land, pass)
 
   (ahead, behind) = (Drain.all[pass.way], Drain.all[back.way])
-  prove behind.dy == -ahead.dy and behind.dx == -ahead.dx by { cases pass.way }
-  drainage.column_after_step(land.columns, pass.at, ahead.dy, ahead.dx)
-  prove back.at != pass.at by { cases pass.way }
+  prove behind.dy == -ahead.dy and behind.dx == -ahead.dx
 }
 
 pub proof fn never_tie(land: Grid, a: Crossing, b: Crossing) {

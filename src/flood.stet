@@ -7,6 +7,7 @@ part flood_rules, proofs/flood
 
 import ./basins { Basins, outside }
 import ./crossing { Crossing, level_of, rank_of, target_of }
+import ./drainage { Drain }
 import ./grid { Grid, Height, no_data }
 
 // The crossing's cell is in the basin that overflows.
@@ -134,14 +135,8 @@ fn shore_of_outside(land: Grid, flood: Flood) -> Shore {
 
   var shore = Shore { best: List.filled(flood.turns.size, no_offer) }
   for at, cell in land.cells {
-    invariant shore.is_sound(land, flood)
-    invariant every pass: Crossing {
-      if pass.at < at { shore.has_seen(land, flood, pass) }
-    }
-
     if cell == no_data { continue }
     for way in 0..8 {
-      invariant shore.is_sound(land, flood)
       invariant every pass: Crossing {
         if pass.at < at or (pass.at == at and pass.way < way) { shore.has_seen(land, flood, pass) }
       }
@@ -187,7 +182,6 @@ fn Shore.add_around(edit self, land: Grid, flood: Flood, at: Size) {
   claim never panics
 
   for way in 0..8 {
-    invariant @is_sound(land, flood) and @is_no_worse(old self)
     invariant every pass: Crossing {
       if target_of(land, pass) == at and pass.seen_from(at).way < way {
         @has_seen(land, flood, pass)
@@ -263,8 +257,6 @@ fn Members.of(found: Basins) -> Members {
   end: Size = found.of_cell.size
   var first = List.filled(found.sinks.size, end), next = List.filled(end, end)
   for at, basin in reverse found.of_cell {
-    invariant are_linked_from(first, next, found, at)
-
     if basin != outside { (next[at], first[basin]) = (first[basin], at) }
   }
 

@@ -19,8 +19,6 @@ pub proof fn leads_outside(land: Grid, flood: Flood, turn: Int, steps: Int) {
   decreases turn
   claim flood.way_outside(land, turn, steps) is some(level) and level == flood.spills[turn].fills_to
 
-  prove flood.leads_back(land, turn)
-
   next = target_of(land, flood.spills[turn].crossing)
   if next != outside { leads_outside(land, flood, flood.turn_at(next), steps - 1) }
 }
@@ -63,13 +61,11 @@ proof fn passes_each_turn(land: Grid, flood: Flood, path: [Crossing], turn: Int)
   decreases path.size
   claim any step in path { land.cells[step.at] >= flood.spills[turn].level }
 
-  prove flood.leads_back(land, turn)
-
   if turn <= flood.turn_at(target_of(land, path[0])) {
     passes_each_turn(land, flood, path[1..], turn)
   } else {
+    // The flood could have taken this step at that turn.
     prove rank_of(land, flood.spills[turn].crossing) <= rank_of(land, path[0])
-    prove flood.spills[turn].level <= level_of(land, path[0])
   }
 }
 
@@ -121,9 +117,7 @@ proof fn are_linked(land: Grid, flood: Flood, a: Int, b: Int, rank: Int) {
   claim flood.links(land, a, b, rank)
 
   if a != b {
-    prove flood.leads_back(land, max(a, b))
     pass = flood.spills[max(a, b)].crossing
-    outranks_turns_between(land, flood, pass)
     are_linked(land, flood, flood.turn_at(target_of(land, pass)), min(a, b), rank)
   }
 }
@@ -136,10 +130,6 @@ pub proof fn only_one_flood(land: Grid, a: Flood, b: Flood) {
   basins.only_one_division(land, a.basins, b.basins)
   count = min(a.spills.size, b.spills.size)
   agree_up_to(land, a, b, count)
-  if count < a.spills.size { prove a.leads_back(land, count) }
-  if count < b.spills.size { prove b.leads_back(land, count) }
-  prove a.spills.size == b.spills.size
-  prove a.spills == b.spills and a.turns == b.turns
 }
 
 proof fn agree_up_to(land: Grid, a: Flood, b: Flood, count: Int) {
@@ -156,10 +146,9 @@ proof fn agree_up_to(land: Grid, a: Flood, b: Flood, count: Int) {
     prove a.leads_back(land, last) and b.leads_back(land, last)
     prove b.turn_at(target_of(land, x)) < last <= b.turn_at(x.at)
     prove a.turn_at(target_of(land, y)) < last <= a.turn_at(y.at)
-    prove rank_of(land, x) <= rank_of(land, y)
-    prove rank_of(land, y) <= rank_of(land, x)
+
+    // Each flood could have taken the other's crossing, so neither ranks above the other.
+    prove rank_of(land, x) == rank_of(land, y)
     crossing.never_tie(land, x, y)
-    prove x == y
-    prove a.spills[last] == b.spills[last]
   }
 }

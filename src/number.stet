@@ -109,12 +109,7 @@ pub fn Number.shortest(self) -> Number {
   claim result.places == 0 or result.units % 10 != 0
 
   var units = @units, places = @places
-  while places > 0 and units % 10 == 0 {
-    invariant places <= @places and units * pow10(@places - places) == @units
-
-    (units, places) = (units / 10, places - 1)
-  }
-
+  while places > 0 and units % 10 == 0 { (units, places) = (units / 10, places - 1) }
   Number { units, places }
 }
 

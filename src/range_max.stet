@@ -23,12 +23,7 @@ pub fn of(numbers: [i128]) -> RangeMax {
 
   var nodes = List.filled(numbers.size, i128(0))
   nodes.extend(numbers)
-  for at in reverse 1..numbers.size {
-    invariant nodes.size == 2 * numbers.size and nodes[numbers.size..] == numbers
-    invariant are_parents(nodes, at)
-
-    nodes[at] = max(nodes[2 * at], nodes[2 * at + 1])
-  }
+  for at in reverse 1..numbers.size { nodes[at] = max(nodes[2 * at], nodes[2 * at + 1]) }
 
   RangeMax { nodes }
 }
@@ -53,29 +48,10 @@ pub fn RangeMax.largest(self, start: Size, end: Size) -> i128 {
 
     decreases right
 
-    prove every bound: i128 {
-      are_at_most(@nodes, left, right, bound)
-        == (max(@nodes[left], @nodes[right - 1]) <= bound
-          and are_at_most(@nodes, (left + 1) / 2, right / 2, bound))
-    } by {
-      one_level_up(@nodes, left, right, bound)
-    }
-
     // The nodes at each end may not share a parent with another in the stretch.
     found = max(found, max(@nodes[left], @nodes[right - 1]))
     (left, right) = ((left + 1) / 2, right / 2)
   }
 
   found
-}
-
-proof fn one_level_up(nodes: [i128], left: Int, right: Int, bound: Int) {
-  require are_parents(nodes, 1), 1 <= left < right <= nodes.size
-  claim are_at_most(nodes, left, right, bound)
-    == (max(nodes[left], nodes[right - 1]) <= bound
-      and are_at_most(nodes, (left + 1) / 2, right / 2, bound))
-
-  prove every at in left + 1..right - 1 {
-    (left + 1) / 2 <= at / 2 < right / 2 and nodes[at] <= nodes[at / 2]
-  }
 }

@@ -33,7 +33,6 @@ pub fn of(land: Raster) -> SpillList {
     Line { sink: found.basins.sinks[basin], spill: found.spills[found.turns[basin]] }
   })
 
-  prove are_lines_of(lines, found)
   SpillList { columns: land.grid.columns, places: land.places, lines }
 }
 

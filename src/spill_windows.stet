@@ -38,10 +38,6 @@ fn ranks_of(land: Grid, found: Flood) -> RangeMax {
   claim are_ranks_of(result, land, found)
   claim never panics
 
-  prove every turn, spill in found.spills {
-    found.leads_back(land, turn) and spill.crossing.is_on(land)
-  }
-
   range_max.of(parallel.map(found.spills, spill => spill.crossing.rank(land)))
 }
 
@@ -58,7 +54,6 @@ fn window_of(land: Grid, found: Flood, ranks: RangeMax, at: Size) -> Window {
   var window = Window {}
   if land.cells[at] == no_data { return window }
   for way in 0..8 {
-    invariant window.has(land.cells[at])
     invariant every pass: Crossing {
       if pass.at == at and pass.way < way { holds(window, land, found, pass) }
     }
@@ -86,8 +81,6 @@ inline fn narrow(
   (basin, beyond) = (found.basins.of_cell[way_out.at], way_out.basin_beyond(land, found.basins))
   if beyond == basin { return }
   (here, there) = (found.turn_of(basin), found.turn_of(beyond))
-  prove here == found.turn_at(way_out.at) and there == found.turn_at(target_of(land, way_out))
-  prove here != there and -1 <= min(here, there) and max(here, there) < found.spills.size
   rank_to_keep = ranks.largest(min(here, there) + 1, max(here, there) + 1)
   proof is_largest_between(ranks, land, found, way_out, rank_to_keep)
   level = way_out.level(land)
@@ -123,7 +116,6 @@ pub proof fn flood_is_kept(land: Grid, found: Flood, windows: [Window], moved: G
       )
     }
   } by {
-    crossing.same_on_land_alike(land, moved, pass)
     stays_up(land, found, windows, moved, pass)
   }
 

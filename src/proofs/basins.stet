@@ -20,8 +20,6 @@ proof fn one_step(land: Grid, drains: [Drain], at: Int) {
   require drains_by(land.cells, land.columns, at, drains[at])
   claim leads_on(land, drains, at)
 
-  prove Drain.all[Int(drains[at])] == drains[at]
-
   drainage.only_one_way(land.cells, land.columns, at, drains[at], drain_of(land, at))
   if drains[at] != :sink {
     drainage.only_downhill(land.cells, land.columns, at, drains[at])
@@ -68,7 +66,6 @@ proof fn same_sink(a: Grid, b: Grid, at: Int) {
   prove drain_of(b, at) == drain
   if drain != :sink {
     prove drains_by(a.cells, a.columns, at, drain) and drains_by(b.cells, b.columns, at, drain)
-    drainage.only_downhill(a.cells, a.columns, at, drain)
     drainage.only_downhill(b.cells, b.columns, at, drain)
     same_sink(a, b, at + drain.dy * a.columns + drain.dx)
   }
@@ -86,16 +83,5 @@ pub proof fn only_one_division(land: Grid, a: Basins, b: Basins) {
   require a.are_of(land), b.are_of(land)
   claim a == b
 
-  prove a.cover(land) and b.cover(land)
-  prove every sink in a.sinks {
-    sink_of(land, sink) == sink and b.sinks[b.of_cell[sink]] == sink
-  }
-
-  prove every sink in b.sinks {
-    sink_of(land, sink) == sink and a.sinks[a.of_cell[sink]] == sink
-  }
-
   same_members_sorted(a.sinks, b.sinks, (x, y) => x < y)
-  prove a.sinks == b.sinks
-  prove every at in 0..land.cells.size { a.of_cell[at] == b.of_cell[at] }
 }

@@ -106,8 +106,6 @@ proof fn only_one_way_back(land: Grid, way_in: Crossing) {
   } by {
     crossing.same_both_ways(land, pass)
   }
-
-  if next != outside { crossing.same_both_ways(land, way_in) }
 }
 
 // The first cell that's unreached would have had an offer from the north.
@@ -127,13 +125,13 @@ proof fn reaches_cell(land: Grid, flood: Flood, shore: Shore, at: Size) {
   decreases at
   claim flood.turn_at(at) != unreached
 
-  pass = Crossing { at, way: 3 }
+  pass = Crossing { at, way: Int(Drain.north) }
+
+  // This is what makes the induction end.
   crossing.north_is_earlier(land, at)
   if target_of(land, pass) != outside {
     reaches_cell(land, flood, shore, Size(target_of(land, pass)))
   }
-
-  prove shore.has_seen(land, flood, pass)
 }
 
 // Whether `link` is the first cell of the basin from `start` on, or the end if there's none.

@@ -42,7 +42,6 @@ proof fn is_largest_between(
 
   flood.outranks_turns_between(land, found, pass)
   prove range_max.are_at_most(ranks.numbers(), start, end, largest)
-  prove range_max.are_at_most(ranks.numbers(), start, end, i128(rank_of(land, pass)))
 }
 
 proof fn stays_up(land: Grid, found: Flood, windows: [Window], moved: Grid, pass: Crossing) {
@@ -53,12 +52,7 @@ proof fn stays_up(land: Grid, found: Flood, windows: [Window], moved: Grid, pass
   claim found.stays_under(land, found.turn_at(pass.at), found.turn_at(next), rank_of(moved, pass))
 
   crossing.same_on_land_alike(land, moved, pass)
-  prove holds(windows[pass.at], land, found, pass)
-  if next != outside {
-    back = pass.seen_from(Size(next))
-    crossing.same_both_ways(land, pass)
-    prove holds(windows[next], land, found, back)
-  }
+  if next != outside { crossing.same_both_ways(land, pass) }
 }
 
 proof fn spill_is_kept(land: Grid, found: Flood, windows: [Window], moved: Grid, turn: Int) {
@@ -70,14 +64,11 @@ proof fn spill_is_kept(land: Grid, found: Flood, windows: [Window], moved: Grid,
     and rank_of(moved, pass) == rank_of(land, pass)
   claim found.leads_back(moved, turn)
 
-  prove found.leads_back(land, turn)
   crossing.same_on_land_alike(land, moved, pass)
   stays_up(land, found, windows, moved, pass)
+
+  // A spill is held up like any crossing, since it was on offer at its own turn.
   prove rank_of(land, pass) <= rank_of(moved, pass)
-  prove holds(windows[pass.at], land, found, pass)
   next = target_of(land, pass)
-  if next != outside {
-    crossing.same_both_ways(land, pass)
-    prove holds(windows[next], land, found, pass.seen_from(Size(next)))
-  }
+  if next != outside { crossing.same_both_ways(land, pass) }
 }
