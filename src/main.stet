@@ -61,6 +61,12 @@ claim never uses io.save_or_print except [save_packed, save_grid, save_spills]
 
 fn main() -> u8 {
   options = cli.read<Options>("drainsafe", reject_repeats: true) catch e { return cli.report(e) }
+
+  // `reject_repeats` only covers the options that take a value.
+  if Env.args().count(word => word == "--keep-spills") > 1 {
+    return cli.report(cli.invalid("drainsafe", "--keep-spills was given twice"))
+  }
+
   run(options.command) catch failure {
     return io.report(
       failure.trouble.exit_code,

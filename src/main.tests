@@ -98,6 +98,14 @@ test "an option that's given twice is refused, so that no dikes are dropped" wit
   })
 }
 
+test "a flag that's given twice is refused like any option" with scenarios {
+  with_tool(() => {
+    expect run_command("{encode_land} --keep-spills --keep-spills")
+      == refusal(2, "--keep-spills was given twice (see --help)")
+    expect read_file_bytes("land.dsh") is none
+  })
+}
+
 test "a height that may be meant as no data is refused, with the cure" with scenarios {
   with_tool(() => {
     write_file("land.asc", placement + "NODATA_value -9999.900390625\n" + "1.5 -9999.9 ".repeat(6))
