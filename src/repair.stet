@@ -9,7 +9,7 @@ import parallel
 import ./audit
 import ./drainage { Drain, drains_by }
 import ./grid { Cell, Grid, Height, Side, no_data }
-import ./rounding { Limits, Window, are_windows_for, fits, window_at, windows_in }
+import ./rounding { Limits, Window, are_windows_for, fits, windows_in }
 
 data Place { at: Size, column: Size }
 
@@ -121,13 +121,19 @@ fn round_coarsely(original: Original, crests: [Bool], edit rounded: [Cell]) {
   }
 
   for at, cell in original.cells {
-    window = window_at(original.windows, at)
-    rounded[at] = if crests[at] or cell == no_data {
-      cell
-    } else {
-      original.limits.round(cell, window)
-    }
+    rounded[at] = if crests[at] or cell == no_data { cell } else { original.round(at) }
   }
+}
+
+// These two have a separate call for a grid with no windows, which then doesn't pay to test them.
+inline fn Original.round(self, at: Size) -> Height {
+  if @windows.is_empty() { return @limits.round(@cells[at]) }
+  @limits.round(@cells[at], @windows[at])
+}
+
+inline fn Original.refine(self, at: Size, rounded: Height) -> Height {
+  if @windows.is_empty() { return @limits.refine(@cells[at], rounded) }
+  @limits.refine(@cells[at], rounded, @windows[at])
 }
 
 // Checks each unchecked cell between the margins, and all those that its repairs disturb. Cells
@@ -211,8 +217,7 @@ inline fn mend(
     culprit = most_to_blame(original, rounded, place, actual)
     before = rounded[culprit.at]
     spec was = rounded
-    window = window_at(original.windows, culprit.at)
-    rounded[culprit.at] = original.limits.refine(original.cells[culprit.at], before, window)
+    rounded[culprit.at] = original.refine(culprit.at, before)
     proof error_falls(original.cells, was, rounded, culprit.at)
     queue_disturbed(original, rounded, culprit, before, edit unchecked, edit queue)
   }

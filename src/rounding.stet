@@ -34,10 +34,6 @@ pub spec fn fits(windows: [Window], at: Int, height: Cell) -> Bool {
   if 0 <= at < windows.size { windows[at].has(height) }
 }
 
-pub inline fn window_at(windows: [Window], at: Size) -> Window {
-  if windows.is_empty() { Window {} } else { windows[at] }
-}
-
 pub fn windows_in(windows: [Window], start: Size, end: Size) -> [Window] {
   if windows.is_empty() { windows } else { windows[start..end] }
 }
