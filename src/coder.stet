@@ -125,7 +125,7 @@ pub fn encode(
 fn spills_to_keep(land: Grid, keep_spills: Bool) -> (List<Window>, Size?) {
   claim are_windows_for(result.0, land.cells.size)
   claim every at, window in result.0 { window.has(land.cells[at]) }
-  claim if keep_spills { keep_spills_of(result.0, land) }
+  claim if keep_spills { are_spill_windows(result.0, land) }
   claim never panics
   claim terminates
 
@@ -141,14 +141,14 @@ fn spills_to_keep(land: Grid, keep_spills: Bool) -> (List<Window>, Size?) {
   (windows, found.basins.sinks.size)
 }
 
-spec fn keep_spills_of(windows: [Window], land: Grid) -> Bool {
+spec fn are_spill_windows(windows: [Window], land: Grid) -> Bool {
   windows.size == land.cells.size and every found: Flood {
     if found.is_of(land) { spill_windows.keep_flood(windows, land, found) }
   }
 }
 
 proof fn spills_are_kept(land: Grid, windows: [Window], back: Grid) {
-  require keep_spills_of(windows, land), spill_windows.is_within(windows, land, back)
+  require are_spill_windows(windows, land), spill_windows.is_within(windows, land, back)
   claim have_same_spills(land, back)
 
   prove every before: Flood {
