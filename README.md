@@ -1,6 +1,6 @@
 # drainsafe
 
-Compresses a grid of land heights without changing where water runs. After decoding, every cell drains to the same neighbor as before or is still a sink, marked dike crests are exact, and every other height is within the tolerance that you chose.
+Compresses a grid of land heights without changing where water runs. After decoding, every cell drains to the same neighbor as before or is still a sink, marked dike crests are exact, and every other height is within the tolerance that you chose. It can also keep where each hollow overflows.
 
 ## Running it
 `stet build` writes the program to tmp/main. To try it on a made-up polder:
@@ -16,7 +16,7 @@ Compresses a grid of land heights without changing where water runs. After decod
     ./drainsafe drains decoded.asc -o after.asc
     cmp before.asc after.asc
 
-- **Heights** are an Esri ASCII grid with square cells. They're read as exact decimals of up to 17 digits. GDAL writes floats with more than that, so export with `-co DECIMAL_PRECISION=9`. Fewer places can change the drainage before drainsafe sees it. On a lowland of 90,000 32-bit floats, 3 places changed it in 1,936 cells. With 9 none changed, and the file at `-t 0.1` was no larger.
+- **Heights** are an Esri ASCII grid with square cells. They're read as exact decimals of up to 17 digits. GDAL writes floats with more than that, so export with `-co DECIMAL_PRECISION=9`, or as many places as fit. Fewer places can change the drainage before drainsafe sees it. On a lowland of 90,000 32-bit floats, 3 places changed it in 1,936 cells. With 9 none changed, and the file at `-t 0.1` was no larger.
 - **Holes** are the cells that have the NODATA_value. A GIS also sees a hole in any other value that's the same 32-bit float, such as -9999.0001 for -9999. Nothing says whether such a *near* value is a hole or a height, so its grid is refused, with advice on mending it. No height is ever rounded onto one.
 - **`--dikes`** is an optional grid over the same cells. Any value but 0 or no data marks a crest. Only one grid can be given.
 - **`--tolerance`** is in the heights' own units. With 0, nothing is lost.
@@ -25,17 +25,51 @@ Compresses a grid of land heights without changing where water runs. After decod
 
 The exit code is 1 for invalid or damaged input, 2 for a wrong command line or a file that can't be read, and 3 if the output can't be written.
 
+## Keeping where hollows overflow
+The drainage stops at each sink. In a flood, hollows fill and overflow, and rounding can change where. `spills` lists those places, and `--keep-spills` keeps the list the same:
+
+    ./drainsafe encode land.asc --dikes dikes.asc --tolerance 0.1 --keep-spills -o kept.dsh
+    ./drainsafe decode kept.dsh -o kept.asc
+
+    ./drainsafe spills land.asc -o before.csv
+    ./drainsafe spills kept.asc -o after.csv
+    cmp before.csv after.csv
+
+The list has a line for each sink, by row and then column. Rows and columns count from 1 at the top left, and levels are the shortest exact decimals.
+
+    sink_row,sink_col,row,col,direction,level,fills_to
+    2,2,2,3,1,4.5,6.25
+
+- A **basin** is a sink with every cell that drains to it. **Outside** is everything off the grid, and every cell with no data.
+- A **crossing** is a cell and a direction that leads to another basin or outside. Its **level** is the higher of the two heights, or the cell's own if it leads outside.
+- Crossings are taken by level, then row, column and the tie order of directions, and each is opened unless its sides are already linked. That gives each basin one way outside.
+- `row`, `col` and `direction` give the basin's **spill**, which is the first crossing on that way, with the codes of `drains`. **`fills_to`** is the highest level on the whole way.
+
+Each sink on a flat has its own basin, so level water takes a line for every cell, and comes back at exactly its level. `map` shows the precision that went to spills, and the summary counts those cells as refined.
+
+On the demo polder with its dikes at `-t 0.1`, on four cores:
+
+| Cells | Spills | File | With `--keep-spills` | Time to encode | With `--keep-spills` | `spills` |
+|-|-:|-:|-:|-:|-:|-:|
+| 500 by 500 | 9,781 | 79.6 kB | 87.7 kB, 10% more | | | |
+| 4,000 by 4,000 | 646,912 | 4.9 MB | 5.4 MB, 12% more | 1.7 s | 3.6 s | 1.9 s |
+| 12,000 by 12,000 | 5,840,089 | 44.5 MB | 48.7 MB, 9% more | 12 s | 33 s | 16 s |
+
+The option takes nearly three times the memory, which is 7.4 GB for the largest of those. At 4,000 by 4,000 with half the grid level water, it takes under 6 s and 1.4 GB, and `spills` takes under 4 s.
+
 ## Limits
 - Only Esri ASCII grids are read and written, and the tie order is fixed.
 - A cell with no lower neighbor is a sink, even on a flat, at the grid's edge or beside a hole.
 - Heights have to fit in 17 digits when they're all written to the same number of places, so 9 places leave 8 before the point. A grid that needs more is refused.
-- Drainage, crests and the tolerance are promised for the exact decimals, and not for their 32-bit floats. A model that reads heights as such floats may see a close tie go the other way.
+- Drainage, crests, spills and the tolerance are promised for the exact decimals, and not for their 32-bit floats. A model that reads heights as such floats may see a close tie go the other way.
 - A grid needn't end with a newline, so one that's cut off inside its last number is accepted.
 - The checksum only guards against accidents, and not against deliberate changes.
 - The step is chosen by an estimate, so a looser tolerance may sometimes give a larger file.
 
 ## How it works
 Heights are rounded to a step that's a power of two, chosen on a sample (src/tuning.stet). A work queue then takes each cell whose drainage changed, refines whichever height is most to blame, and queues the cells that this disturbs (src/repair.stet). Each height is predicted from its neighbors, and the difference is entropy coded (src/band.stet). The file's layout is at the top of src/packed.stet.
+
+Spills are found by flooding the land from outside (src/flood.stet). To keep them, each cell gets a window of heights in which it can't change any spill (src/spill_windows.stet), and the rounding and the repairs stay inside it.
 
 On the demo polder at 4,000 by 4,000 cells, which is 108 MB of text in millimeters:
 
@@ -54,13 +88,15 @@ On four cores that takes about 1 s to encode and 0.25 s to decode. At 12,000 by 
 - **Reading.** If a grid is accepted, each cell has exactly the value of its word in the text, or no data if its word marks that. The tolerance is read exactly too, and converting it to the grid's decimal places never loosens it. src/spelling.stet and src/grid_text.stet define what the text means.
 - **Drainage.** The direction that's found for each cell is its steepest way down under the tie rule. There's only one, and it never leads uphill, off the grid or into a cell with no data.
 - **`encode`.** The bytes that it hands over to be saved unpack to the land that you named, with the same drainage, exact crests, every height within your tolerance and the same cells with no data. The crests are the cells that the dikes' grid marks.
+- **`spills`.** It hands over a line for each sink, in order, with the spill and levels that are defined above. The spills make no loop, and any other crossing's sides are linked by spills that come before it. Following them from any basin leads outside, and the highest level on the way is the one that it fills to. No path from its sink to the outside stays below that level.
+- **`--keep-spills`.** The bytes also unpack to land with the same basins, spills and levels, for every grid that was read.
 - **Near values.** One range of values is worked out from the NODATA_value. No height of an accepted grid lies in it, and no height of a grid that `encode` made. That it's the right range is only tested.
 - **Every grid that was read can be compressed.** The repairs finish and keep those promises, and unpacking gives back just what was packed, header and all.
 - **`decode`, `map` and `drains`.** They hand over the unpacked grid, each height's number of halvings, and each cell's direction. Each batch of cells that's turned into text gives their exact values, and no height of a grid that `encode` made is written as the NODATA_value.
 - **Files.** A run saves at most one file, the one after `-o`, and only after finding that it's none of the files that the run read.
 - **No input can crash the program,** and reading a grid or unpacking a file always ends. A file is only unpacked if its CRC-32 matches.
 
-**Checked on every run.** Before it saves, `encode` decodes its own bytes and compares them with the grid that it read. That check is proved to pass, so it only guards against a fault in the compiler or the machine.
+**Checked on every run.** Before it saves, `encode` decodes its own bytes and compares them with the grid that it read. With `--keep-spills`, it checks that each height is in its window, and doesn't find the spills again. That check is proved to pass, so it only guards against a fault in the compiler or the machine.
 
 **Only tested.**
 - That valid grids are accepted, how the command line is split into options, and the messages, the summary and the exit codes.
@@ -68,6 +104,8 @@ On four cores that takes about 1 s to encode and 0.25 s to decode. At 12,000 by 
 - What a header's keys mean, and whether the dikes line up with the land.
 - That the table of directions has the order and the codes that are given above.
 - The last step of saving: that the bytes, or the header and then each batch in order, reach the file, with a line for each row. Generated grids are checked from the text that goes in to the text that comes out, and a large one against a model in awk.
+- The text of the list of spills, and that it's the same for a decoded grid that's written out and read again. Generated grids are checked against a plain model that opens the crossings in order.
+- What `--keep-spills` costs. test/spills.sh checks the size and the time, and slow/spills.sh does that at 4,000 by 4,000.
 - That a file which is cut short or has a bit flipped is refused. About one in four billion random changes would get past the checksum, and so would a deliberate one.
 - That a failed or interrupted run leaves no half-written file, and that an input is recognized through a link.
 - That the format stays the same, on any number of cores, and how well it compresses. Rounding nothing at all would meet every claim.

@@ -11,6 +11,13 @@ set -e
 cmp before.asc after.asc
 test "$(wc -w < precision.asc)" = "$(wc -w < land.asc)"
 
+"$PROGRAM" encode land.asc --dikes dikes.asc --tolerance 0.1 --keep-spills -o kept.dsh
+"$PROGRAM" decode kept.dsh -o kept.asc
+"$PROGRAM" spills land.asc -o before.csv
+"$PROGRAM" spills kept.asc -o after.csv
+cmp before.csv after.csv
+test "$(wc -l < before.csv)" = 9782
+
 cat land.asc | "$PROGRAM" encode /dev/stdin -d dikes.asc -t 0.1 -o /dev/stdout | cmp - land.dsh
 "$PROGRAM" decode land.dsh -o /dev/stdout 2> message | head -n 1 | grep -q ncols
 test ! -s message
