@@ -35,9 +35,6 @@ None.
 - An option that's given twice is refused. Dikes from several grids have to be merged into one.
 - Both maps use -9999 for no data, whatever the land uses.
 - `encode` prints its summary on standard error, so `-o /dev/stdout` is safe in a pipe.
-- A *basin* is a sink with every cell that drains to it, so each sink on a flat has its own. *Outside* is everything off the grid, and every cell with no data.
-- A *crossing* is a cell with data and a direction that leads to another basin or outside. Its *level* is the higher of the two heights, or the cell's own if it leads outside.
-- Crossings are taken by level, row, column and then the tie order of directions. Each is opened, both ways, unless opened ones already link its sides, with all of outside as one place. A basin's *spill* is the first crossing on its one way outside, and it *fills to* the highest level on that way.
 - `spills` refuses what `drains` refuses, with the same exit codes. For a grid with no data at all, it writes only the line of column names.
-- `--keep-spills` works with or without dikes, at any tolerance, and leaves the file's format as it is. The summary counts the cells that it makes finer as refined, not as crests, and gains a fourth line with the number of spills.
+- `--keep-spills` works with or without dikes, at any tolerance, and leaves the file's format as it is. It adds a fourth line to the summary, with the number of spills, even if that's 0. It may lead `encode` to choose another step.
 - On the demo polder with its dikes at `-t 0.1`, `--keep-spills` makes the file at most 20% larger. At 4,000 by 4,000, it and `spills` each take under 20 seconds, even if half the grid is level water.
