@@ -1,7 +1,7 @@
 # Notes
 
 ## Open questions
-None.
+- Is it right to refuse `decode --nodata VALUE` when the land has that height, as with 0 at sea level? The ticket allows any number, but that land would become holes, against rules 4, 8 and 9. Moving the height instead could break rules 1 to 3. So for now it's refused, with exit code 2.
 
 ## Rules that must always hold
 1. Every decoded cell drains to the same neighbor as before, or is still a sink.
@@ -15,6 +15,7 @@ None.
 9. Whatever `encode` accepts decodes to a grid that drainsafe accepts again, with the same drainage.
 10. With `--keep-spills`, every hollow overflows at the same place and level after decoding, and fills to the same level.
 11. Following the listed spills from any basin leads outside, and water at its sink has no way out that stays below the level that it fills to.
+12. A grid that's written with `--nodata` has that value, just as it was given, in its header and in every cell with no data.
 
 ## Other rules
 - Grids are Esri ASCII grids. Dikes are marked by a second grid over the same cells.
@@ -26,9 +27,11 @@ None.
 - A grid with no NODATA_value uses -9999, as the format says. Any number, inf or nan may be given instead.
 - A cell has no data if it has that value, however it's spelled, so -nan counts as nan. A word with too many digits to be a height also counts, if it's the same 64-bit float as the NODATA_value.
 - A value is *near* if it doesn't mark no data, but is the same 32-bit float as the NODATA_value. A grid of heights or dikes that has one is refused, whether or not it has exact holes, and the message names the first as it was written. A value's float is the one nearest to its exact decimal, with a tie going to the even one. Nothing is near a NODATA_value that's too large for such a float.
-- A height that would be rounded or repaired onto a near value gets a finer step instead. `decode` doesn't look for near values, so a file from an earlier version may still give one.
+- A height that would be rounded or repaired onto a near value gets a finer step instead. Without `--nodata`, `decode` doesn't look for near values, so a file from an earlier version may still give one.
 - The dikes' grid has to have the same numbers of rows and columns as the land, and edges within a hundredth of a cell of the land's. A mark on a cell with no data has no effect.
-- A decoded grid keeps the header's values as they were written. Its heights all have the same number of decimal places, the fewest that the original needed, so a crest of 3.50 may come back as 3.5.
+- A decoded grid keeps the header's values as they were written, apart from one that `--nodata` replaces. Its heights all have the same number of decimal places, the fewest that the original needed, so a crest of 3.50 may come back as 3.5.
+- `--nodata` takes any one word that a header accepts as its NODATA_value, including -inf and -nan. Any other is a wrong command line. The header has it even if there are no holes, and it takes about as long as a plain `decode`.
+- `--nodata` is refused if a decoded height is that value or near it, whether or not there are holes, and even if it's the file's own NODATA_value. The message gives the first such cell, and nothing is written.
 - `encode` uses less than the whole tolerance if that makes its sample no larger. The sample comes from wherever the heights vary, however much of the grid is no data or level water. It's only an estimate, so a looser tolerance may sometimes make a larger file.
 - The same input gives the same file on any number of cores. The file doesn't record which cells were marked.
 - Ctrl-C, SIGTERM or SIGHUP leaves no temporary file. SIGKILL or a power cut may leave a hidden one beside the output, until the next save to that name.
