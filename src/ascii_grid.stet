@@ -7,6 +7,7 @@ import ./grid_text { are_finer, marks_no_data, spells, spells_cell, word_size, w
 import ./header { Header, is_gap }
 import ./near_values { NearValues, are_clear }
 import ./number { Number, Places }
+import ./rounding { Reserved }
 import ./spelling { are_digits, means }
 
 // The grid's cells count in units of 10^-`places`.
@@ -160,8 +161,15 @@ fn rescale_pieces(piece_places: [Places], places: Places, starts: [Int], edit ce
   if fits.has(false) { fail Problem.too_many_digits }
 }
 
+pub fn reserved_in(raster: Raster) -> Reserved {
+  Reserved {
+    exact: reserved_height(raster.header, raster.places),
+    near: near_values.of(raster.header.no_data_word).in_places(raster.places),
+  }
+}
+
 // Returns the height that would be read as no data if it were written out, if there is one.
-pub fn reserved_height(head: Header, places: Places) -> Height? {
+fn reserved_height(head: Header, places: Places) -> Height? {
   claim every height: Height {
     (result == height) == means(head.no_data_word, height, places)
   }

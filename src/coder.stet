@@ -3,11 +3,10 @@ import ./ascii_grid { Raster, has_no_near_value, is_writable }
 import ./audit
 import ./flood { Flood }
 import ./grid { Grid, Side, max_height }
-import ./near_values
 import ./number { Number, Places }
 import ./packed { Contents }
 import ./repair
-import ./rounding { Limits, Reserved, Tolerance, Window, are_windows_for }
+import ./rounding { Limits, Tolerance, Window, are_windows_for }
 import ./spelling
 import ./spill_windows
 import ./tuning
@@ -50,13 +49,7 @@ pub fn limits_for(land: Raster, tolerance: Distance) -> Limits {
   claim result.tolerance * pow10(tolerance.value.places)
     <= tolerance.value.units * pow10(land.places)
 
-  Limits {
-    tolerance: tolerance.in_units(land.places),
-    reserved: Reserved {
-      exact: ascii_grid.reserved_height(land.header, land.places),
-      near: near_values.of(land.header.no_data_word).in_places(land.places),
-    },
-  }
+  Limits { tolerance: tolerance.in_units(land.places), reserved: ascii_grid.reserved_in(land) }
 }
 
 // `decoded` is what unpacking `file` gives. The spills are only counted if they were kept.
