@@ -10,6 +10,7 @@ Compresses a grid of land heights without changing where water runs. After decod
 
     ./drainsafe encode land.asc --dikes dikes.asc --tolerance 0.1 -o land.dsh
     ./drainsafe decode land.dsh -o decoded.asc
+    ./drainsafe decode land.dsh --nodata -32768 -o model.asc
     ./drainsafe map land.dsh -o precision.asc
 
     ./drainsafe drains land.asc -o before.asc
@@ -20,6 +21,7 @@ Compresses a grid of land heights without changing where water runs. After decod
 - **Holes** are the cells that have the NODATA_value. A GIS also sees a hole in any other value that's the same 32-bit float, such as -9999.0001 for -9999. Nothing says whether such a *near* value is a hole or a height, so its grid is refused, with advice on mending it. No height is ever rounded onto one.
 - **`--dikes`** is an optional grid over the same cells. Any value but 0 or no data marks a crest. Only one grid can be given.
 - **`--tolerance`** is in the heights' own units. With 0, nothing is lost.
+- **`--nodata`** makes `decode` write that value in the header and in every hole, just as you spelled it. It may be any number, inf or nan. If a decoded height is that value or near it, as 0 may be at sea level, that land would become a hole. So `decode` then names the cell, writes nothing and exits with 2.
 - **`map`** shows where extra precision went. A cell has 0 if its height is on the coarse step that `encode` reported, 1 if it's on half of that, 2 if a quarter, and so on.
 - **`drains`** gives each cell's steepest way down, over eight neighbors: E 1, SE 2, S 4, SW 8, W 16, NW 32, N 64, NE 128, or 0 for a sink. A tie goes to the first of E, S, W, N, SE, SW, NW, NE.
 

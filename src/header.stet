@@ -171,6 +171,11 @@ fn outline_of(lines: [Line], columns: Side, rows: Side) -> Outline fails Problem
   Outline { west, south, east, north }
 }
 
+// Whether `text` is one word, which a header accepts as its NODATA_value.
+pub fn is_no_data_word(text: Str) -> Bool {
+  not text.is_empty() and not text.bytes.any(byte => is_gap(byte)) and can_mark_no_data(text)
+}
+
 fn can_mark_no_data(word: Str) -> Bool {
   if word.to_float() is not none or word.bytes.to_inf_or_nan() is not none { return true }
 

@@ -16,6 +16,17 @@ test "the words are kept, whatever their case and spacing" {
 
 test "NODATA_value is -9999 unless it's given" { expect header_of(plain).no_data_word == "-9999" }
 
+test "a NODATA_value by itself is accepted just when a header reads it whole" {
+  parts = ["", "-", "7", ".", "e999", "Inf", "nan", " ", "\n", "x"]
+  text = parts[each(0..10)] + parts[each(0..10)] + parts[each(0..10)]
+  found = header_of("{plain}NODATA_value {text}") catch _ {
+    expect not is_no_data_word(text)
+    return
+  }
+
+  expect is_no_data_word(text) == (found.no_data_word == text)
+}
+
 test "each mistake is named" {
   expect header_of("1 2 3") fails :missing("ncols")
   expect header_of(plain.replace("cellsize 5", "")) fails :missing("cellsize")

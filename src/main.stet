@@ -8,6 +8,8 @@ import system
 import tasks
 import ./ascii_grid { Raster }
 import ./coder { Distance }
+import ./header
+import ./holes
 import ./maps
 import ./packed { Contents }
 import ./spill_list { SpillList }
@@ -18,7 +20,7 @@ data Options { command: Command }
 
 type Command =
   | encode(grid: cli.File, Encode)    // compress an Esri ASCII grid of heights
-  | decode(packed: cli.File, Output)  // turn a compressed grid back into an Esri ASCII grid
+  | decode(packed: cli.File, Decode)  // turn a compressed grid back into an Esri ASCII grid
   | map(packed: cli.File, Output)     // map where a compressed grid has extra bits of precision
   | drains(grid: cli.File, Output)    // map the direction in which each cell of a grid drains
   | spills(grid: cli.File, Output)    // list where each hollow of a grid overflows
@@ -28,6 +30,12 @@ data Encode {
   dikes: cli.File?,     // a grid of the same cells, which isn't 0 where the height must stay exact
   keep_spills: Bool,    // also keep where each hollow overflows, and at what level
   out: cli.File,        // the file to write
+}
+
+// `nodata` is an AnyText so that -inf isn't taken for an option.
+data Decode {
+  nodata: cli.AnyText?,  // write holes as this number, inf or nan, which no height may have
+  out: cli.File,         // the file to write
 }
 
 data Output {
@@ -40,6 +48,7 @@ Encode is cli.Cli {
   tolerance as "-t --tolerance HEIGHT", dikes as "-d --dikes GRID", out as "-o --out FILE"
 }
 
+Decode is cli.Cli { nodata as "--nodata VALUE", out as "-o --out FILE" }
 Output is cli.Cli { out as "-o --out FILE" }
 
 table Trouble | exit_code: u8 {
@@ -60,7 +69,15 @@ claim never uses files except [io.is_same_file, io.read, io.save_or_print, io.st
 claim never uses io.save_or_print except [save_packed, save_grid, save_spills]
 
 fn main() -> u8 {
-  options = cli.read<Options>("drainsafe", reject_repeats: true) catch e { return cli.report(e) }
+  options = cli.read<Options>("drainsafe", reject_repeats: true) catch e {
+    if e.command == "decode" and lacks_nodata_value() { return refuse_nodata() }
+    return cli.report(e)
+  }
+
+  if options.command is :decode(_, Decode { nodata: some(word), .. })
+      and not header.is_no_data_word(word.text()) {
+    return refuse_nodata()
+  }
 
   // `reject_repeats` only covers the options that take a value.
   if Env.args().count(word => word == "--keep-spills") > 1 {
@@ -75,6 +92,18 @@ fn main() -> u8 {
   }
 
   0
+}
+
+// In `--nodata -o FILE`, the -o is taken as the value, so `cli.read` would blame FILE.
+fn lacks_nodata_value() -> Bool {
+  words = Env.args()
+  words.find_where(word => word == "--nodata") is some(at)
+    and words.get(at + 1) is some(next)
+    and not header.is_no_data_word(next)
+}
+
+fn refuse_nodata() -> u8 {
+  cli.report(cli.invalid("drainsafe", "--nodata must be a number, inf or nan, such as -9999"))
 }
 
 fn run(command: Command) fails Failure {
@@ -111,10 +140,7 @@ fn run(command: Command) fails Failure {
 
   match command {
     :encode(file, options) => encode(file, options)
-    :decode(file, output) => {
-      out = output.out.path()
-      save_grid(read_packed(file, out).raster, out)
-    }
+    :decode(file, options) => decode(file, options)
     :map(file, output) => {
       out = output.out.path()
       save_grid(maps.precision_map(read_packed(file, out)), out)
@@ -186,6 +212,20 @@ fn encode(file: cli.File, options: Encode) fails Failure {
   encoded = coder.encode(land, crests, options.tolerance, options.keep_spills)
   save_packed(encoded.file, out)
   io.print_error(summary.of(land.grid, crests, encoded))
+}
+
+fn decode(file: cli.File, options: Decode) fails Failure {
+  out = options.out.path()
+  land = read_packed(file, out).raster
+  some(word) = options.nodata else return save_grid(land, out)
+  marked = holes.mark_with(land, word.text()) catch clash {
+    fail cant_start(
+      "{file.text()}: --nodata {word.text()} would make a hole of row {clash.row}, column "
+        + "{clash.column}, whose height is {clash.height}. Choose a value far from every height"
+    )
+  }
+
+  save_grid(marked, out)
 }
 
 // Every input is read through here, so that none can be the file that the run will write.

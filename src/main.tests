@@ -209,6 +209,11 @@ test "a file from an earlier version decodes as it did, even to a near value" wi
     write_file("old.dsh", file)
     expect run_command("decode old.dsh -o /dev/stdout")
       == CommandResult { stdout: small_grid("9999", rows) }
+
+    // With --nodata, the near value is noticed, and another NODATA_value cures it.
+    expect run_command("decode old.dsh --nodata 9999 -o /dev/stdout").exit_code == 2
+    expect run_command("decode old.dsh --nodata -9999 -o /dev/stdout")
+      == CommandResult { stdout: small_grid("-9999", rows) }
   })
 }
 
@@ -337,6 +342,111 @@ test "a compressed file is never overwritten by what's made from it" with scenar
     }
 
     expect read_file_bytes("land.dsh") == file
+  })
+}
+
+// ## Choosing how holes are written
+
+const export_placement = "ncols 4\nnrows 3\nxllcorner 120000.50\nyllcorner 480000\ncellsize 2\n"
+const export_hole = "-3.4028234663852886e+38"
+
+fn encode_export() {
+  hole = export_hole
+  write_file(
+    "land.asc",
+    "{export_placement}NODATA_value {hole}\n"
+      + "{hole} 1.5 2.25 3\n-0.75 1 {hole} 2.5\n-1.25 0.5 1.75 {hole}\n",
+  )
+
+  expect run_command("encode land.asc -t 0 -o land.dsh").exit_code == 0
+}
+
+fn decoded_export(hole: Str) -> Text {
+  "{export_placement}NODATA_value {hole}\n"
+    + "{hole} 1.50 2.25 3.00\n-0.75 1.00 {hole} 2.50\n-1.25 0.50 1.75 {hole}\n"
+}
+
+test "--nodata is written as it was given, in the header and in each hole" with scenarios {
+  word = each("-9999", "NaN", "-32768.0", "0", "+1E3", "-.5", "-1e999", "inf", "-inf", "-nan")
+  with_tool(() => {
+    encode_export()
+    file = read_file_bytes("land.dsh")
+    for option in ["--nodata {word}", "--nodata={word}"] {
+      expect run_command("decode land.dsh {option} -o /dev/stdout")
+        == CommandResult { stdout: decoded_export(word) }
+    }
+
+    expect read_file_bytes("land.dsh") == file
+    expect run_command("decode land.dsh -o /dev/stdout")
+      == CommandResult { stdout: decoded_export(export_hole) }
+  })
+}
+
+test "--nodata is in the header of a grid that had no holes and no NODATA_value" with scenarios {
+  head = "ncols 3\nnrows 2\nxllcenter 0\nyllcenter 0\ncellsize 1\n"
+  with_tool(() => {
+    write_file("land.asc", head + "7 5 6\n4 8 3\n")
+    expect run_command("encode land.asc -t 0 --keep-spills -o land.dsh").exit_code == 0
+    expect run_command("decode land.dsh --nodata -32768.0 -o /dev/stdout")
+      == CommandResult { stdout: head + "NODATA_value -32768.0\n7 5 6\n4 8 3\n" }
+  })
+}
+
+test "--nodata is refused without one word that a header accepts" with scenarios {
+  value = each("none", "''", "'1 2'", "' 1'", "'1\n'", "1,5", "-", "-x", "")
+  with_tool(() => {
+    encode_export()
+    before = file_names()
+    for out in ["-o out", "--out=out", "-o /dev/stdout"] {
+      expect run_command("decode land.dsh --nodata {value} {out}")
+        == refusal(2, "--nodata must be a number, inf or nan, such as -9999 (see --help)")
+    }
+
+    expect file_names() == before
+  })
+}
+
+test "--nodata can't be given twice" with scenarios {
+  with_tool(() => {
+    encode_export()
+    expect run_command("decode land.dsh --nodata -9999 --nodata -999 -o /dev/stdout")
+      == refusal(2, "--nodata was given twice (see --help)")
+  })
+}
+
+test "only decode takes --nodata, and its help lists it" with scenarios {
+  command = each("encode land.asc -t 0", "map land.dsh", "drains land.asc", "spills land.asc")
+  with_tool(() => {
+    encode_export()
+    expect run_command("{command} --nodata 7 -o out")
+      == refusal(2, "unknown option --nodata (see --help)")
+    expect run_command("decode --help").stdout.contains("--nodata VALUE")
+  })
+}
+
+test "--nodata is refused if land would become a hole, and nothing is written" with scenarios {
+  word = each("1", "1.000", "10e-1", "1.00000001")
+  with_tool(() => {
+    encode_export()
+    write_file("out", "an earlier file")
+    for out in ["out", "/dev/stdout"] {
+      expect run_command("decode land.dsh --nodata {word} -o {out}") == refusal(
+        2,
+        "land.dsh: --nodata {word} would make a hole of row 2, column 2, whose height is 1.00. "
+          + "Choose a value far from every height",
+      )
+    }
+
+    expect read_file("out") == "an earlier file"
+  })
+}
+
+test "--nodata has to avoid the decoded heights, and not the original ones" with scenarios {
+  with_tool(() => {
+    expect run_command(encode_land).exit_code == 0
+    expect run_command("decode land.dsh --nodata 1.44 -o back.asc").exit_code == 2
+    expect run_command("decode land.dsh --nodata 1.40 -o back.asc") == CommandResult {}
+    expect run_command("drains back.asc -o /dev/stdout") == CommandResult { stdout: land_drains }
   })
 }
 

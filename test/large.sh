@@ -8,6 +8,14 @@ set -e
 "$PROGRAM" decode land.dsh -o back.asc
 test "$(head -n 6 back.asc)" = "$(head -n 6 land.asc)"
 
+# --nodata changes nothing but the holes' word, and is refused if the land has that height.
+"$PROGRAM" decode land.dsh --nodata -inf -o marked.asc
+sed 's/-9999/-inf/g' back.asc | cmp - marked.asc
+code=0
+"$PROGRAM" decode land.dsh --nodata "$(tail -n 1 back.asc | cut -d ' ' -f 1)" -o lost.asc || code=$?
+test "$code" = 2
+test ! -e lost.asc
+
 # The file doesn't depend on the number of cores.
 STET_CORES=1 "$PROGRAM" encode land.asc --dikes dikes.asc --tolerance 0.1 -o one-core.dsh
 cmp land.dsh one-core.dsh

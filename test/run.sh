@@ -5,6 +5,8 @@ set -e
 "$(dirname "$0")/../demo/polder.sh" 500
 "$PROGRAM" encode land.asc --dikes dikes.asc --tolerance 0.1 -o land.dsh
 "$PROGRAM" decode land.dsh -o decoded.asc
+"$PROGRAM" decode land.dsh --nodata -32768 -o model.asc
+sed 's/-9999/-32768/g' decoded.asc | cmp - model.asc
 "$PROGRAM" map land.dsh -o precision.asc
 "$PROGRAM" drains land.asc -o before.asc
 "$PROGRAM" drains decoded.asc -o after.asc
