@@ -162,6 +162,11 @@ fn rescale_pieces(piece_places: [Places], places: Places, starts: [Int], edit ce
 }
 
 pub fn reserved_in(raster: Raster) -> Reserved {
+  claim every height: Height {
+    (word, places) = (raster.header.no_data_word, raster.places)
+    result.has(height) == (means(word, height, places) or near_values.of(word).has(height, places))
+  }
+
   Reserved {
     exact: reserved_height(raster.header, raster.places),
     near: near_values.of(raster.header.no_data_word).in_places(raster.places),

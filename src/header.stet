@@ -173,6 +173,8 @@ fn outline_of(lines: [Line], columns: Side, rows: Side) -> Outline fails Problem
 
 // Whether `text` is one word, which a header accepts as its NODATA_value.
 pub fn is_no_data_word(text: Str) -> Bool {
+  claim if result { is_word(text) }
+
   not text.is_empty() and not text.bytes.any(byte => is_gap(byte)) and can_mark_no_data(text)
 }
 

@@ -74,10 +74,7 @@ fn main() -> u8 {
     return cli.report(e)
   }
 
-  if options.command is :decode(_, Decode { nodata: some(word), .. })
-      and not header.is_no_data_word(word.text()) {
-    return refuse_nodata()
-  }
+  if options.command is :decode(_, given) and not given.is_valid() { return refuse_nodata() }
 
   // `reject_repeats` only covers the options that take a value.
   if Env.args().count(word => word == "--keep-spills") > 1 {
@@ -94,6 +91,11 @@ fn main() -> u8 {
   0
 }
 
+fn Decode.is_valid(self) -> Bool {
+  some(word) = @nodata else return true
+  header.is_no_data_word(word.text())
+}
+
 // In `--nodata -o FILE`, the -o is taken as the value, so `cli.read` would blame FILE.
 fn lacks_nodata_value() -> Bool {
   words = Env.args()
@@ -107,6 +109,8 @@ fn refuse_nodata() -> u8 {
 }
 
 fn run(command: Command) fails Failure {
+  proved require if command is :decode(_, options) { options.is_valid() }
+
   // Each command saves the right thing for the files that it was given, where it was told to.
   claim before save_packed(bytes, out) {
     command is :encode(file, options)
@@ -117,8 +121,13 @@ fn run(command: Command) fails Failure {
   claim before save_grid(raster, out) {
     match command {
       :encode(_, _) | :spills(_, _) => false
-      :decode(file, output) => out == output.out.path() and any read_packed returned contents {
-        holds_packed(file, contents) and identical(raster, contents.raster)
+      :decode(file, options) => out == options.out.path() and any read_packed returned contents {
+        holds_packed(file, contents)
+          and if options.nodata is some(word) {
+            holes.is_marked_with(raster, contents.raster, word.text())
+          } else {
+            identical(raster, contents.raster)
+          }
       }
       :map(file, output) => out == output.out.path() and any read_packed returned contents {
         holds_packed(file, contents) and maps.shows_precision(raster, contents)
@@ -215,6 +224,8 @@ fn encode(file: cli.File, options: Encode) fails Failure {
 }
 
 fn decode(file: cli.File, options: Decode) fails Failure {
+  proved require options.is_valid()
+
   out = options.out.path()
   land = read_packed(file, out).raster
   some(word) = options.nodata else return save_grid(land, out)
