@@ -425,6 +425,7 @@ spec fn is_text_of(text: [u8], raster: Raster, start: Int, end: Int) -> Bool {
   0 <= start <= end <= raster.grid.cells.size
     and (text.size == 0 or text[text.size - 1] <= ' ')
     and spells(text, raster.header.no_data_word, raster.grid.cells[start..end], raster.places)
+    and grid_text.spells_holes_as(text, raster.header.no_data_word, raster.grid.cells[start..end])
 }
 
 // Passes the file to `add` a piece at a time.

@@ -18,6 +18,15 @@ pub spec fn spells_cell(word: [u8], no_data_word: [u8], cell: Int, places: Int) 
   cell != no_data and means(word, cell, places)
 }
 
+// Whether each cell with no data has `no_data_word` itself, and not another spelling of it.
+pub spec fn spells_holes_as(text: [u8], no_data_word: [u8], cells: [Cell]) -> Bool {
+  opaque
+
+  words(text).size == cells.size and every i in 0..cells.size {
+    if cells[i] == no_data { words(text)[i] == no_data_word }
+  }
+}
+
 pub spec fn marks_no_data(word: [u8], no_data_word: [u8]) -> Bool {
   opaque
 
@@ -148,6 +157,9 @@ pub proof fn texts_join(
     spells(a, no_data_word, front, places),
     spells(b, no_data_word, back, places)
   claim spells(a + b, no_data_word, front + back, places)
+  claim if spells_holes_as(a, no_data_word, front) and spells_holes_as(b, no_data_word, back) {
+    spells_holes_as(a + b, no_data_word, front + back)
+  }
 
   words_join(a, b)
 }
@@ -164,6 +176,7 @@ pub proof fn one_cell(text: [u8], no_data_word: [u8], cell: Cell, places: Places
   require is_word(no_data_word), cell == no_data or not means(no_data_word, cell, places)
 
   claim spells(text, no_data_word, [cell], places)
+  claim spells_holes_as(text, no_data_word, [cell])
 
   if cell != no_data {
     spelling.written_is_exact(cell, places)
