@@ -81,7 +81,7 @@ On the demo polder at 4,000 by 4,000 cells, which is 108 MB of text in millimete
 | `--tolerance 0` | 10.8 MB | 5.4 |
 | `--tolerance 0.1` | 4.9 MB | 2.4 |
 
-On four cores that takes about 1 s to encode and 0.25 s to decode. At 12,000 by 12,000 it takes 10 s and 2.7 GB of memory to encode, and 2 s to decode. Flat, noisy land gains least, since its drainage depends on the last digits. It hasn't been tried on surveyed land.
+On four cores that takes about 1 s to encode and 0.25 s to decode. At 12,000 by 12,000 it takes 10 s and 2.7 GB of memory to encode, and 2 s to decode. `--nodata` takes about as long as a plain `decode`. Flat, noisy land gains least, since its drainage depends on the last digits. It hasn't been tried on surveyed land.
 
 ## What's proved, checked and tested
 `stet prove --list-claims` lists the claims. None covers running out of memory, or another program changing the files during a run.
@@ -95,6 +95,7 @@ On four cores that takes about 1 s to encode and 0.25 s to decode. At 12,000 by 
 - **Near values.** One range of values is worked out from the NODATA_value. No height of an accepted grid lies in it, and no height of a grid that `encode` made. That it's the right range is only tested.
 - **Every grid that was read can be compressed.** The repairs finish and keep those promises, and unpacking gives back just what was packed, header and all.
 - **`decode`, `map` and `drains`.** They hand over the unpacked grid, each height's number of halvings, and each cell's direction. Each batch of cells that's turned into text gives their exact values, and no height of a grid that `encode` made is written as the NODATA_value.
+- **`--nodata`.** The grid that's handed over has your word as its NODATA_value, and nothing else changes. None of its heights is that value, or in the range that's worked out from it, and the check for that only refuses land that has such a height. In each batch of text, every hole is that very word.
 - **Files.** A run saves at most one file, the one after `-o`, and only after finding that it's none of the files that the run read.
 - **No input can crash the program,** and reading a grid or unpacking a file always ends. A file is only unpacked if its CRC-32 matches.
 
@@ -103,6 +104,7 @@ On four cores that takes about 1 s to encode and 0.25 s to decode. At 12,000 by 
 **Only tested.**
 - That valid grids are accepted, how the command line is split into options, and the messages, the summary and the exit codes.
 - That the range of near values has just those that are the same 32-bit float as the NODATA_value, and that a decoded grid is accepted again.
+- That `--nodata` accepts the same words as a header, and which cell its refusal names.
 - What a header's keys mean, and whether the dikes line up with the land.
 - That the table of directions has the order and the codes that are given above.
 - The last step of saving: that the bytes, or the header and then each batch in order, reach the file, with a line for each row. Generated grids are checked from the text that goes in to the text that comes out, and a large one against a model in awk.
