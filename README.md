@@ -86,28 +86,26 @@ On four cores that takes about 1 s to encode and 0.25 s to decode. At 12,000 by 
 ## What's proved, checked and tested
 `stet prove --list-claims` lists the claims. None covers running out of memory, or another program changing the files during a run.
 
-**Proved.**
-- **Reading.** If a grid is accepted, each cell has exactly the value of its word in the text, or no data if its word marks that. The tolerance is read exactly too, and converting it to the grid's decimal places never loosens it. src/spelling.stet and src/grid_text.stet define what the text means.
-- **Drainage.** The direction that's found for each cell is its steepest way down under the tie rule. There's only one, and it never leads uphill, off the grid or into a cell with no data.
-- **`encode`.** The bytes that it hands over to be saved unpack to the land that you named, with the same drainage, exact crests, every height within your tolerance and the same cells with no data. The crests are the cells that the dikes' grid marks.
-- **`spills`.** It hands over a line for each sink, in order, with the spill and levels that are defined above. The spills make no loop, and any other crossing's sides are linked by spills that come before it. Following them from any basin leads outside, and the highest level on the way is the one that it fills to. No path from its sink to the outside stays below that level.
-- **`--keep-spills`.** The bytes also unpack to land with the same basins, spills and levels, for every grid that was read.
-- **Near values.** One range of values is worked out from the NODATA_value. No height of an accepted grid lies in it, and no height of a grid that `encode` made. That it's the right range is only tested.
-- **Every grid that was read can be compressed.** The repairs finish and keep those promises, and unpacking gives back just what was packed, header and all.
-- **`decode`, `map` and `drains`.** They hand over the unpacked grid, each height's number of halvings, and each cell's direction. Each batch of cells that's turned into text gives their exact values, and no height of a grid that `encode` made is written as the NODATA_value.
-- **`--nodata`.** The grid that's handed over has your word as its NODATA_value, and nothing else changes. None of its heights is that value, or in the range that's worked out from it, and the check for that only refuses land that has such a height. In each batch of text, every hole is that very word.
+**Proved,** up to the last step of saving, which is only tested.
+- **Reading.** In a grid that's accepted, each cell has exactly the value that's written for it, or no data if it's marked so. The tolerance is read exactly too, and is never loosened. src/spelling.stet and src/grid_text.stet define what the text means.
+- **Drainage.** Each cell's direction is its steepest way down under the tie rule. There's only one, and it never leads uphill, off the grid or into a cell with no data.
+- **`encode`.** Every grid that was read can be compressed. It decodes to the same header, drainage and holes, with exact crests wherever the dikes' grid marks them, and every height within your tolerance.
+- **`spills`.** There's a line for each sink, in order, with the spill and levels that are defined above. Following the spills from any basin leads outside, and the basin fills to the highest level on the way. Water at its sink has no way out that stays below that level.
+- **`--keep-spills`.** The decoded land also has the same basins, spills and levels.
+- **`decode`, `map` and `drains`.** `decode` gives just the heights that `encode` stored, `map` how often the step was halved for each, and `drains` each cell's direction. Each value is turned into text exactly.
+- **Land doesn't become holes.** No height is the NODATA_value or near it, in any grid that's accepted, compressed by this version, or decoded with `--nodata`. That the near values are just those with the same 32-bit float is only tested.
+- **`--nodata`.** The NODATA_value and every hole become your value, just as you spelled it, and nothing else changes. The check on the heights only refuses your value if one of them is that value or near it.
 - **Files.** A run saves at most one file, the one after `-o`, and only after finding that it's none of the files that the run read.
-- **No input can crash the program,** and reading a grid or unpacking a file always ends. A file is only unpacked if its CRC-32 matches.
+- **No input can crash the program,** and reading a grid or a compressed file always ends. A file is only decoded if its CRC-32 matches.
 
 **Checked on every run.** Before it saves, `encode` decodes its own bytes and compares them with the grid that it read. With `--keep-spills`, it checks that each height is in its window, and doesn't find the spills again. That check is proved to pass, so it only guards against a fault in the compiler or the machine.
 
 **Only tested.**
-- That valid grids are accepted, how the command line is split into options, and the messages, the summary and the exit codes.
-- That the range of near values has just those that are the same 32-bit float as the NODATA_value, and that a decoded grid is accepted again.
+- That valid grids are accepted, including decoded ones, how the command line is split into options, and the messages, the summary and the exit codes.
 - That `--nodata` accepts the same words as a header, and which cell its refusal names.
-- What a header's keys mean, and whether the dikes line up with the land.
+- That a grid's header is read correctly, with its size, position and NODATA_value, and whether the dikes line up with the land.
 - That the table of directions has the order and the codes that are given above.
-- The last step of saving: that the bytes, or the header and then each batch in order, reach the file, with a line for each row. Generated grids are checked from the text that goes in to the text that comes out, and a large one against a model in awk.
+- The last step of saving: that everything reaches the file in order, and that a grid has its header and then a line for each row. Generated grids are checked from the text that goes in to the text that comes out, and a large one against a model in awk.
 - The text of the list of spills, and that it's the same for a decoded grid that's written out and read again. Generated grids are checked against a plain model that opens the crossings in order.
 - What `--keep-spills` costs. test/spills.sh checks the size and the time, and slow/spills.sh does that at 4,000 by 4,000.
 - That a file which is cut short or has a bit flipped is refused. About one in four billion random changes would get past the checksum, and so would a deliberate one.
