@@ -345,6 +345,39 @@ test "a compressed file is never overwritten by what's made from it" with scenar
   })
 }
 
+// ## What a killed save leaves
+
+const leftover_of_x = ".x.af63f54c86021707.saving~"
+
+fn leftover_refusal(input: Str) -> CommandResult {
+  refusal(
+    2,
+    "{input}: an unfinished save left this input in the output's folder, where saving could remove "
+      + "it. Rename it, or choose another folder",
+  )
+}
+
+test "a leftover is refused as an input, unless the output is elsewhere" with scenarios {
+  with_tool(() => {
+    write_file(leftover_of_x, grid_of("1 2\n3 4"))
+    expect run_command("drains {leftover_of_x} -o x") == leftover_refusal(leftover_of_x)
+    expect read_file("x") is none
+    expect run_command("drains {leftover_of_x} -o /dev/stdout")
+      == CommandResult { stdout: grid_of("0 16\n64 32") }
+  })
+}
+
+test "a leftover is refused as the dikes, unless the output is elsewhere" with scenarios {
+  leftover = "out/{leftover_of_x}"
+  with_tool(() => {
+    write_file("land.asc", grid_of("1 2\n3 4"))
+    write_file(leftover, grid_of("0 1\n0 0"))
+    expect run_command("encode land.asc -d {leftover} -t 0.1 -o out/x")
+      == leftover_refusal(leftover)
+    expect run_command("encode land.asc -d {leftover} -t 0.1 -o x").exit_code == 0
+  })
+}
+
 // ## Choosing how holes are written
 
 const export_placement = "ncols 4\nnrows 3\nxllcorner 120000.50\nyllcorner 480000\ncellsize 2\n"
