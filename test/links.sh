@@ -1,6 +1,6 @@
 #!/bin/sh
 # The built program, $PROGRAM, refuses to write to its input under another name, or to a link that
-# leads nowhere.
+# leads nowhere, and doesn't remove its input.
 set -e
 
 "$(dirname "$0")/../demo/polder.sh" 20
@@ -30,3 +30,21 @@ ln -s loop loop
 code=0
 "$PROGRAM" drains land.asc -o loop || code=$?
 test "$code" = 3
+
+# Nor does it clear away a killed save's leftover that it reads through a descriptor.
+leftover=.x.af63f54c86021707.saving~
+cp land.asc $leftover
+code=0
+"$PROGRAM" drains /dev/stdin -o x < $leftover || code=$?
+cmp land.asc $leftover
+test "$code" = 2
+
+# With the output elsewhere, that's read without a word.
+mkdir elsewhere
+"$PROGRAM" drains /dev/stdin -o elsewhere/x < $leftover 2> message
+"$PROGRAM" drains $leftover -o /dev/stdout > printed 2>> message
+"$PROGRAM" drains $leftover -o /dev/fd/3 3> described 2>> message
+"$PROGRAM" drains $leftover -o /dev/null 2>> message
+test ! -s message
+cmp printed elsewhere/x
+cmp described elsewhere/x
