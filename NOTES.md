@@ -10,7 +10,7 @@
 4. A cell with no data stays that way, and no other cell becomes one.
 5. Every grid that can be read can be compressed: the repairs always finish.
 6. A damaged file is refused, and doesn't turn into wrong land or a crash.
-7. A run that fails leaves no half-written file, and no run overwrites its input.
+7. A run that fails leaves no half-written file, and no run changes or removes a file that it reads.
 8. A cell that a GIS would take for a hole is never compressed as land, and land never comes back as such a cell.
 9. Whatever `encode` accepts decodes to a grid that drainsafe accepts again, with the same drainage.
 10. With `--keep-spills`, every hollow overflows at the same place and level after decoding, and fills to the same level.
@@ -35,6 +35,7 @@
 - `encode` uses less than the whole tolerance if that makes its sample no larger. The sample comes from wherever the heights vary, however much of the grid is no data or level water. It's only an estimate, so a looser tolerance may sometimes make a larger file.
 - The same input gives the same file on any number of cores. The file doesn't record which cells were marked.
 - Ctrl-C, SIGTERM or SIGHUP leaves no temporary file. SIGKILL or a power cut may leave a hidden one beside the output, until the next save to that name.
+- Any such leftover in the output's folder is refused as an input, with exit code 2, whichever output it was left for. That's judged by where links lead. With the output elsewhere, it's read like any file.
 - An option that's given twice is refused. Dikes from several grids have to be merged into one.
 - Both maps use -9999 for no data, whatever the land uses.
 - `encode` prints its summary on standard error, so `-o /dev/stdout` is safe in a pipe.

@@ -27,6 +27,8 @@ Compresses a grid of land heights without changing where water runs. After decod
 
 The exit code is 1 for invalid or damaged input, 2 for a wrong command line or a file that can't be read, and 3 if the output can't be written.
 
+A killed save may leave a hidden file such as `.x.af63f54c86021707.saving~`, which the next save to `x` clears away. So such a file in the output's folder is refused as an input, with 2. To salvage one, rename it.
+
 ## Keeping where hollows overflow
 The drainage stops at each sink. In a flood, hollows fill and overflow, and rounding can change where. `spills` lists those places, and `--keep-spills` keeps the list the same:
 
@@ -95,7 +97,7 @@ On four cores that takes about 1 s to encode and 0.25 s to decode. At 12,000 by 
 - **`decode`, `map` and `drains`.** `decode` gives just the heights that `encode` stored, `map` how often the step was halved for each, and `drains` each cell's direction. Each value is turned into text exactly.
 - **Land doesn't become holes.** No height is the NODATA_value or near it, in any grid that's accepted, compressed by this version, or decoded with `--nodata`. That the near values are just those with the same 32-bit float is only tested.
 - **`--nodata`.** The NODATA_value and every hole become your value, just as you spelled it, and nothing else changes. The check on the heights only refuses your value if one of them is that value or near it.
-- **Files.** A run saves at most one file, the one after `-o`, and only after finding that it's none of the files that the run read.
+- **Files.** A run saves at most one file, the one after `-o`, and only after finding that none of the files that the run read is that file, or a killed save's leftover beside it. Recognizing them is only tested.
 - **No input can crash the program,** and reading a grid or a compressed file always ends. A file is only decoded if its CRC-32 matches.
 
 **Checked on every run.** Before it saves, `encode` decodes its own bytes and compares them with the grid that it read. With `--keep-spills`, it checks that each height is in its window, and doesn't find the spills again. That check is proved to pass, so it only guards against a fault in the compiler or the machine.
@@ -109,5 +111,5 @@ On four cores that takes about 1 s to encode and 0.25 s to decode. At 12,000 by 
 - The text of the list of spills, and that it's the same for a decoded grid that's written out and read again. Generated grids are checked against a plain model that opens the crossings in order.
 - What `--keep-spills` costs. test/spills.sh checks the size and the time, and slow/spills.sh does that at 4,000 by 4,000.
 - That a file which is cut short or has a bit flipped is refused. About one in four billion random changes would get past the checksum, and so would a deliberate one.
-- That a failed or interrupted run leaves no half-written file, and that an input is recognized through a link.
+- That a failed or interrupted run leaves no half-written file, and that an input is recognized through a link as the output or as a leftover.
 - That the format stays the same, on any number of cores, and how well it compresses. Rounding nothing at all would meet every claim.

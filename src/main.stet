@@ -2,10 +2,13 @@
 must not panic
 
 import cli
+import file_details
+import file_trees
 import io
 import sockets
 import system
 import tasks
+import unix { FileInfo }
 import ./ascii_grid { Raster }
 import ./coder { Distance }
 import ./header
@@ -59,13 +62,23 @@ table Trouble | exit_code: u8 {
 
 type Failure { trouble: Trouble, message: Text }
 
-// No run overwrites its input: each file that it has read was found to differ from the output.
+// No run overwrites or removes its input: each file that it has read was found to be neither the
+// output nor a leftover that the save could clear away.
 claim before io.save_or_print(out, _) {
-  out is some(written)
-    and every io.read(path, _) returned _ { io.is_same_file(path, written) returned false }
+  out is some(written) and every io.read(path, _) returned _ {
+    io.is_same_file(path, written) returned false
+      and is_leftover_beside(path, written) returned false
+  }
 }
 
-claim never uses files except [io.is_same_file, io.read, io.save_or_print, io.stat]
+claim never uses files except [
+  io.is_same_file,
+  io.read,
+  io.save_or_print,
+  io.stat,
+  is_leftover_beside,
+]
+
 claim never uses io.save_or_print except [save_packed, save_grid, save_spills]
 
 fn main() -> u8 {
@@ -239,7 +252,7 @@ fn decode(file: cli.File, options: Decode) fails Failure {
   save_grid(marked, out)
 }
 
-// Every input is read through here, so that none can be the file that the run will write.
+// Every input is read through here, so that none can be a file that the run will write or remove.
 fn read_input(file: cli.File, out: Path) -> List<u8> fails Failure {
   bytes = io.read(file.path()) catch e { fail cant_start(e.unquoted()) }
 
@@ -249,7 +262,49 @@ fn read_input(file: cli.File, out: Path) -> List<u8> fails Failure {
     fail cant_start("{file.text()}: the output would overwrite this input")
   }
 
+  is_leftover = is_leftover_beside(file.path(), out) catch e { fail cant_write(e.unquoted()) }
+  if is_leftover {
+    fail cant_start(
+      "{file.text()}: an unfinished save left this input in the output's folder, where saving "
+        + "could remove it. Rename it, or choose another folder"
+    )
+  }
+
   bytes
+}
+
+// A killed save leaves a hidden file in its output's folder, and the next save clears that away.
+fn is_leftover_beside(input: Path, out: Path) -> Bool fails io.Error {
+  claim never uses files except [files.read]
+
+  // A pipe has no real path, and nor has a file below a folder that this user can't search.
+  real_input = io.real_path(input) catch _ { input.display() }
+  name = real_input.cut_last('/').1 else real_input
+  if not file_trees.is_unfinished(name) { return false }
+
+  // A save replaces no file behind a link that it won't follow, such as one to standard output.
+  target = file_details.resolve_link(out) catch io.Error { reason: :denied, .. } { return false }
+  out_folder = folder_of(target) else return false
+  if FileInfo.real_path_of(out_folder) is :ok(real_folder)
+      and real_input == "{real_folder.trim_suffix("/")}/{name}" {
+    return true
+  }
+
+  // The paths of one folder differ if it's mounted twice, as it may be in a container.
+  if not input.display().ends_with(name) { return false }
+  input_folder = folder_of(input) else return false
+  (a, b) = (file_details.metadata_of(input_folder), file_details.metadata_of(out_folder))
+  (a.device, a.inode) == (b.device, b.inode)
+}
+
+// The limits let a file's folder be opened this way, but not by its name. Returns none for a
+// descriptor such as /dev/fd/3.
+fn folder_of(path: Path) -> system.OpenFile? fails io.Error {
+  match FileInfo.open_parent(path, :read) {
+    :ok(folder) => folder
+    :failed(:denied) => none
+    :failed(reason) => fail io.error(path, reason)
+  }
 }
 
 fn read_grid(file: cli.File, out: Path) -> Raster fails Failure {

@@ -44,7 +44,8 @@ mkdir elsewhere
 "$PROGRAM" drains /dev/stdin -o elsewhere/x < $leftover 2> message
 "$PROGRAM" drains $leftover -o /dev/stdout > printed 2>> message
 "$PROGRAM" drains $leftover -o /dev/fd/3 3> described 2>> message
+ln -s /dev/stdout to-stdout
+"$PROGRAM" drains $leftover -o to-stdout > linked 2>> message
 "$PROGRAM" drains $leftover -o /dev/null 2>> message
 test ! -s message
-cmp printed elsewhere/x
-cmp described elsewhere/x
+for name in printed described linked; do cmp $name elsewhere/x; done
