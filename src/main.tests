@@ -199,7 +199,7 @@ test "land doesn't come back as a near value, with or without holes" with scenar
   })
 }
 
-test "a file from an earlier version decodes as it did, even to a near value" with scenarios {
+test "an earlier file that has a near value is only decoded with --nodata" with scenarios {
   file = codec.from_hex(
     "4453484301456e636f6c7320330a6e726f777320320a786c6c636f726e657220300a796c6c636f726e657220300a"
       + "63656c6c73697a6520310a4e4f444154415f76616c756520393939390a0506aad50a189b8a7fcd24c192023d"
@@ -209,10 +209,17 @@ test "a file from an earlier version decodes as it did, even to a near value" wi
   rows = "9999.04576 9999.04448 9998.95552\n9998.95872 9999.03360 9999.00032"
   with_tool(() => {
     write_file("old.dsh", file)
-    expect run_command("decode old.dsh -o /dev/stdout")
-      == CommandResult { stdout: small_grid("9999", rows) }
+    for out in ["out", "/dev/stdout"] {
+      expect run_command("decode old.dsh -o {out}") == refusal(
+        2,
+        "old.dsh: its NODATA_value of 9999 would make a hole of row 2, column 3, whose height is "
+          + "9999.00032. Use --nodata with a value far from every height",
+      )
+    }
 
-    // With --nodata, the near value is noticed, and another NODATA_value cures it.
+    expect read_file("out") is none
+    expect run_command("map old.dsh -o /dev/stdout")
+      == CommandResult { stdout: small_grid("-9999", "0 0 0\n0 0 0") }
     expect run_command("decode old.dsh --nodata 9999 -o /dev/stdout").exit_code == 2
     expect run_command("decode old.dsh --nodata -9999 -o /dev/stdout")
       == CommandResult { stdout: small_grid("-9999", rows) }
