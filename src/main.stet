@@ -151,6 +151,13 @@ fn run(command: Command) fails Failure {
     }
   }
 
+  // Whichever version made the file, no decoded height would be taken for a hole, here or in a GIS.
+  claim before save_grid(raster, _) {
+    if command is :decode(_, _) {
+      ascii_grid.is_writable(raster) and ascii_grid.has_no_near_value(raster)
+    }
+  }
+
   claim before save_spills(list, out) {
     command is :spills(file, output) and out == output.out.path() and any read_grid returned land {
       holds_grid(file, land) and spill_list.shows_spills(list, land)
