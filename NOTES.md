@@ -11,7 +11,7 @@
 5. Every grid that can be read can be compressed: the repairs always finish.
 6. A damaged file is refused, and doesn't turn into wrong land or a crash.
 7. A run that fails leaves no half-written file, and no run changes or removes a file that it reads.
-8. A cell that a GIS would take for a hole is never compressed as land, and land never comes back as such a cell.
+8. A cell that a GIS would take for a hole is never compressed as land, and `decode` never writes land as such a cell, whichever version made the file.
 9. Whatever `encode` accepts decodes to a grid that drainsafe accepts again, with the same drainage.
 10. With `--keep-spills`, every hollow overflows at the same place and level after decoding, and fills to the same level.
 11. Following the listed spills from any basin leads outside, and water at its sink has no way out that stays below the level that it fills to.
@@ -27,7 +27,8 @@
 - A grid with no NODATA_value uses -9999, as the format says. Any number, inf or nan may be given instead.
 - A cell has no data if it has that value, however it's spelled, so -nan counts as nan. A word with too many digits to be a height also counts, if it's the same 64-bit float as the NODATA_value.
 - A value is *near* if it doesn't mark no data, but is the same 32-bit float as the NODATA_value. A grid of heights or dikes that has one is refused, whether or not it has exact holes, and the message names the first as it was written. A value's float is the one nearest to its exact decimal, with a tie going to the even one. Nothing is near a NODATA_value that's too large for such a float.
-- A height that would be rounded or repaired onto a near value gets a finer step instead. Without `--nodata`, `decode` doesn't look for near values, so a file from an earlier version may still give one.
+- A height that would be rounded or repaired onto a near value gets a finer step instead.
+- Plain `decode` refuses a file that has a height at or near its own NODATA_value, as one from an earlier version may. It exits with 2, writes nothing, names the first such cell and advises `--nodata`. `map` accepts the file.
 - The dikes' grid has to have the same numbers of rows and columns as the land, and edges within a hundredth of a cell of the land's. A mark on a cell with no data has no effect.
 - A decoded grid keeps the header's values as they were written, apart from one that `--nodata` replaces. Its heights all have the same number of decimal places, the fewest that the original needed, so a crest of 3.50 may come back as 3.5.
 - `--nodata` takes any one word that a header accepts as its NODATA_value, including -inf and -nan. Any other is a wrong command line. The header has it even if there are no holes, and it takes about as long as a plain `decode`.

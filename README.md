@@ -18,7 +18,7 @@ Compresses a grid of land heights without changing where water runs. After decod
     cmp before.asc after.asc
 
 - **Heights** are an Esri ASCII grid with square cells. They're read as exact decimals of up to 17 digits. GDAL writes floats with more than that, so export with `-co DECIMAL_PRECISION=9`, or as many places as fit. Fewer places can change the drainage before drainsafe sees it. On a lowland of 90,000 32-bit floats, 3 places changed it in 1,936 cells. With 9 none changed, and the file at `-t 0.1` was no larger.
-- **Holes** are the cells that have the NODATA_value. A GIS also sees a hole in any other value that's the same 32-bit float, such as -9999.0001 for -9999. Nothing says whether such a *near* value is a hole or a height, so its grid is refused, with advice on mending it. No height is ever rounded onto one.
+- **Holes** are the cells that have the NODATA_value. A GIS also sees a hole in any other value that's the same 32-bit float, such as -9999.0001 for -9999. Nothing says whether such a *near* value is a hole or a height, so its grid is refused, with advice on mending it. No height is ever rounded onto one. An earlier version could do that, so `decode` refuses such a file with 2 and names the cell, and `--nodata` gets its land out.
 - **`--dikes`** is an optional grid over the same cells. Any value but 0 or no data marks a crest. Only one grid can be given.
 - **`--tolerance`** is in the heights' own units. With 0, nothing is lost.
 - **`--nodata`** makes `decode` write that value in the header and in every hole, just as you spelled it. It may be any number, inf or nan. If a decoded height is that value or near it, as 0 may be at sea level, that land would become a hole. So `decode` then names the cell, writes nothing and exits with 2.
@@ -95,7 +95,7 @@ On four cores that takes about 1 s to encode and 0.25 s to decode. At 12,000 by 
 - **`spills`.** There's a line for each sink, in order, with the spill and levels that are defined above. Following the spills from any basin leads outside, and the basin fills to the highest level on the way. Water at its sink has no way out that stays below that level.
 - **`--keep-spills`.** The decoded land also has the same basins, spills and levels.
 - **`decode`, `map` and `drains`.** `decode` gives just the heights that `encode` stored, `map` how often the step was halved for each, and `drains` each cell's direction. Each value is turned into text exactly.
-- **Land doesn't become holes.** No height is the NODATA_value or near it, in any grid that's accepted, compressed by this version, or decoded with `--nodata`. That the near values are just those with the same 32-bit float is only tested.
+- **Land doesn't become holes.** No height is the NODATA_value or near it, in any grid that's accepted, compressed or decoded, whichever version made the file. That the near values are just those with the same 32-bit float is only tested.
 - **`--nodata`.** The NODATA_value and every hole become your value, just as you spelled it, and nothing else changes. The check on the heights only refuses your value if one of them is that value or near it.
 - **Files.** A run saves at most one file, the one after `-o`, and only after finding that none of the files that the run read is that file, or a killed save's leftover beside it. Recognizing them is only tested.
 - **No input can crash the program,** and reading a grid or a compressed file always ends. A file is only decoded if its CRC-32 matches.
@@ -104,7 +104,7 @@ On four cores that takes about 1 s to encode and 0.25 s to decode. At 12,000 by 
 
 **Only tested.**
 - That valid grids are accepted, including decoded ones, how the command line is split into options, and the messages, the summary and the exit codes.
-- That `--nodata` accepts the same words as a header, and which cell its refusal names.
+- That `--nodata` accepts the same words as a header, and which cell `decode` names when it refuses.
 - That a grid's header is read correctly, with its size, position and NODATA_value, and whether the dikes line up with the land.
 - That the table of directions has the order and the codes that are given above.
 - The last step of saving: that everything reaches the file in order, and that a grid has its header and then a line for each row. Generated grids are checked from the text that goes in to the text that comes out, and a large one against a model in awk.

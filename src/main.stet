@@ -245,14 +245,23 @@ fn encode(file: cli.File, options: Encode) fails Failure {
 
 fn decode(file: cli.File, options: Decode) fails Failure {
   proved require options.is_valid()
+  claim if succeeds { io.save_or_print returned _ }
 
   out = options.out.path()
   land = read_packed(file, out).raster
-  some(word) = options.nodata else return save_grid(land, out)
-  marked = holes.mark_with(land, word.text()) catch clash {
+
+  // The file's own value is checked too, since an earlier version could round a height near it.
+  word: Text = if options.nodata is some(given) { given.text() } else { land.header.no_data_word }
+  marked = holes.mark_with(land, word) catch clash {
+    (culprit, cure) = if options.nodata is none {
+      ("its NODATA_value of", "Use --nodata with")
+    } else {
+      ("--nodata", "Choose")
+    }
+
     fail cant_start(
-      "{file.text()}: --nodata {word.text()} would make a hole of row {clash.row}, column "
-        + "{clash.column}, whose height is {clash.height}. Choose a value far from every height"
+      "{file.text()}: {culprit} {word} would make a hole of row {clash.row}, column "
+        + "{clash.column}, whose height is {clash.height}. {cure} a value far from every height"
     )
   }
 

@@ -220,9 +220,21 @@ test "an earlier file that has a near value is only decoded with --nodata" with 
     expect read_file("out") is none
     expect run_command("map old.dsh -o /dev/stdout")
       == CommandResult { stdout: small_grid("-9999", "0 0 0\n0 0 0") }
+
     expect run_command("decode old.dsh --nodata 9999 -o /dev/stdout").exit_code == 2
     expect run_command("decode old.dsh --nodata -9999 -o /dev/stdout")
       == CommandResult { stdout: small_grid("-9999", rows) }
+  })
+}
+
+test "decode names the first height that's the file's own NODATA_value, or near it" with scenarios {
+  (units, height) = each((Cell(-99_990_000), "-9999.0000"), (-99_990_001, "-9999.0001"))
+  raster = model.raster_of(Grid { columns: 2, cells: [no_data, 7, units, -99_990_002] }, 4, "-9999")
+  with_tool(() => {
+    write_file("old.dsh", packed.pack(Contents { raster, coarse_shift: 0 }, 2))
+    outcome = run_command("decode old.dsh -o /dev/stdout")
+    expect outcome.exit_code == 2 and outcome.stdout == ""
+    expect outcome.stderr.contains("row 2, column 1, whose height is {height}. Use --nodata")
   })
 }
 

@@ -18,6 +18,7 @@ import ./ascii_grid { Raster }
 import ./band
 import ./entropy
 import ./grid { Cell, Grid, Side }
+import ./grid_text { is_word }
 import ./header
 import ./number { Places }
 import ./rounding { Shift }
@@ -90,7 +91,9 @@ pub fn unpack(file: [u8]) -> Contents fails Problem {
     file.size >= 4 and file.le32(file.size - 4) == crc.crc32(0, file[..file.size - 4])
   }
 
-  claim if succeeds { result.raster.is_whole() }
+  claim if succeeds {
+    result.raster.is_whole() and is_word(result.raster.header.no_data_word)
+  }
 
   if not file.starts_with(magic) { fail :wrong_format }
   if file.get(magic.size) is some(found) and found != version { fail :wrong_version }
@@ -108,7 +111,9 @@ fn unpack_body(body: [u8]) -> Contents {
     if is_body_of(body, layout) { succeeds and result == layout.contents }
   }
 
-  claim if succeeds { result.raster.is_whole() }
+  claim if succeeds {
+    result.raster.is_whole() and is_word(result.raster.header.no_data_word)
+  }
 
   prove every layout: Layout {
     if is_body_of(body, layout) { has_fields(body, layout) }
