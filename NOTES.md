@@ -1,7 +1,7 @@
 # Notes
 
 ## Open questions
-- Is it right to refuse `decode --nodata VALUE` when the land has that height, as with 0 at sea level? The ticket allows any number, but that land would become holes, against rules 4, 8 and 9. Moving the height instead could break rules 1 to 3. So for now it's refused, with exit code 2.
+None.
 
 ## Rules that must always hold
 1. Every decoded cell drains to the same neighbor as before, or is still a sink.
@@ -16,6 +16,7 @@
 10. With `--keep-spills`, every hollow overflows at the same place and level after decoding, and fills to the same level.
 11. Following the listed spills from any basin leads outside, and water at its sink has no way out that stays below the level that it fills to.
 12. A grid that's written with `--nodata` has that value, just as it was given, in its header and in every cell with no data.
+13. `--nodata` is refused, with exit code 2, if a decoded height is that value or near it, even one that was only rounded onto it.
 
 ## Other rules
 - Grids are Esri ASCII grids. Dikes are marked by a second grid over the same cells.
@@ -32,7 +33,7 @@
 - The dikes' grid has to have the same numbers of rows and columns as the land, and edges within a hundredth of a cell of the land's. A mark on a cell with no data has no effect.
 - A decoded grid keeps the header's values as they were written, apart from one that `--nodata` replaces. Its heights all have the same number of decimal places, the fewest that the original needed, so a crest of 3.50 may come back as 3.5.
 - `--nodata` takes any one word that a header accepts as its NODATA_value, including -inf and -nan. Any other is a wrong command line. The header has it even if there are no holes, and it takes about as long as a plain `decode`.
-- `--nodata` is refused if a decoded height is that value or near it, whether or not there are holes, and even if it's the file's own NODATA_value. The message gives the first such cell, and nothing is written.
+- Rule 13 holds whether or not there are holes, and even for the file's own NODATA_value. The message gives the first such cell, and nothing is written.
 - `encode` uses less than the whole tolerance if that makes its sample no larger. The sample comes from wherever the heights vary, however much of the grid is no data or level water. It's only an estimate, so a looser tolerance may sometimes make a larger file.
 - The same input gives the same file on any number of cores. The file doesn't record which cells were marked.
 - Ctrl-C, SIGTERM or SIGHUP leaves no temporary file. SIGKILL or a power cut may leave a hidden one beside the output, until the next save to that name.
