@@ -34,7 +34,7 @@ None.
 - A decoded grid keeps the header's values as they were written, apart from one that `--nodata` replaces. Its heights all have the same number of decimal places, the fewest that the original needed, so a crest of 3.50 may come back as 3.5.
 - `--nodata` takes any one word that a header accepts as its NODATA_value, including -inf and -nan. Any other is a wrong command line. The header has it even if there are no holes, and it takes about as long as a plain `decode`.
 - Rule 13 holds whether or not there are holes, and even for the file's own NODATA_value. The message gives the first such cell, and nothing is written.
-- `encode` uses less than the whole tolerance if that makes its sample no larger. The sample comes from wherever the heights vary, however much of the grid is no data or level water. It's only an estimate, so a looser tolerance may sometimes make a larger file.
+- `encode` uses less than the whole tolerance if that makes its sample no larger. The sample comes from wherever the heights vary, however much of the grid is no data, level water or a mix of the two. It's only an estimate, so a looser tolerance may sometimes make a larger file.
 - The same input gives the same file on any number of cores. The file doesn't record which cells were marked.
 - Ctrl-C, SIGTERM or SIGHUP leaves no temporary file. SIGKILL or a power cut may leave a hidden one beside the output, until the next save to that name.
 - Any such leftover in the output's folder is refused as an input, with exit code 2, whichever output it was left for. That's judged by where links lead. With the output elsewhere, it's read like any file.

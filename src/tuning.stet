@@ -84,8 +84,9 @@ fn sample_of(land: Grid, crests: [Bool], windows: [Window]) -> (Grid, List<Bool>
   (Grid { columns: width, cells }, marks, kept)
 }
 
-// Gives 1 for each height in a row that differs from the cell before, and 0 for the rest. Stretches
-// of no data or level water take almost no room, so they say nothing about the best step.
+// Gives 1 for each height in a row that differs from the last height before it, and 0 for the rest.
+// No data and level water take the same room at any step, however they're mixed, so they say
+// nothing about the best one.
 fn details_in(land: Grid, row: Size) -> List<Size> {
   proved require has_whole_rows(land) and row < land.rows()
   claim result.size == land.columns
@@ -93,7 +94,8 @@ fn details_in(land: Grid, row: Size) -> List<Size> {
 
   List.filled_by(land.columns, column => {
     at = row * land.columns + column
-    Size(Int(land.cells[at] != no_data and (at == 0 or land.cells[at] != land.cells[at - 1])))
+    if land.cells[at] == no_data { return 0 }
+    Size(Int(land.cells[..at].last_where(cell => cell != no_data) != land.cells[at]))
   })
 }
 
