@@ -83,6 +83,17 @@ test "a tolerance of 0 loses nothing" with scenarios {
   })
 }
 
+test "a slope to the north comes back whole, around its hole" with scenarios {
+  slope = grid_of("0.000 0.000 0.000\n0.137 0.137 0.137\n0.274 -9999 0.274\n0.411 0.411 0.411")
+  with_tool(() => {
+    write_file("land.asc", slope)
+    expect run_command("encode land.asc -t 0 -o land.dsh").exit_code == 0
+    expect run_command("decode land.dsh -o /dev/stdout") == CommandResult { stdout: slope }
+    outcome = run_command("decode land.dsh --nodata 0 -o /dev/stdout")
+    expect outcome.exit_code == 2 and outcome.stdout == "" and outcome.stderr.contains("--nodata")
+  })
+}
+
 test "dikes that don't line up with the land are refused" with scenarios {
   with_tool(() => {
     write_file("dikes.asc", dikes.replace("xllcorner 100", "xllcorner 105"))
