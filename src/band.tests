@@ -24,6 +24,34 @@ test "a plane costs under a fifth of a bit for each cell" {
   expect encode(cells, 100, 6).size * 8 < cells.size / 5
 }
 
+type Slope = Int where -1000 <= it <= 1000
+
+fn size_of_slope(east: Slope, south: Slope, roughness: Int, seed: Int) -> Size {
+  var rng = random.new(seed)
+  cells: List<Cell> = List.filled_by(100 * 100, at => {
+    east * (at % 100) + south * (at / 100) + rng.below(roughness + 1)
+  })
+
+  encode(cells, 100, 0).size
+}
+
+test "a plane costs under a bit for each cell, whichever way it slopes" (
+  east: Slope,
+  south: Slope,
+) {
+  expect size_of_slope(east, south, 0, 0) * 8 < 100 * 100
+}
+
+test "a slope adds under a bit for each cell to rough land, whichever way it runs" (
+  east: Slope,
+  south: Slope,
+  roughness: u8,
+  seed: u16,
+) {
+  extra = size_of_slope(east, south, roughness, seed) - size_of_slope(0, 0, roughness, seed)
+  expect extra * 8 < 100 * 100
+}
+
 test "random bytes are refused" (seed: u16, shift: Shift) {
   var rng = random.new(seed)
   expect decoded(rng.bytes(80), 5, 5, shift) fails Corrupt {}
