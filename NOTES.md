@@ -17,6 +17,7 @@ None.
 11. Following the listed spills from any basin leads outside, and water at its sink has no way out that stays below the level that it fills to.
 12. A grid that's written with `--nodata` has that value, just as it was given, in its header and in every cell with no data.
 13. `--nodata` is refused, with exit code 2, if a decoded height is that value or near it, even one that was only rounded onto it.
+14. Every earlier file that `decode` accepts gives the same grid as before, and `map` gives the same map.
 
 ## Other rules
 - Grids are Esri ASCII grids. Dikes are marked by a second grid over the same cells.
@@ -35,6 +36,9 @@ None.
 - `--nodata` takes any one word that a header accepts as its NODATA_value, including -inf and -nan. Any other is a wrong command line. The header has it even if there are no holes, and it takes about as long as a plain `decode`.
 - Rule 13 holds whether or not there are holes, and even for the file's own NODATA_value. The message gives the first such cell, and nothing is written.
 - `encode` uses less than the whole tolerance if that makes its sample no larger. The sample comes from wherever the heights vary, however much of the grid is no data, level water or a mix of the two. It's only an estimate, so a looser tolerance may sometimes make a larger file.
+- Wherever the island in test/sizes.sh lies in its sea of scattered holes, its file is within 2% of the size that it has in the middle.
+- Land takes about the same room whichever way it slopes. At 1,000 by 1,000 and turned either way, a plane that rises 0.137 a cell takes at most 20,000 bytes at `-t 0`, and the valley in test/sizes.sh at most 165,000 at `-t 0.1`.
+- At the sizes that README.md gives, the demo polder is no larger than in version 1 of the format, at `-t 0` or `-t 0.1`.
 - The same input gives the same file on any number of cores. The file doesn't record which cells were marked.
 - Ctrl-C, SIGTERM or SIGHUP leaves no temporary file. SIGKILL or a power cut may leave a hidden one beside the output, until the next save to that name.
 - Any such leftover in the output's folder is refused as an input, with exit code 2, whichever output it was left for. That's judged by where links lead. With the output elsewhere, it's read like any file.

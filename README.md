@@ -55,9 +55,9 @@ On the demo polder with its dikes at `-t 0.1`, on four cores:
 
 | Cells | Spills | File | With `--keep-spills` | Time to encode | With `--keep-spills` | `spills` |
 |-|-:|-:|-:|-:|-:|-:|
-| 500 by 500 | 9,781 | 79.6 kB | 87.7 kB, 10% more | | | |
-| 4,000 by 4,000 | 646,912 | 4.9 MB | 5.4 MB, 12% more | 1.7 s | 3.6 s | 1.9 s |
-| 12,000 by 12,000 | 5,840,089 | 44.5 MB | 48.7 MB, 9% more | 12 s | 33 s | 16 s |
+| 500 by 500 | 9,781 | 70.1 kB | 77.1 kB, 10% more | | | |
+| 4,000 by 4,000 | 646,912 | 4.2 MB | 4.7 MB, 12% more | 1.7 s | 3.6 s | 1.9 s |
+| 12,000 by 12,000 | 5,840,089 | 39.0 MB | 42.5 MB, 9% more | 12 s | 33 s | 16 s |
 
 The option takes nearly three times the memory, which is 7.4 GB for the largest of those. At 4,000 by 4,000 with half the grid level water, it takes under 6 s and 1.4 GB, and `spills` takes under 4 s.
 
@@ -71,7 +71,7 @@ The option takes nearly three times the memory, which is 7.4 GB for the largest 
 - The step is chosen by an estimate, so a looser tolerance may sometimes give a larger file.
 
 ## How it works
-Heights are rounded to a step that's a power of two, chosen on a sample (src/tuning.stet). A work queue then takes each cell whose drainage changed, refines whichever height is most to blame, and queues the cells that this disturbs (src/repair.stet). Each height is predicted from its neighbors, and the difference is entropy coded (src/band.stet). The file's layout is at the top of src/packed.stet.
+Heights are rounded to a step that's a power of two, chosen on a sample (src/tuning.stet). A work queue then takes each cell whose drainage changed, refines whichever height is most to blame, and queues the cells that this disturbs (src/repair.stet). Each height is predicted from its neighbors and their slope, whichever way that runs, and the difference is entropy coded (src/band.stet). The file's layout is at the top of src/packed.stet. `encode` writes version 2 of the format, which earlier programs refuse. Files of version 1 are still read.
 
 Spills are found by flooding the land from outside (src/flood.stet). To keep them, each cell gets a window of heights in which it can't change any spill (src/spill_windows.stet), and the rounding and the repairs stay inside it.
 
@@ -80,8 +80,8 @@ On the demo polder at 4,000 by 4,000 cells, which is 108 MB of text in millimete
 | | Size | Bits for each cell |
 |-|-:|-:|
 | gzip | 29.7 MB | 14.8 |
-| `--tolerance 0` | 10.8 MB | 5.4 |
-| `--tolerance 0.1` | 4.9 MB | 2.4 |
+| `--tolerance 0` | 9.7 MB | 4.8 |
+| `--tolerance 0.1` | 4.2 MB | 2.1 |
 
 On four cores that takes about 1 s to encode and 0.25 s to decode. At 12,000 by 12,000 it takes 10 s and 2.7 GB of memory to encode, and 2 s to decode. `--nodata` takes about as long as a plain `decode`. Flat, noisy land gains least, since its drainage depends on the last digits. It hasn't been tried on surveyed land.
 
@@ -112,4 +112,5 @@ On four cores that takes about 1 s to encode and 0.25 s to decode. At 12,000 by 
 - What `--keep-spills` costs. test/spills.sh checks the size and the time, and slow/spills.sh does that at 4,000 by 4,000.
 - That a file which is cut short or has a bit flipped is refused. About one in four billion random changes would get past the checksum, and so would a deliberate one.
 - That a failed or interrupted run leaves no half-written file, and that an input is recognized through a link as the output or as a leftover.
-- That the format stays the same, on any number of cores, and how well it compresses. Rounding nothing at all would meet every claim.
+- That the format stays the same, on any number of cores, so that earlier files give the same grids.
+- How well it compresses, wherever the land lies and whichever way it slopes (test/sizes.sh). Rounding nothing at all would meet every claim.

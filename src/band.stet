@@ -13,24 +13,39 @@ import ./entropy {
 import ./grid { Cell, Height, Side, max_height, no_data }
 import ./rounding { Shift, max_shift }
 
+// Version 1 of the format leaves the slope from north to south out of its predictions.
+pub type Version = Int where 1 <= it <= latest_version
+pub const latest_version = 2
+
 type Level = Int where 0 <= it <= max_shift + 1
 
 // Decoding undoes encoding: `encode` claims to make such a stream, and `decode` to read any.
-pub spec fn is_stream_of(stream: [u8], cells: [Cell], columns: Side, coarse_shift: Shift) -> Bool {
+pub spec fn is_stream_of(
+  stream: [u8],
+  cells: [Cell],
+  columns: Side,
+  coarse_shift: Shift,
+  version: Version,
+) -> Bool {
   opaque
 
-  entropy.holds(stream, progress(cells, columns, coarse_shift, cells.size).spans)
+  entropy.holds(stream, progress(cells, columns, coarse_shift, version, cells.size).spans)
 }
 
-pub simd fn encode(cells: [Cell], columns: Side, coarse_shift: Shift) -> List<u8> {
+pub simd fn encode(
+  cells: [Cell],
+  columns: Side,
+  coarse_shift: Shift,
+  version: Version = latest_version,
+) -> List<u8> {
   require cells.size % columns == 0
-  claim is_stream_of(result, cells, columns, coarse_shift)
+  claim is_stream_of(result, cells, columns, coarse_shift, version)
   claim cells.size <= result.size * entropy.max_symbols_per_byte
   claim never panics
 
-  var encoder = Encoder.new(), models = Models.new(), scan = Scan.new(columns)
+  var encoder = Encoder.new(), models = Models.new(), scan = Scan.new(columns, version)
   for _at, cell in cells {
-    spec so_far = progress(cells, columns, coarse_shift, _at)
+    spec so_far = progress(cells, columns, coarse_shift, version, _at)
 
     invariant encoder.spans == so_far.spans and models == so_far.models and scan == so_far.scan
     invariant encoder.spans.size >= _at
@@ -44,22 +59,28 @@ pub simd fn encode(cells: [Cell], columns: Side, coarse_shift: Shift) -> List<u8
   encoder.finish()
 }
 
-pub simd fn decode(stream: [u8], columns: Side, coarse_shift: Shift, edit cells: [Cell])
-    fails Corrupt {
+pub simd fn decode(
+  stream: [u8],
+  columns: Side,
+  coarse_shift: Shift,
+  version: Version,
+  edit cells: [Cell],
+) fails Corrupt {
   require cells.size % columns == 0
   claim never panics
   claim terminates
   claim every wanted: List<Cell> {
-    if wanted.size == cells.size and is_stream_of(stream, wanted, columns, coarse_shift) {
+    if wanted.size == cells.size and is_stream_of(stream, wanted, columns, coarse_shift, version) {
       succeeds and cells == wanted
     }
   }
 
-  var decoder = Decoder.new(stream), models = Models.new(), scan = Scan.new(columns)
+  var decoder = Decoder.new(stream), models = Models.new(), scan = Scan.new(columns, version)
   for at in 0..cells.size {
     invariant every wanted: List<Cell> {
-      if wanted.size == cells.size and is_stream_of(stream, wanted, columns, coarse_shift) {
-        so_far = progress(wanted, columns, coarse_shift, at)
+      if wanted.size == cells.size
+          and is_stream_of(stream, wanted, columns, coarse_shift, version) {
+        so_far = progress(wanted, columns, coarse_shift, version, at)
         cells[..at] == wanted[..at]
           and models == so_far.models
           and scan == so_far.scan
@@ -68,17 +89,18 @@ pub simd fn decode(stream: [u8], columns: Side, coarse_shift: Shift, edit cells:
     }
 
     prove every wanted: List<Cell> {
-      if wanted.size == cells.size and is_stream_of(stream, wanted, columns, coarse_shift) {
+      if wanted.size == cells.size
+          and is_stream_of(stream, wanted, columns, coarse_shift, version) {
         comes_next(
           stream,
-          progress(wanted, columns, coarse_shift, at),
-          progress(wanted, columns, coarse_shift, at + 1),
+          progress(wanted, columns, coarse_shift, version, at),
+          progress(wanted, columns, coarse_shift, version, at + 1),
           coarse_shift,
           wanted[at],
         )
       }
     } by {
-      next_cell_is_there(stream, wanted, columns, coarse_shift, at)
+      next_cell_is_there(stream, wanted, columns, coarse_shift, version, at)
     }
 
     context = scan.context()
@@ -162,7 +184,9 @@ inline fn get_cell(
 }
 
 // What's remembered of a coded cell. One with no data takes the height that was predicted for it.
-data Seen { height: Height = 0, miss: Miss = 0, level: Level = 1 }
+// `rise` is how far it's above the cell to its north.
+data Seen { height: Height = 0, rise: Rise = 0, miss: Miss = 0, level: Level = 1 }
+type Rise = Int where -2 * max_height <= it <= 2 * max_height
 type Miss = Int where 0 <= it <= 2 * max_height
 
 // What the coded neighbors say about the next cell.
@@ -171,6 +195,7 @@ data Context { prediction: Height, west: Seen, north_west: Seen, north: Seen, no
 // A walk over a band's cells. The encoder and the decoder both use it, so they can't disagree about
 // a context. `row` has the latest cell that was seen in each column.
 data Scan {
+  version: Version,
   row: List<Seen>,
   column: Size = 0,
   is_first_row: Bool = true,
@@ -178,18 +203,21 @@ data Scan {
   north_west: Seen = Seen {},
 } where column < row.size
 
-inline fn Scan.new(columns: Side) -> Scan { Scan { row: List.filled(columns, Seen {}) } }
+inline fn Scan.new(columns: Side, version: Version) -> Scan {
+  Scan { version, row: List.filled(columns, Seen {}) }
+}
 
 inline fn Scan.context(self) -> Context {
   north = if @is_first_row { @west } else { @row[@column] }
   north_east = if @is_first_row or @column + 1 == @row.size { north } else { @row[@column + 1] }
-  prediction = predict(@west.height, @north_west.height, north.height, north_east.height)
+  prediction = predict(@west, @north_west, north, north_east)
   Context { prediction, west: @west, north_west: @north_west, north, north_east }
 }
 
 inline fn Scan.advance(edit self, context: Context, cell: Cell, level: Level) {
   height = if cell == no_data { context.prediction } else { cell }
-  @west = Seen { height, miss: (height - context.prediction).abs(), level }
+  rise = if @is_first_row or @version == 1 { 0 } else { height - context.north.height }
+  @west = Seen { height, rise, miss: (height - context.prediction).abs(), level }
   @north_west = if @is_first_row { @west } else { context.north }
   @row[@column] = @west
   if @column + 1 < @row.size {
@@ -200,9 +228,28 @@ inline fn Scan.advance(edit self, context: Context, cell: Cell, level: Level) {
   }
 }
 
-// This is exact on a plane, and spreads its weight so that rounding errors partly cancel.
-fn predict(west: Height, north_west: Height, north: Height, north_east: Height) -> Height {
-  ((3 * west + 2 * (north - north_west) + north_east + 2) >> 2).clamp(-max_height, max_height)
+// This spreads its weight so that rounding errors partly cancel. The heights alone would then fall
+// short by a quarter of the rise from one row to the next, so that's added.
+inline fn predict(west: Seen, north_west: Seen, north: Seen, north_east: Seen) -> Height {
+  // It's exact on a plane, whichever way that slopes.
+  claim every height: Height {
+    (east, south) = (height - west.height, height - north.height)
+    if north_west.height == height - east - south
+        and north_east.height == height + east - south
+        and [west.rise, north.rise, north_east.rise] == [south, south, south] {
+      result == height
+    }
+  }
+
+  heights = 3 * west.height + 2 * (north.height - north_west.height) + north_east.height
+  rise = shared_rise(west.rise, north.rise, north_east.rise)
+  ((heights + rise + 2) >> 2).clamp(-max_height, max_height)
+}
+
+// Returns the gentlest of three rises, or 0 if they go different ways. An average would take noise,
+// or the edge of a cliff, for a slope.
+inline fn shared_rise(a: Rise, b: Rise, c: Rise) -> Rise {
+  max(min(a, min(b, c)), min(max(a, max(b, c)), 0))
 }
 
 // A cell is likelier to be refined if its neighbors were, and if they're nearly level.

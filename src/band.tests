@@ -1,21 +1,28 @@
 import random
 import ./model { Spot, Width }
 
-fn decoded(stream: [u8], columns: Side, rows: Size, shift: Shift) -> List<Cell> {
+fn decoded(stream: [u8], columns: Side, rows: Size, shift: Shift, version: Version) -> List<Cell> {
   var cells = List.filled(columns * rows, Cell(0))
-  decode(stream, columns, shift, edit cells)
+  decode(stream, columns, shift, version, edit cells)
   cells
 }
 
-test "any cells read back, at any step" (columns: Width, spots: List<Spot>, shift: Shift) {
+test "any cells read back, at any step" (
+  columns: Width,
+  spots: List<Spot>,
+  shift: Shift,
+  version: Version,
+) {
   land = model.land_of(columns, spots)
-  expect decoded(encode(land.cells, columns, shift), columns, land.rows(), shift) == land.cells
+  expect decoded(encode(land.cells, columns, shift, version), columns, land.rows(), shift, version)
+    == land.cells
 }
 
 test "a jump between the extremes reads back" {
   cells: List<Cell> = [max_height, -max_height, max_height, -max_height, no_data, 1 << 56, 0, -1]
-  (columns, shift) = (each(1, 2, 4), each(0..=max_shift))
-  expect decoded(encode(cells, columns, shift), columns, 8 / columns, shift) == cells
+  (columns, shift, version) = (each(1, 2, 4), each(0..=max_shift), each(1..=latest_version))
+  expect decoded(encode(cells, columns, shift, version), columns, 8 / columns, shift, version)
+    == cells
 }
 
 // Most of the cost is in the first row and column, where there's less to predict from.
@@ -52,7 +59,7 @@ test "a slope adds under a bit for each cell to rough land, whichever way it run
   expect extra * 8 < 100 * 100
 }
 
-test "random bytes are refused" (seed: u16, shift: Shift) {
+test "random bytes are refused" (seed: u16, shift: Shift, version: Version) {
   var rng = random.new(seed)
-  expect decoded(rng.bytes(80), 5, 5, shift) fails Corrupt {}
+  expect decoded(rng.bytes(80), 5, 5, shift, version) fails Corrupt {}
 }

@@ -1,7 +1,7 @@
 // The compressed file. Sizes and counts are LEB128 varints.
 //
 //   4 bytes   "DSHC"
-//   1 byte    the format's version
+//   1 byte    the format's version, which is 1 or 2. They only differ in how a band predicts
 //   a size    and then the grid's Esri header, as text
 //   1 byte    the number of decimal places
 //   1 byte    the coarse step, as a power of two
@@ -15,7 +15,7 @@ import cursor
 import leb128
 import parallel
 import ./ascii_grid { Raster }
-import ./band
+import ./band { Version, latest_version }
 import ./entropy
 import ./grid { Cell, Grid, Side }
 import ./grid_text { is_word }
@@ -24,7 +24,6 @@ import ./number { Places }
 import ./rounding { Shift }
 
 const magic = "DSHC"
-const version = 1
 
 pub data Contents { raster: Raster, coarse_shift: Shift }
 
@@ -34,8 +33,8 @@ pub table Problem | message: LogLine {
   damaged         | "is damaged or incomplete"
 }
 
-// This loses nothing: the heights have already been rounded.
-pub fn pack(contents: Contents, band_rows: Side) -> List<u8> {
+// This loses nothing: the heights have already been rounded. Only tests write an earlier version.
+pub fn pack(contents: Contents, band_rows: Side, version: Version = latest_version) -> List<u8> {
   proved require contents.raster.is_whole()
   claim if contents.raster.header.reads_back() { unpack(result) == contents }
   claim never panics
@@ -44,8 +43,8 @@ pub fn pack(contents: Contents, band_rows: Side) -> List<u8> {
   raster = contents.raster
   band_size = min(band_rows, raster.header.rows) * raster.header.columns
   proof bands_are_rows(raster.header.columns, raster.header.rows, band_rows)
-  streams = encode_bands(raster.grid, contents.coarse_shift, band_size)
-  var out = concat([magic, [version]])
+  streams = encode_bands(raster.grid, contents.coarse_shift, version, band_size)
+  var out = concat([magic, [u8(version)]])
   cursor.put_length_prefixed(edit out, raster.header.lines())
   out.extend([u8(raster.places), u8(contents.coarse_shift)])
   leb128.put(edit out, u64(band_rows))
@@ -56,7 +55,7 @@ pub fn pack(contents: Contents, band_rows: Side) -> List<u8> {
     cursor.put_length_prefixed(edit out, stream)
   }
 
-  spec layout = Layout { contents, band_rows, streams }
+  spec layout = Layout { version, contents, band_rows, streams }
   prove if raster.header.reads_back() { is_body_of(out[magic.size + 1..], layout) }
   spec checked = out
   out.put_le32(crc.crc32(0, out))
@@ -65,15 +64,20 @@ pub fn pack(contents: Contents, band_rows: Side) -> List<u8> {
   out
 }
 
-fn encode_bands(land: Grid, coarse_shift: Shift, band_size: Side) -> List<List<u8>> {
+fn encode_bands(
+  land: Grid,
+  coarse_shift: Shift,
+  version: Version,
+  band_size: Side,
+) -> List<List<u8>> {
   proved require land.cells.size % land.columns == 0 and band_size % land.columns == 0
-  claim are_streams_of(result, land, coarse_shift, band_size)
+  claim are_streams_of(result, land, coarse_shift, version, band_size)
   claim land.cells.size <= result.flat_map(framed).size * entropy.max_symbols_per_byte
   claim never panics
 
   streams = parallel.filled_by(land.cells.size.ceil_div(band_size), k => {
     proof band_is_whole(land.cells.size, land.columns, band_size, k)
-    band.encode(land.cells.chunk_up_to(k, band_size), land.columns, coarse_shift)
+    band.encode(land.cells.chunk_up_to(k, band_size), land.columns, coarse_shift, version)
   })
 
   streams
@@ -96,19 +100,22 @@ pub fn unpack(file: [u8]) -> Contents fails Problem {
   }
 
   if not file.starts_with(magic) { fail :wrong_format }
-  if file.get(magic.size) is some(found) and found != version { fail :wrong_version }
+  version_byte = file.get(magic.size) else fail :damaged
+  version = Version.of(version_byte) else fail :wrong_version
   end = file.size - 4
   body = file.slice(magic.size + 1, end) else fail :damaged
   if file.le32(end) != crc.crc32(0, file[..end]) { fail :damaged }
-  unpack_body(body) catch _ { fail :damaged }
+  unpack_body(body, version) catch _ { fail :damaged }
 }
 
 // Anyone can make a checksum match, so nothing here is trusted.
-fn unpack_body(body: [u8]) -> Contents {
+fn unpack_body(body: [u8], version: Version) -> Contents {
   claim never panics
   claim terminates
   claim every layout: Layout {
-    if is_body_of(body, layout) { succeeds and result == layout.contents }
+    if is_body_of(body, layout) and layout.version == version {
+      succeeds and result == layout.contents
+    }
   }
 
   claim if succeeds {
@@ -135,7 +142,7 @@ fn unpack_body(body: [u8]) -> Contents {
 
   var cells = List.filled(count, Cell(0))
   band_size = min(band_rows, head.rows) * head.columns
-  decode_bands(streams, head.columns, coarse_shift, band_size, edit cells)
+  decode_bands(streams, head.columns, coarse_shift, version, band_size, edit cells)
   Contents {
     raster: Raster { header: head, places, grid: Grid { columns: head.columns, cells } },
     coarse_shift,
@@ -163,6 +170,7 @@ fn decode_bands(
   streams: [[u8]],
   columns: Side,
   coarse_shift: Shift,
+  version: Version,
   band_size: Side,
   edit cells: [Cell],
 ) fails Problem {
@@ -173,7 +181,7 @@ fn decode_bands(
   claim every wanted: Grid {
     if wanted.columns == columns
         and wanted.cells.size == cells.size
-        and are_streams_of(streams, wanted, coarse_shift, band_size) {
+        and are_streams_of(streams, wanted, coarse_shift, version, band_size) {
       succeeds and cells == wanted.cells
     }
   }
@@ -184,7 +192,7 @@ fn decode_bands(
     invariant every wanted: Grid {
       if wanted.columns == columns
           and wanted.cells.size == cells.size
-          and are_streams_of(streams, wanted, coarse_shift, band_size) {
+          and are_streams_of(streams, wanted, coarse_shift, version, band_size) {
         not is_corrupt.has(true)
           and every at in 0..min(k * band_size, cells.size) { cells[at] == wanted.cells[at] }
       }
@@ -192,7 +200,13 @@ fn decode_bands(
 
     proof band_is_whole(cells.size, columns, band_size, k)
 
-    band.decode(streams[k], columns, coarse_shift, edit cells.chunk_up_to(k, band_size)) catch _ {
+    band.decode(
+      streams[k],
+      columns,
+      coarse_shift,
+      version,
+      edit cells.chunk_up_to(k, band_size),
+    ) catch _ {
       is_corrupt[k] = true
     }
   })

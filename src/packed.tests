@@ -12,13 +12,14 @@ test "any grid reads back" (
   places: Places,
   coarse_shift: Shift,
   band_rows: Width,
+  version: Version,
 ) {
   contents = Contents {
     raster: model.raster_of(model.land_of(columns, spots), places),
     coarse_shift,
   }
 
-  expect unpack(pack(contents, band_rows)) == contents
+  expect unpack(pack(contents, band_rows, version)) == contents
 }
 
 test "a file that's cut short, or has any bit flipped, is refused" {
@@ -35,7 +36,7 @@ test "a file that's cut short, or has any bit flipped, is refused" {
 
 test "each refusal says why" {
   expect unpack("ncols 4") fails :wrong_format
-  expect unpack("DSHC\u{2}") fails :wrong_version
+  expect unpack(each("DSHC\u{0}", "DSHC\u{3}")) fails :wrong_version
   expect unpack("DSHC") fails :damaged
   expect unpack(sample() + [0]) fails :damaged
 }
@@ -57,13 +58,18 @@ test "a tiny file can't ask for a huge grid" {
 
 // A round trip still passes if the encoder and the decoder change together, but then files that
 // people have saved would decode to other land. If this fails, the format needs a new version.
-test "the format stays as it is" {
+test "each version of the format stays as it is" {
+  (version, wanted) = each(
+    (Version(1), [1254879145, 896835323, 287007113]),
+    (2, [3801614343, 1811673411, 2664441374]),
+  )
+
   var land = model.rough_land(60, 40, 3000, 1)
   for at in 0..land.cells.size by 97 { land.cells[at] = at << 30 }
   checksums = [0, 5, 20].map(shift => {
-    file = pack(Contents { raster: model.raster_of(land), coarse_shift: shift }, 25)
-    file.load_le32(file.size - 4)
+    file = pack(Contents { raster: model.raster_of(land), coarse_shift: shift }, 25, version)
+    Int(file.load_le32(file.size - 4))
   })
 
-  expect checksums == [1254879145, 896835323, 287007113]
+  expect checksums == wanted
 }

@@ -230,18 +230,24 @@ proof fn cell_in_parts(
 spec data Progress { spans: List<Span>, models: Models, scan: Scan }
 
 // Where coding stands after the first `count` cells.
-spec fn progress(cells: [Cell], columns: Side, coarse_shift: Shift, count: Int) -> Progress {
+spec fn progress(
+  cells: [Cell],
+  columns: Side,
+  coarse_shift: Shift,
+  version: Version,
+  count: Int,
+) -> Progress {
   decreases count
 
   if not (0 < count <= cells.size) {
     return Progress {
       spans: [],
       models: Models.new(),
-      scan: Scan.new(min(columns, Size.max_items())),
+      scan: Scan.new(min(columns, Size.max_items()), version),
     }
   }
 
-  progress(cells, columns, coarse_shift, count - 1).then(coarse_shift, cells[count - 1])
+  progress(cells, columns, coarse_shift, version, count - 1).then(coarse_shift, cells[count - 1])
 }
 
 spec fn Progress.then(self, coarse_shift: Shift, cell: Cell) -> Progress {
@@ -275,22 +281,23 @@ proof fn next_cell_is_there(
   cells: [Cell],
   columns: Side,
   coarse_shift: Shift,
+  version: Version,
   at: Int,
 ) {
-  require is_stream_of(stream, cells, columns, coarse_shift), 0 <= at < cells.size
+  require is_stream_of(stream, cells, columns, coarse_shift, version), 0 <= at < cells.size
   decreases cells.size - at
 
-  spec before = progress(cells, columns, coarse_shift, at)
+  spec before = progress(cells, columns, coarse_shift, version, at)
   claim comes_next(
     stream,
     before,
-    progress(cells, columns, coarse_shift, at + 1),
+    progress(cells, columns, coarse_shift, version, at + 1),
     coarse_shift,
     cells[at],
   )
 
   if at + 1 < cells.size {
-    next_cell_is_there(stream, cells, columns, coarse_shift, at + 1)
+    next_cell_is_there(stream, cells, columns, coarse_shift, version, at + 1)
   }
 
   if entropy.start_of(stream) is some(start) {

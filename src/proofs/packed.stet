@@ -2,13 +2,18 @@
 part of packed
 
 // All that goes into a file.
-pub spec data Layout { contents: Contents, band_rows: Side, streams: List<List<u8>> }
+pub spec data Layout {
+  version: Version,
+  contents: Contents,
+  band_rows: Side,
+  streams: List<List<u8>>,
+}
 
 pub spec fn is_file_of(file: [u8], layout: Layout) -> Bool {
   end = file.size - 4
   magic.size < end < Size.max_items()
     and file.starts_with(magic)
-    and file[magic.size] == version
+    and file[magic.size] == layout.version
     and file.le32(end) == crc.crc32(0, file[..end])
     and is_body_of(file[magic.size + 1..end], layout)
 }
@@ -34,6 +39,7 @@ spec fn Layout.is_consistent(self) -> Bool {
       @streams,
       land,
       @contents.coarse_shift,
+      @version,
       min(@band_rows, head.rows) * head.columns,
     )
     and @streams.size == head.rows.ceil_div(@band_rows)
@@ -47,13 +53,25 @@ spec fn nth_band(cells: [Cell], band_size: Int, n: Int) -> List<Cell> {
   if 0 <= start <= end { cells[start..end] } else { [] }
 }
 
-spec fn are_streams_of(streams: [[u8]], land: Grid, coarse_shift: Shift, band_size: Int) -> Bool {
+spec fn are_streams_of(
+  streams: [[u8]],
+  land: Grid,
+  coarse_shift: Shift,
+  version: Version,
+  band_size: Int,
+) -> Bool {
   opaque
 
   band_size > 0
     and streams.size == land.cells.size.ceil_div(band_size)
     and every k in 0..streams.size {
-      band.is_stream_of(streams[k], nth_band(land.cells, band_size, k), land.columns, coarse_shift)
+      band.is_stream_of(
+        streams[k],
+        nth_band(land.cells, band_size, k),
+        land.columns,
+        coarse_shift,
+        version,
+      )
     }
 }
 
