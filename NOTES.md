@@ -41,7 +41,7 @@ None.
 - At the sizes that README.md gives, the demo polder is no larger than in version 1 of the format, at `-t 0` or `-t 0.1`.
 - The same input gives the same file on any number of cores. The file doesn't record which cells were marked.
 - Ctrl-C, SIGTERM or SIGHUP leaves no temporary file. SIGKILL or a power cut may leave a hidden one beside the output, until the next save to that name.
-- Any such leftover in the output's folder is refused as an input, with exit code 2, whichever output it was left for. That's judged by where links lead. With the output elsewhere, it's read like any file.
+- Any such leftover in the output's folder is refused as an input, with exit code 2, whichever output it was left for. That's judged by where symbolic links lead. A hard link under another name is read, and keeps its contents. With the output elsewhere, it's read like any file.
 - An option that's given twice is refused. Dikes from several grids have to be merged into one.
 - Both maps use -9999 for no data, whatever the land uses.
 - `encode` prints its summary on standard error, so `-o /dev/stdout` is safe in a pipe.

@@ -111,6 +111,6 @@ On four cores that takes about 1 s to encode and 0.25 s to decode. At 12,000 by 
 - The text of the list of spills, and that it's the same for a decoded grid that's written out and read again. Generated grids are checked against a plain model that opens the crossings in order.
 - What `--keep-spills` costs. test/spills.sh checks the size and the time, and slow/spills.sh does that at 4,000 by 4,000.
 - That a file which is cut short or has a bit flipped is refused. About one in four billion random changes would get past the checksum, and so would a deliberate one.
-- That a failed or interrupted run leaves no half-written file, and that an input is recognized through a link as the output or as a leftover.
+- That a failed or interrupted run leaves no half-written file, and that an input is recognized through a link as the output or as a leftover. A leftover in a folder that's mounted twice is only recognized under its own name, and that isn't tested.
 - That the format stays the same, on any number of cores, so that earlier files give the same grids.
 - How well it compresses, wherever the land lies and whichever way it slopes (test/sizes.sh). Rounding nothing at all would meet every claim.
