@@ -102,6 +102,39 @@ test "dikes that don't line up with the land are refused" with scenarios {
   })
 }
 
+test "dikes may be placed by their centers, so long as they cover the same cells" with scenarios {
+  corner = "ncols 5\nnrows 3\nxllcorner 1000\nyllcorner 2000\ncellsize 2\nNODATA_value -9999\n"
+  marks = "ncols 5\nnrows 3\nxllcenter 1001\nyllcenter 2001\ncellsize 2\n"
+    + "0 1 0 0 0\n0 1 0 0 -9999\n0 1 0 0 0\n"
+  rows = "-9999 4.13 1.27 0.52 2.96\n0.35 4.07 1.24 0.49 3.38\n0.81 4.21 1.90 0.47 5.55\n"
+  rounded = "-9999 4.13 1.28 0.64 2.88\n0.32 4.07 1.28 0.48 3.52\n0.96 4.21 1.92 0.32 5.44\n"
+  with_tool(() => {
+    write_file("land.asc", corner + rows)
+    write_file("dikes.asc", marks)
+    outcome = run_command("encode land.asc --dikes dikes.asc --tolerance 0.2 -o land.dsh")
+    expect outcome.exit_code == 0 and outcome.stdout == "" and outcome.stderr.contains("3 crest")
+    expect run_command("decode land.dsh -o /dev/stdout")
+      == CommandResult { stdout: corner + rounded }
+    expect run_command("map land.dsh -o /dev/stdout")
+      == CommandResult { stdout: corner + "-9999 5 0 0 0\n0 5 0 1 0\n0 5 0 0 0\n" }
+
+    write_file("shifted.asc", marks.replace("1001", "1000").replace("2001", "2000"))
+    expect run_command("encode land.asc -d shifted.asc -t 0.2 -o /dev/stdout")
+      == refusal(1, "shifted.asc: doesn't cover the same cells as land.asc")
+  })
+}
+
+test "a grid may have a byte-order mark, capitals, CR LF and any spelling of a number"
+    with scenarios {
+  head = "NCOLS 3\nNROWS 3\nXLLCORNER 0.50\nYLLCORNER 2e3\nCELLSIZE 1\n"
+  text = "\u{feff}{head}NODATA_VALUE nan\n5 +1 NaN\n1e0 5.00 10E-1\n5 1.0 -.7"
+  with_tool(() => {
+    write_file("land.asc", text.replace("\n", "\r\n"))
+    expect run_command("drains land.asc -o /dev/stdout")
+      == CommandResult { stdout: head + "NODATA_value -9999\n1 0 -9999\n0 2 4\n1 1 0\n" }
+  })
+}
+
 test "an option that's given twice is refused, so that no dikes are dropped" with scenarios {
   (again, name) = each(("-d none.asc", "--dikes"), ("-t 5", "--tolerance"), ("-o other", "--out"))
   with_tool(() => {
@@ -113,8 +146,11 @@ test "an option that's given twice is refused, so that no dikes are dropped" wit
 
 test "a flag that's given twice is refused like any option" with scenarios {
   with_tool(() => {
-    expect run_command("{encode_land} --keep-spills --keep-spills")
-      == refusal(2, "--keep-spills was given twice (see --help)")
+    for command in [encode_land, "encode land.asc -t 0.2 -o /dev/stdout"] {
+      expect run_command("{command} --keep-spills --keep-spills")
+        == refusal(2, "--keep-spills was given twice (see --help)")
+    }
+
     expect read_file_bytes("land.dsh") is none
   })
 }
@@ -358,8 +394,11 @@ test "an input is never overwritten" with scenarios {
       == refusal(2, "land.asc: the output would overwrite this input")
     expect run_command("spills land.asc -o land.asc")
       == refusal(2, "land.asc: the output would overwrite this input")
-    expect run_command("encode land.asc -t 1 -d dikes.asc -o dikes.asc")
-      == refusal(2, "dikes.asc: the output would overwrite this input")
+    for out in ["dikes.asc", "./dikes.asc"] {
+      expect run_command("encode land.asc -t 1 -d dikes.asc -o {out}")
+        == refusal(2, "dikes.asc: the output would overwrite this input")
+    }
+
     expect read_file("land.asc") == land and read_file("dikes.asc") == dikes
   })
 }
