@@ -1,14 +1,7 @@
 import ./model { Marker, Offset, Spot, Width }
+import ./texts { header_of, text_of }
 
-fn file_of(columns: Int, rows: Int, rest: Str) -> Text {
-  "ncols {columns}\nnrows {rows}\nxllcorner 0\nyllcorner 0\ncellsize 1\n{rest}"
-}
-
-fn text_of(raster: Raster, piece_cells: Size) -> Text {
-  var out = List<u8>()
-  write(raster, piece => out.extend(piece), piece_cells)
-  out.utf8_lossy()
-}
+fn file_of(columns: Int, rows: Int, rest: Str) -> Text { header_of(columns, rows, none) + rest }
 
 test "heights are scaled to the finest place, however the file is cut up" {
   raster = parse(file_of(3, 2, "1 -2.5\r\n-9999.00 1e2\t\t.125 7.0000000"), each(1..40))

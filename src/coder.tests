@@ -1,6 +1,7 @@
 import ./grid { Cell, Grid, no_data }
 import ./header
 import ./model { Marker, Offset, Spot, Width }
+import ./texts { text_of }
 
 fn distance(text: Str) -> Distance { Distance.read(text) else panic("not a distance") }
 
@@ -51,8 +52,7 @@ test "land at sea level survives a NODATA_value of 0" (roughness: u8, tolerance:
 
   crests = model.crests_at(land, [9, 18, 27])
   file = encode(model.raster_of(land, 0, "0"), crests, distance("{tolerance}")).file
-  var text = List<u8>()
-  ascii_grid.write(packed.unpack(file).raster, piece => text.extend(piece))
+  text = text_of(packed.unpack(file).raster)
   model.expect_faithful(land, crests, tolerance, ascii_grid.parse(text).grid)
 }
 
@@ -75,8 +75,7 @@ test "land around any NODATA_value decodes to the same holes in a GIS, and is ac
   tolerance = (marker.units_at(reach) - marker.center.units).abs()
   raster = model.raster_of(land, places, declared)
   file = encode(raster, crests, distance("{tolerance}e-{places}")).file
-  var text = List<u8>()
-  ascii_grid.write(packed.unpack(file).raster, piece => text.extend(piece))
+  text = text_of(packed.unpack(file).raster)
   (_, body) = header.parse(text)
   expect body.utf8_lossy().words().map(word => model.looks_like_hole(word, declared))
     == cells.map(cell => cell == no_data)

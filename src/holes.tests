@@ -1,14 +1,9 @@
 import ./grid { Cell, Grid }
 import ./model { Marker, Offset }
+import ./texts { text_of }
 
 fn row_of(take cells: List<Cell>, places: number.Places) -> Raster {
   model.raster_of(Grid { columns: cells.size, cells }, places)
-}
-
-fn text_of(raster: Raster) -> Text {
-  var out = List<u8>()
-  ascii_grid.write(raster, piece => out.extend(piece))
-  out.utf8_lossy()
 }
 
 test "a height clashes with its own value, however that's spelled" {

@@ -10,16 +10,14 @@ import system { Disk, Fs }
 import unix { FileControl, FileInfo }
 import ./grid { Cell, Grid, no_data }
 import ./model { Small, Width }
+import ./texts { grid_of, header_of }
 
-const placement = "ncols 4\nnrows 3\nxllcorner 100\nyllcorner 200\ncellsize 5\n"
+const location = "xllcorner 100\nyllcorner 200\ncellsize 5"
 
 // A dike runs down the second column. East of it, a ditch falls gently to the south.
-const land =
-  placement + "NODATA_value 0\n" + "1.40 3.07 0.33 0.90\n1.21 3.11 0.31 0.95\n0 3.02 0.30 0.85\n"
-
-const dikes = placement + "0 1 0 0\n0 2.5 0 -9999\n0 -1 0 0\n"
-
-const land_drains = placement + "NODATA_value -9999\n4 1 4 16\n0 1 4 16\n-9999 1 0 16\n"
+const land = grid_of("1.40 3.07 0.33 0.90\n1.21 3.11 0.31 0.95\n0 3.02 0.30 0.85", "0", location)
+const dikes = grid_of("0 1 0 0\n0 2.5 0 -9999\n0 -1 0 0", none, location)
+const land_drains = grid_of("4 1 4 16\n0 1 4 16\n-9999 1 0 16", "-9999", location)
 
 fn with_tool(scene: fn()) {
   scenarios.run(main, autostart: false, files: [("land.asc", land), ("dikes.asc", dikes)], scene)
@@ -44,10 +42,9 @@ test "drains writes each cell's direction" with scenarios {
 
 test "each direction has the code that GIS tools use" with scenarios {
   with_tool(() => {
-    head = "ncols 3\nnrows 3\nxllcorner 0\nyllcorner 0\ncellsize 1\n"
-    write_file("pit.asc", head + "9 9 9\n9 0 9\n9 9 9\n")
+    write_file("pit.asc", grid_of("9 9 9\n9 0 9\n9 9 9", none))
     expect run_command("drains pit.asc -o /dev/stdout")
-      == CommandResult { stdout: head + "NODATA_value -9999\n2 4 8\n1 0 16\n128 64 32\n" }
+      == CommandResult { stdout: grid_of("2 4 8\n1 0 16\n128 64 32") }
   })
 }
 
@@ -63,7 +60,7 @@ test "the ditch keeps running, and the dike keeps its crest" with scenarios {
 
     expect run_command("decode land.dsh -o back.asc") == CommandResult {}
     expect read_file("back.asc")
-      == placement + "NODATA_value 0\n1.44 3.07 0.32 0.96\n1.28 3.11 0.31 0.96\n0 3.02 0.30 0.96\n"
+      == grid_of("1.44 3.07 0.32 0.96\n1.28 3.11 0.31 0.96\n0 3.02 0.30 0.96", "0", location)
     expect run_command("drains back.asc -o /dev/stdout") == CommandResult { stdout: land_drains }
   })
 }
@@ -72,7 +69,7 @@ test "the map shows extra bits on the dike and in the ditch" with scenarios {
   with_tool(() => {
     expect run_command(encode_land).exit_code == 0
     expect run_command("map land.dsh -o map.asc") == CommandResult {}
-    expect read_file("map.asc") == placement + "NODATA_value -9999\n1 5 0 0\n0 5 5 0\n-9999 4 4 0\n"
+    expect read_file("map.asc") == grid_of("1 5 0 0\n0 5 5 0\n-9999 4 4 0", "-9999", location)
   })
 }
 
@@ -103,22 +100,23 @@ test "dikes that don't line up with the land are refused" with scenarios {
 }
 
 test "dikes may be placed by their centers, so long as they cover the same cells" with scenarios {
-  corner = "ncols 5\nnrows 3\nxllcorner 1000\nyllcorner 2000\ncellsize 2\nNODATA_value -9999\n"
-  marks = "ncols 5\nnrows 3\nxllcenter 1001\nyllcenter 2001\ncellsize 2\n"
-    + "0 1 0 0 0\n0 1 0 0 -9999\n0 1 0 0 0\n"
-  rows = "-9999 4.13 1.27 0.52 2.96\n0.35 4.07 1.24 0.49 3.38\n0.81 4.21 1.90 0.47 5.55\n"
-  rounded = "-9999 4.13 1.28 0.64 2.88\n0.32 4.07 1.28 0.48 3.52\n0.96 4.21 1.92 0.32 5.44\n"
+  corner = "xllcorner 1000\nyllcorner 2000\ncellsize 2"
+  center = "xllcenter 1001\nyllcenter 2001\ncellsize 2"
+  shifted = "xllcenter 1000\nyllcenter 2000\ncellsize 2"
+  rows = "-9999 4.13 1.27 0.52 2.96\n0.35 4.07 1.24 0.49 3.38\n0.81 4.21 1.90 0.47 5.55"
+  rounded = "-9999 4.13 1.28 0.64 2.88\n0.32 4.07 1.28 0.48 3.52\n0.96 4.21 1.92 0.32 5.44"
+  marks = "0 1 0 0 0\n0 1 0 0 -9999\n0 1 0 0 0"
   with_tool(() => {
-    write_file("land.asc", corner + rows)
-    write_file("dikes.asc", marks)
+    write_file("land.asc", grid_of(rows, "-9999", corner))
+    write_file("dikes.asc", grid_of(marks, none, center))
     outcome = run_command("encode land.asc --dikes dikes.asc --tolerance 0.2 -o land.dsh")
     expect outcome.exit_code == 0 and outcome.stdout == "" and outcome.stderr.contains("3 crest")
     expect run_command("decode land.dsh -o /dev/stdout")
-      == CommandResult { stdout: corner + rounded }
+      == CommandResult { stdout: grid_of(rounded, "-9999", corner) }
     expect run_command("map land.dsh -o /dev/stdout")
-      == CommandResult { stdout: corner + "-9999 5 0 0 0\n0 5 0 1 0\n0 5 0 0 0\n" }
+      == CommandResult { stdout: grid_of("-9999 5 0 0 0\n0 5 0 1 0\n0 5 0 0 0", "-9999", corner) }
 
-    write_file("shifted.asc", marks.replace("1001", "1000").replace("2001", "2000"))
+    write_file("shifted.asc", grid_of(marks, none, shifted))
     expect run_command("encode land.asc -d shifted.asc -t 0.2 -o /dev/stdout")
       == refusal(1, "shifted.asc: doesn't cover the same cells as land.asc")
   })
@@ -138,7 +136,7 @@ test "a grid may have a byte-order mark, capitals, CR LF and any spelling of a n
 test "an option that's given twice is refused, so that no dikes are dropped" with scenarios {
   (again, name) = each(("-d none.asc", "--dikes"), ("-t 5", "--tolerance"), ("-o other", "--out"))
   with_tool(() => {
-    write_file("none.asc", placement + "0 ".repeat(12))
+    write_file("none.asc", grid_of("0 0 0 0\n".repeat(3), none, location))
     expect run_command("{encode_land} {again}") == refusal(2, "{name} was given twice (see --help)")
     expect read_file_bytes("land.dsh") is none and read_file_bytes("other") is none
   })
@@ -157,7 +155,10 @@ test "a flag that's given twice is refused like any option" with scenarios {
 
 test "a height that may be meant as no data is refused, with the cure" with scenarios {
   with_tool(() => {
-    write_file("land.asc", placement + "NODATA_value -9999.900390625\n" + "1.5 -9999.9 ".repeat(6))
+    write_file(
+      "land.asc",
+      grid_of("1.5 -9999.9 1.5 -9999.9\n".repeat(3), "-9999.900390625", location),
+    )
     expect run_command(encode_land) == refusal(
       1,
       "land.asc: has -9999.9, which a GIS would take for its NODATA_value. If such cells have no "
@@ -165,12 +166,6 @@ test "a height that may be meant as no data is refused, with the cure" with scen
         + "cells that do have no data, to a value far from every height",
     )
   })
-}
-
-const small_placement = "ncols 3\nnrows 2\nxllcorner 0\nyllcorner 0\ncellsize 1\n"
-
-fn small_grid(no_data_word: Str, rows: Str) -> Text {
-  "{small_placement}NODATA_value {no_data_word}\n{rows}\n"
 }
 
 test "a grid with too many digits is told how many places to export" with scenarios {
@@ -183,7 +178,7 @@ test "a grid with too many digits is told how many places to export" with scenar
   )
 
   with_tool(() => {
-    write_file("land.asc", small_grid("-9999", "{cells}\n1 1 1"))
+    write_file("land.asc", grid_of("{cells}\n1 1 1"))
     expect run_command("drains land.asc -o out")
       == refusal(1, "land.asc: {fault}. Export the grid with 9 decimal places, or as many as fit")
   })
@@ -197,8 +192,8 @@ test "a near value is refused and named, even beside an exact hole" with scenari
     "spills near.asc",
   )
   with_tool(() => {
-    write_file("flat.asc", small_grid("-9999", "1 1 1\n1 1 1"))
-    write_file("near.asc", small_grid("-9999", "-9999 -9999.0001 7.76\n7.06 4.36 3.07"))
+    write_file("flat.asc", grid_of("1 1 1\n1 1 1"))
+    write_file("near.asc", grid_of("-9999 -9999.0001 7.76\n7.06 4.36 3.07"))
     before = file_names()
     outcome = run_command("{command} -o out")
     expect outcome.exit_code == 1 and outcome.stderr.contains("near.asc: has -9999.0001")
@@ -213,17 +208,16 @@ test "either cure for a near value works, and keeps the exact hole" with scenari
   )
 
   with_tool(() => {
-    write_file("land.asc", small_grid(declared, "{cells}\n7.06 4.36 3.07"))
-    expect run_command("drains land.asc -o /dev/stdout")
-      == CommandResult { stdout: small_grid("-9999", codes) }
+    write_file("land.asc", grid_of("{cells}\n7.06 4.36 3.07", declared))
+    expect run_command("drains land.asc -o /dev/stdout") == CommandResult { stdout: grid_of(codes) }
   })
 }
 
 test "a value just outside the NODATA_value's float is a height" with scenarios {
   with_tool(() => {
-    write_file("land.asc", small_grid("-9999", "-9999 -9999.0005 7.76\n7.06 4.36 3.07"))
+    write_file("land.asc", grid_of("-9999 -9999.0005 7.76\n7.06 4.36 3.07"))
     expect run_command("drains land.asc -o /dev/stdout")
-      == CommandResult { stdout: small_grid("-9999", "-9999 0 16\n128 64 32") }
+      == CommandResult { stdout: grid_of("-9999 0 16\n128 64 32") }
   })
 }
 
@@ -234,12 +228,11 @@ test "land doesn't come back as a near value, with or without holes" with scenar
   )
 
   with_tool(() => {
-    write_file("land.asc", small_grid("9999", rows))
+    write_file("land.asc", grid_of(rows, "9999"))
     expect run_command("encode land.asc -t 0.0005 -o land.dsh").exit_code == 0
     expect run_command("decode land.dsh -o back.asc") == CommandResult {}
     for name in ["land.asc", "back.asc"] {
-      expect run_command("drains {name} -o /dev/stdout")
-        == CommandResult { stdout: small_grid("-9999", codes) }
+      expect run_command("drains {name} -o /dev/stdout") == CommandResult { stdout: grid_of(codes) }
     }
 
     expect run_command("encode back.asc -t 0.0005 -o again.dsh").exit_code == 0
@@ -266,11 +259,11 @@ test "an earlier file that has a near value is only decoded with --nodata" with 
 
     expect read_file("out") is none
     expect run_command("map old.dsh -o /dev/stdout")
-      == CommandResult { stdout: small_grid("-9999", "0 0 0\n0 0 0") }
+      == CommandResult { stdout: grid_of("0 0 0\n0 0 0") }
 
     expect run_command("decode old.dsh --nodata 9999 -o /dev/stdout").exit_code == 2
     expect run_command("decode old.dsh --nodata -9999 -o /dev/stdout")
-      == CommandResult { stdout: small_grid("-9999", rows) }
+      == CommandResult { stdout: grid_of(rows) }
   })
 }
 
@@ -539,23 +532,19 @@ test "no run changes or removes a file that it reads, however the files are name
 
 // ## Choosing how holes are written
 
-const export_placement = "ncols 4\nnrows 3\nxllcorner 120000.50\nyllcorner 480000\ncellsize 2\n"
+const export_location = "xllcorner 120000.50\nyllcorner 480000\ncellsize 2"
 const export_hole = "-3.4028234663852886e+38"
 
 fn encode_export() {
   hole = export_hole
-  write_file(
-    "land.asc",
-    "{export_placement}NODATA_value {hole}\n"
-      + "{hole} 1.5 2.25 3\n-0.75 1 {hole} 2.5\n-1.25 0.5 1.75 {hole}\n",
-  )
-
+  rows = "{hole} 1.5 2.25 3\n-0.75 1 {hole} 2.5\n-1.25 0.5 1.75 {hole}"
+  write_file("land.asc", grid_of(rows, hole, export_location))
   expect run_command("encode land.asc -t 0 -o land.dsh").exit_code == 0
 }
 
 fn decoded_export(hole: Str) -> Text {
-  "{export_placement}NODATA_value {hole}\n"
-    + "{hole} 1.50 2.25 3.00\n-0.75 1.00 {hole} 2.50\n-1.25 0.50 1.75 {hole}\n"
+  rows = "{hole} 1.50 2.25 3.00\n-0.75 1.00 {hole} 2.50\n-1.25 0.50 1.75 {hole}"
+  grid_of(rows, hole, export_location)
 }
 
 test "--nodata is written as it was given, in the header and in each hole" with scenarios {
@@ -575,12 +564,12 @@ test "--nodata is written as it was given, in the header and in each hole" with 
 }
 
 test "--nodata is in the header of a grid that had no holes and no NODATA_value" with scenarios {
-  head = "ncols 3\nnrows 2\nxllcenter 0\nyllcenter 0\ncellsize 1\n"
+  center = "xllcenter 0\nyllcenter 0\ncellsize 1"
   with_tool(() => {
-    write_file("land.asc", head + "7 5 6\n4 8 3\n")
+    write_file("land.asc", grid_of("7 5 6\n4 8 3", none, center))
     expect run_command("encode land.asc -t 0 --keep-spills -o land.dsh").exit_code == 0
     expect run_command("decode land.dsh --nodata -32768.0 -o /dev/stdout")
-      == CommandResult { stdout: head + "NODATA_value -32768.0\n7 5 6\n4 8 3\n" }
+      == CommandResult { stdout: grid_of("7 5 6\n4 8 3", "-32768.0", center) }
   })
 }
 
@@ -645,12 +634,6 @@ test "--nodata has to avoid the decoded heights, and not the original ones" with
 // ## Spills
 
 const spill_columns = "sink_row,sink_col,row,col,direction,level,fills_to\n"
-
-fn grid_of(rows: Str) -> Text {
-  lines = rows.lines()
-  "ncols {lines[0].words().count()}\nnrows {lines.size}\nxllcorner 0\nyllcorner 0\ncellsize 1\n"
-    + "NODATA_value -9999\n{rows}\n"
-}
 
 fn expect_spills(rows: Str, lines: Str) {
   with_tool(() => {
@@ -761,7 +744,7 @@ test "with --keep-spills, the decoded land has the same list" with scenarios {
   options = each("-d dikes.asc -t 0.1", "-t 0.1", "-t 0", "-t 100")
   with_tool(() => {
     write_file("land.asc", grid_of(rows))
-    write_file("dikes.asc", grid_of("0 0 0 0 0 0 1\n".repeat(6).trim_end()))
+    write_file("dikes.asc", grid_of("0 0 0 0 0 0 1\n".repeat(6)))
     outcome = run_command("encode land.asc {options} --keep-spills -o land.dsh")
     expect outcome.exit_code == 0 and outcome.stdout == ""
     expect outcome.stderr.lines()[3..] == ["4 spills kept exact"]
@@ -857,9 +840,9 @@ test "the text that comes out keeps every promise about the text that went in" (
   keep_spills: Bool,
 ) with scenarios {
   rows = max(squares.size, 1).ceil_div(columns)
-  head = "ncols {columns}\nnrows {rows}\nxllcorner 0.10\nyllcenter 2e3\ncellsize 5\n"
-  land_head = "{head}NODATA_value {spelled(no_data_value, :plain)}\n"
-  var land_text = copy land_head, dikes_text = copy head
+  odd_location = "xllcorner 0.10\nyllcenter 2e3\ncellsize 5"
+  land_head = header_of(columns, rows, spelled(no_data_value, :plain), odd_location)
+  var land_text = copy land_head, dikes_text = header_of(columns, rows, none, odd_location)
   var before = Grid { columns, cells: [] }, crests = List<Bool>()
   for at in 0..rows * columns {
     square = squares.get(at) else Square { sample: :hole(:plain), is_crest: false }
