@@ -23,6 +23,22 @@ fn with_tool(scene: fn()) {
   scenarios.run(main, autostart: false, files: [("land.asc", land), ("dikes.asc", dikes)], scene)
 }
 
+const encode_land = "encode land.asc -t 0.25 -d dikes.asc -o land.dsh"
+
+// Every way in which a command reads a file: the words that come before the file's name, and a file
+// that suits it. `encode_land` makes land.dsh.
+table Reader | words: Str                   | file: Str {
+  encode     | "encode -t 0.25"             | "land.asc"
+  dikes      | "encode land.asc -t 0.25 -d" | "dikes.asc"
+  decode     | "decode"                     | "land.dsh"
+  map        | "map"                        | "land.dsh"
+  drains     | "drains"                     | "land.asc"
+  spills     | "spills"                     | "land.asc"
+}
+
+// The whole command, but for its output.
+fn Reader.command(self) -> Text { "{@words} {@file}" }
+
 fn file_names() -> List<Text> {
   var names = List<Text>()
   main_host().edit_disk(disk => { names = disk.files.keys().sorted() })
@@ -47,8 +63,6 @@ test "each direction has the code that GIS tools use" with scenarios {
       == CommandResult { stdout: grid_of("2 4 8\n1 0 16\n128 64 32") }
   })
 }
-
-const encode_land = "encode land.asc -t 0.25 -d dikes.asc -o land.dsh"
 
 test "the ditch keeps running, and the dike keeps its crest" with scenarios {
   with_tool(() => {
@@ -185,17 +199,12 @@ test "a grid with too many digits is told how many places to export" with scenar
 }
 
 test "a near value is refused and named, even beside an exact hole" with scenarios {
-  command = each(
-    "encode near.asc -t 0.1",
-    "encode flat.asc -d near.asc -t 0.1",
-    "drains near.asc",
-    "spills near.asc",
-  )
+  reader = each(Reader.all.filter(reader => reader.file.ends_with(".asc")))
   with_tool(() => {
-    write_file("flat.asc", grid_of("1 1 1\n1 1 1"))
+    write_file("land.asc", grid_of("1 1 1\n1 1 1"))
     write_file("near.asc", grid_of("-9999 -9999.0001 7.76\n7.06 4.36 3.07"))
     before = file_names()
-    outcome = run_command("{command} -o out")
+    outcome = run_command("{reader.words} near.asc -o out")
     expect outcome.exit_code == 1 and outcome.stderr.contains("near.asc: has -9999.0001")
     expect file_names() == before
   })
@@ -288,37 +297,18 @@ test "a damaged file isn't decoded" with scenarios {
   })
 }
 
-test "whatever fails, the output is the old file or the whole new one" with scenarios {
-  with_tool(() => {
-    write_file("land.dsh", "an earlier file")
-    check_all_or_nothing(encode_land)
-  })
-}
-
-test "whatever fails, a decoded grid isn't left half written" with scenarios {
+test "whatever fails, the output is as it was, or is the whole new file" with scenarios {
+  set_time_limit(120s)
+  (reader, does_out_exist) = (each(Reader.all), each(false, true))
   with_tool(() => {
     expect run_command(encode_land).exit_code == 0
-    check_all_or_nothing("decode land.dsh -o back.asc")
-  })
-}
-
-test "whatever fails, a map or a list isn't left half written" with scenarios {
-  command = each("map land.dsh -o map.asc", "drains land.asc -o map.asc", "spills land.asc -o list")
-  with_tool(() => {
-    expect run_command(encode_land).exit_code == 0
-    check_all_or_nothing(command)
+    if does_out_exist { write_file("out", "an earlier file") }
+    check_all_or_nothing("{reader.command()} -o out")
   })
 }
 
 test "whenever a command is told to stop, it leaves its whole output or nothing" with scenarios {
-  command = each(
-    "encode land.asc -t 0.25",
-    "decode land.dsh",
-    "map land.dsh",
-    "drains land.asc",
-    "spills land.asc",
-  )
-
+  command = each(Reader.all).command()
   (signal, stopped_code) = each((unix.SignalKind.int, 130), (:term, 143), (:hup, 129))
   with_tool(() => {
     expect run_command(encode_land).exit_code == 0
@@ -356,18 +346,11 @@ test "each kind of trouble has its exit code" with scenarios {
 
 test "a path that can't be used gives 2 as an input, and 3 as the output" with scenarios {
   path = each("x".repeat(300), "missing/file", "land.asc/file", ".")
-  (command, input) = each(
-    ("encode -t 1", "land.asc"),
-    ("decode", "land.dsh"),
-    ("map", "land.dsh"),
-    ("drains", "land.asc"),
-    ("spills", "land.asc"),
-  )
-
+  reader = each(Reader.all)
   with_tool(() => {
     expect run_command(encode_land).exit_code == 0
-    expect run_command("{command} {path} -o out").exit_code == 2
-    expect run_command("{command} {input} -o {path}").exit_code == 3
+    expect run_command("{reader.words} {path} -o out").exit_code == 2
+    expect run_command("{reader.command()} -o {path}").exit_code == 3
   })
 }
 
@@ -382,29 +365,13 @@ test "a tolerance that's refused is told the whole rule" with scenarios {
 }
 
 test "an input is never overwritten" with scenarios {
-  with_tool(() => {
-    expect run_command("drains land.asc -o ./land.asc")
-      == refusal(2, "land.asc: the output would overwrite this input")
-    expect run_command("spills land.asc -o land.asc")
-      == refusal(2, "land.asc: the output would overwrite this input")
-    for out in ["dikes.asc", "./dikes.asc"] {
-      expect run_command("encode land.asc -t 1 -d dikes.asc -o {out}")
-        == refusal(2, "dikes.asc: the output would overwrite this input")
-    }
-
-    expect read_file("land.asc") == land and read_file("dikes.asc") == dikes
-  })
-}
-
-test "a compressed file is never overwritten by what's made from it" with scenarios {
+  (reader, folder) = (each(Reader.all), each("", "./"))
   with_tool(() => {
     expect run_command(encode_land).exit_code == 0
     file = read_file_bytes("land.dsh")
-    for command in ["decode", "map"] {
-      expect run_command("{command} land.dsh -o land.dsh")
-        == refusal(2, "land.dsh: the output would overwrite this input")
-    }
-
+    expect run_command("{reader.command()} -o {folder}{reader.file}")
+      == refusal(2, "{reader.file}: the output would overwrite this input")
+    expect read_file("land.asc") == land and read_file("dikes.asc") == dikes
     expect read_file_bytes("land.dsh") == file
   })
 }
@@ -485,15 +452,6 @@ fn named_by(route: Route, path: Str, alias: Str) -> Text {
   alias
 }
 
-table Reader | words: Str                | file: Str {
-  encode     | "encode -t 1"             | "land.asc"
-  dikes      | "encode land.asc -t 1 -d" | "dikes.asc"
-  decode     | "decode"                  | "land.dsh"
-  map        | "map"                     | "land.dsh"
-  drains     | "drains"                  | "land.asc"
-  spills     | "spills"                  | "land.asc"
-}
-
 test "no run changes or removes a file that it reads, however the files are named" (
   reader: Reader,
   input_route: Route,
@@ -524,7 +482,7 @@ test "no run changes or removes a file that it reads, however the files are name
       expect file_names() == names and read_file_bytes(out) == earlier
 
       // It's still cleared away by a run that doesn't read it.
-      expect run_command("{reader.words} {reader.file} {out_option}").exit_code == 0
+      expect run_command("{reader.command()} {out_option}").exit_code == 0
       expect read_file_bytes(salvaged) is none
     }
   })
@@ -596,7 +554,7 @@ test "--nodata can't be given twice" with scenarios {
 }
 
 test "only decode takes --nodata, and its help lists it" with scenarios {
-  command = each("encode land.asc -t 0", "map land.dsh", "drains land.asc", "spills land.asc")
+  command = each(Reader.all.filter(reader => reader != :decode)).command()
   with_tool(() => {
     encode_export()
     expect run_command("{command} --nodata 7 -o out")
