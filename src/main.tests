@@ -1,13 +1,10 @@
-// These tests run the real main on a simulated machine.
+// These tests run the real main on a simulated machine. Those in end_to_end/ do too, with a file
+// for each rule, and use the helpers here.
 import codec
 import decimal
-import file_details
 import server/scenarios {
-  CommandResult, check_all_or_nothing, main_host, read_file, read_file_bytes, remove_file,
-  run_command, start_command, wait, write_file,
+  CommandResult, main_host, read_file, read_file_bytes, run_command, write_file,
 }
-import system { Disk, Fs }
-import unix { FileControl, FileInfo }
 import ./grid { Cell, Grid, no_data }
 import ./model { Small, Width }
 import ./texts { grid_of, header_of }
@@ -15,37 +12,39 @@ import ./texts { grid_of, header_of }
 const location = "xllcorner 100\nyllcorner 200\ncellsize 5"
 
 // A dike runs down the second column. East of it, a ditch falls gently to the south.
-const land = grid_of("1.40 3.07 0.33 0.90\n1.21 3.11 0.31 0.95\n0 3.02 0.30 0.85", "0", location)
-const dikes = grid_of("0 1 0 0\n0 2.5 0 -9999\n0 -1 0 0", none, location)
-const land_drains = grid_of("4 1 4 16\n0 1 4 16\n-9999 1 0 16", "-9999", location)
+pub const land =
+  grid_of("1.40 3.07 0.33 0.90\n1.21 3.11 0.31 0.95\n0 3.02 0.30 0.85", "0", location)
 
-fn with_tool(scene: fn()) {
+pub const dikes = grid_of("0 1 0 0\n0 2.5 0 -9999\n0 -1 0 0", none, location)
+pub const land_drains = grid_of("4 1 4 16\n0 1 4 16\n-9999 1 0 16", "-9999", location)
+
+pub fn with_tool(scene: fn()) {
   scenarios.run(main, autostart: false, files: [("land.asc", land), ("dikes.asc", dikes)], scene)
 }
 
-const encode_land = "encode land.asc -t 0.25 -d dikes.asc -o land.dsh"
+pub const encode_land = "encode land.asc -t 0.25 -d dikes.asc -o land.dsh"
 
 // Every way in which a command reads a file: the words that come before the file's name, and a file
 // that suits it. `encode_land` makes land.dsh.
-table Reader | words: Str                   | file: Str {
-  encode     | "encode -t 0.25"             | "land.asc"
-  dikes      | "encode land.asc -t 0.25 -d" | "dikes.asc"
-  decode     | "decode"                     | "land.dsh"
-  map        | "map"                        | "land.dsh"
-  drains     | "drains"                     | "land.asc"
-  spills     | "spills"                     | "land.asc"
+pub table Reader | words: Str                   | file: Str {
+  encode         | "encode -t 0.25"             | "land.asc"
+  dikes          | "encode land.asc -t 0.25 -d" | "dikes.asc"
+  decode         | "decode"                     | "land.dsh"
+  map            | "map"                        | "land.dsh"
+  drains         | "drains"                     | "land.asc"
+  spills         | "spills"                     | "land.asc"
 }
 
 // The whole command, but for its output.
-fn Reader.command(self) -> Text { "{@words} {@file}" }
+pub fn Reader.command(self) -> Text { "{@words} {@file}" }
 
-fn file_names() -> List<Text> {
+pub fn file_names() -> List<Text> {
   var names = List<Text>()
   main_host().edit_disk(disk => { names = disk.files.keys().sorted() })
   names
 }
 
-fn refusal(exit_code: u8, message: Str) -> CommandResult {
+pub fn refusal(exit_code: u8, message: Str) -> CommandResult {
   CommandResult { exit_code, stderr: "drainsafe: {message}\n" }
 }
 
@@ -297,40 +296,6 @@ test "a damaged file isn't decoded" with scenarios {
   })
 }
 
-test "whatever fails, the output is as it was, or is the whole new file" with scenarios {
-  set_time_limit(120s)
-  (reader, does_out_exist) = (each(Reader.all), each(false, true))
-  with_tool(() => {
-    expect run_command(encode_land).exit_code == 0
-    if does_out_exist { write_file("out", "an earlier file") }
-    check_all_or_nothing("{reader.command()} -o out")
-  })
-}
-
-test "whenever a command is told to stop, it leaves its whole output or nothing" with scenarios {
-  command = each(Reader.all).command()
-  (signal, stopped_code) = each((unix.SignalKind.int, 130), (:term, 143), (:hup, 129))
-  with_tool(() => {
-    expect run_command(encode_land).exit_code == 0
-    expect run_command("{command} -o whole").exit_code == 0
-    before = file_names()
-    for delay in 0..20 {
-      process = start_command("{command} -o out")
-      wait(1ms * delay)
-      process.signal(signal)
-      code = process.wait_for_exit(1s)
-      if read_file_bytes("out") is some(saved) {
-        expect saved == read_file_bytes("whole")
-        remove_file("out")
-      } else {
-        expect code == stopped_code
-      }
-
-      expect file_names() == before
-    }
-  })
-}
-
 test "each kind of trouble has its exit code" with scenarios {
   with_tool(() => {
     write_file("bad.asc", land.replace("3.11", "3,11"))
@@ -363,132 +328,6 @@ test "a tolerance that's refused is told the whole rule" with scenarios {
     )
   })
 }
-
-test "an input is never overwritten" with scenarios {
-  (reader, folder) = (each(Reader.all), each("", "./"))
-  with_tool(() => {
-    expect run_command(encode_land).exit_code == 0
-    file = read_file_bytes("land.dsh")
-    expect run_command("{reader.command()} -o {folder}{reader.file}")
-      == refusal(2, "{reader.file}: the output would overwrite this input")
-    expect read_file("land.asc") == land and read_file("dikes.asc") == dikes
-    expect read_file_bytes("land.dsh") == file
-  })
-}
-
-// ## What a killed save leaves
-
-const leftover_of_x = ".x.af63f54c86021707.saving~"
-
-fn leftover_refusal(input: Str) -> CommandResult {
-  refusal(
-    2,
-    "{input}: an unfinished save left this input in the output's folder, where saving could remove "
-      + "it. Rename it, or choose another folder",
-  )
-}
-
-test "a leftover is refused as an input, unless the output is elsewhere" with scenarios {
-  with_tool(() => {
-    write_file(leftover_of_x, grid_of("1 2\n3 4"))
-    expect run_command("drains {leftover_of_x} -o x") == leftover_refusal(leftover_of_x)
-    expect read_file("x") is none
-    expect run_command("drains {leftover_of_x} -o /dev/stdout")
-      == CommandResult { stdout: grid_of("0 16\n64 32") }
-  })
-}
-
-test "a leftover is refused as the dikes, unless the output is elsewhere" with scenarios {
-  leftover = "out/{leftover_of_x}"
-  with_tool(() => {
-    write_file("land.asc", grid_of("1 2\n3 4"))
-    write_file(leftover, grid_of("0 1\n0 0"))
-    expect run_command("encode land.asc -d {leftover} -t 0.1 -o out/x")
-      == leftover_refusal(leftover)
-    expect run_command("encode land.asc -d {leftover} -t 0.1 -o x").exit_code == 0
-  })
-}
-
-// Kills a save to `out`, and returns the path of the file that it leaves.
-fn leftover_of(out: Str) -> Text {
-  before = file_names()
-  for delay in 0..20 {
-    process = start_command("drains land.asc -o {out}")
-    wait(1ms * delay)
-    process.signal(:kill)
-    _ = process.wait_for_exit(1s)
-    if file_names().first_where(name => not before.has(name)) is some(left) { return left }
-  }
-
-  panic("no save was killed halfway")
-}
-
-fn link(target: Str, at: Str) {
-  main_host().edit_disk(disk => {
-    with Fs, Disk, FileInfo, FileControl = edit disk {
-      file_details.make_symlink(system.any_path(target), system.any_path(at)) catch e {
-        panic("{e}")
-      }
-    }
-  })
-}
-
-type Route = direct | roundabout | linked | linked_twice | linked_folder
-
-// Returns a way to name `path`, which is in a folder. Any link that it makes is called `alias`.
-fn named_by(route: Route, path: Str, alias: Str) -> Text {
-  (folder, some(name)) = path.cut('/') else panic("{path} isn't in a folder")
-  match route {
-    :direct => return path
-    :roundabout => return "./{folder}/../{path}"
-    :linked => link(path, alias)
-    :linked_twice => link(named_by(:linked, path, "{alias}2"), alias)
-    :linked_folder => {
-      link(folder, alias)
-      return "{alias}/{name}"
-    }
-  }
-
-  alias
-}
-
-test "no run changes or removes a file that it reads, however the files are named" (
-  reader: Reader,
-  input_route: Route,
-  out_route: Route,
-  is_out_elsewhere: Bool,
-  does_out_exist: Bool,
-  has_long_name: Bool,
-) with scenarios {
-  name = if has_long_name { "é".repeat(127) } else { "x.asc" }
-  with_tool(() => {
-    expect run_command(encode_land).exit_code == 0
-    for folder in ["a", "b"] { write_file("{folder}/other", "") }
-    contents = read_file_bytes(reader.file) else panic("it was saved")
-    salvaged = leftover_of("a/{name}")
-    write_file(salvaged, contents)
-    out = "{if is_out_elsewhere { "b" } else { "a" }}/{name}"
-    if does_out_exist { write_file(out, "an earlier file") }
-    input = named_by(input_route, salvaged, "in")
-    out_option = "-o {named_by(out_route, out, "out")}"
-    (names, earlier) = (file_names(), read_file_bytes(out))
-
-    outcome = run_command("{reader.words} {input} {out_option}")
-    expect read_file_bytes(salvaged) == contents
-    if is_out_elsewhere {
-      expect outcome.exit_code == 0
-    } else {
-      expect outcome == leftover_refusal(input)
-      expect file_names() == names and read_file_bytes(out) == earlier
-
-      // It's still cleared away by a run that doesn't read it.
-      expect run_command("{reader.command()} {out_option}").exit_code == 0
-      expect read_file_bytes(salvaged) is none
-    }
-  })
-}
-
-// ## Choosing how holes are written
 
 const export_location = "xllcorner 120000.50\nyllcorner 480000\ncellsize 2"
 const export_hole = "-3.4028234663852886e+38"
@@ -588,8 +427,6 @@ test "--nodata has to avoid the decoded heights, and not the original ones" with
     expect run_command("drains back.asc -o /dev/stdout") == CommandResult { stdout: land_drains }
   })
 }
-
-// ## Spills
 
 const spill_columns = "sink_row,sink_col,row,col,direction,level,fills_to\n"
 
@@ -737,9 +574,6 @@ test "the summary counts the spills, even if there are none" with scenarios {
     expect run_command("encode land.asc -t 1 --keep-spills -o out").stderr.lines()[3..] == [line]
   })
 }
-
-// ## From text to text
-// These write and read the grids without the program's own code for that.
 
 type Style = plain | padded | signed | exponent
 type Sample = height(i16, Style) | near_sea_level(Small, Style) | hole(Style)
