@@ -1,4 +1,5 @@
 import ./grid { Cell, Grid, no_data }
+import ./grid_reader
 import ./header
 import ./model { Marker, Offset, Spot, Width }
 import ./texts { text_of }
@@ -53,7 +54,7 @@ test "land at sea level survives a NODATA_value of 0" (roughness: u8, tolerance:
   crests = model.crests_at(land, [9, 18, 27])
   file = encode(model.raster_of(land, 0, "0"), crests, distance("{tolerance}")).file
   text = text_of(packed.unpack(file).raster)
-  model.expect_faithful(land, crests, tolerance, ascii_grid.parse(text).grid)
+  model.expect_faithful(land, crests, tolerance, grid_reader.parse(text).grid)
 }
 
 test "land around any NODATA_value decodes to the same holes in a GIS, and is accepted again" (
@@ -81,7 +82,7 @@ test "land around any NODATA_value decodes to the same holes in a GIS, and is ac
     == cells.map(cell => cell == no_data)
 
   // The decoded heights may need fewer places than the land did.
-  var back = ascii_grid.parse(text)
+  var back = grid_reader.parse(text)
   for edit cell in back.grid.cells {
     if cell != no_data { cell *= 10.pow(places - back.places) }
   }

@@ -1,4 +1,5 @@
 import ./grid { Cell, Grid }
+import ./grid_reader
 import ./model { Marker, Offset }
 import ./texts { text_of }
 
@@ -50,7 +51,7 @@ test "a value is refused just if a GIS would see new holes, and otherwise the gr
   expect first_lost is none
   text = text_of(marked)
   expect text == text_of(land).replace("nan", word)
-  back = ascii_grid.parse(text)
+  back = grid_reader.parse(text)
   scale = 10.pow(places - back.places)
   expect back.grid.cells.map(cell => if cell == no_data { cell } else { cell * scale }) == cells
 }

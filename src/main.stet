@@ -11,6 +11,8 @@ import tasks
 import unix { FileInfo }
 import ./ascii_grid { Raster }
 import ./coder { Distance }
+import ./grid_reader
+import ./grid_writer
 import ./header
 import ./holes
 import ./maps
@@ -210,7 +212,7 @@ spec fn are_crests(crests: [Bool], land: Raster, dikes: cli.File?) -> Bool {
 
 spec fn holds_grid(file: cli.File, raster: Raster) -> Bool {
   any io.read(path, _) returned bytes {
-    path == file.path() and ascii_grid.parse(bytes) returns found and identical(found, raster)
+    path == file.path() and grid_reader.parse(bytes) returns found and identical(found, raster)
   }
 }
 
@@ -325,7 +327,7 @@ fn folder_of(path: Path) -> system.OpenFile? fails io.Error {
 
 fn read_grid(file: cli.File, out: Path) -> Raster fails Failure {
   bytes = read_input(file, out)
-  ascii_grid.parse(bytes) catch e { fail bad_input(file, "{e}") }
+  grid_reader.parse(bytes) catch e { fail bad_input(file, "{e}") }
 }
 
 fn read_packed(file: cli.File, out: Path) -> Contents fails Failure {
@@ -342,7 +344,7 @@ fn save_packed(bytes: [u8], out: Path) fails Failure {
 fn save_grid(raster: Raster, out: Path) fails Failure {
   claim before io.save_or_print(path, _) { path == out }
 
-  until_stopped(out, () => io.save_or_print(out, add => ascii_grid.write(raster, piece => {
+  until_stopped(out, () => io.save_or_print(out, add => grid_writer.write(raster, piece => {
     fail_if_stopped(out)
     add(piece)
   })))

@@ -1,5 +1,6 @@
 // The text of Esri ASCII grids, for any module's tests.
-import ./ascii_grid { Raster }
+import ./ascii_grid { PieceSize, Raster }
+import ./grid_writer
 
 const origin = "xllcorner 0\nyllcorner 0\ncellsize 1"
 
@@ -16,8 +17,8 @@ pub fn grid_of(rows: Str, no_data_word: Str? = "-9999", location: Str = origin) 
 }
 
 // What the program writes for `raster`.
-pub fn text_of(raster: Raster, piece_cells: ascii_grid.PieceSize = 1 << 16) -> Text {
+pub fn text_of(raster: Raster, piece_cells: PieceSize = 1 << 16) -> Text {
   var out = List<u8>()
-  ascii_grid.write(raster, piece => out.extend(piece), piece_cells)
+  grid_writer.write(raster, piece => out.extend(piece), piece_cells)
   out.utf8_lossy()
 }
