@@ -17,3 +17,14 @@ pub type Side = Size where it >= 1
 pub data Grid { columns: Side, cells: List<Cell> }
 
 pub fn Grid.rows(self) -> Size { @cells.size / @columns }
+
+// Where a cell is, as a user counts: from 1, at the top left.
+pub data RowAndColumn { row: Int, column: Int }
+
+pub fn row_and_column(at: Size, columns: Side) -> RowAndColumn {
+  RowAndColumn { row: at / columns + 1, column: at % columns + 1 }
+}
+
+pub RowAndColumn is Shown {
+  fn text(self) -> Text { "row {@row}, column {@column}" }
+}

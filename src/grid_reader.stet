@@ -3,7 +3,7 @@ part proofs/grid_reader
 
 import parallel
 import ./ascii_grid { PieceSize, Raster, has_no_near_value, is_writable, reserved_height }
-import ./grid { Cell, Grid, Height, max_digits, max_height, no_data }
+import ./grid { Cell, Grid, Height, RowAndColumn, max_digits, max_height, no_data, row_and_column }
 import ./grid_text { are_finer, marks_no_data, spells, spells_cell, word_size, words }
 import ./header { Header, is_gap }
 import ./near_values { NearValues, are_clear }
@@ -12,7 +12,7 @@ import ./spelling { are_digits, means }
 
 pub type Problem =
   | wrong_count(found: Size, columns: Size, rows: Size)
-  | bad_cell(row: Size, column: Size, number.Problem)
+  | bad_cell(RowAndColumn, number.Problem)
   | too_many_digits
   | nearly_no_data(word: Text, no_data_word: Text)
 
@@ -21,10 +21,10 @@ pub Problem is Shown {
     match self {
       :wrong_count(found, columns, rows) =>
         "has {found.with_noun("cell", "cells")}, but its header says {columns} by {rows}"
-      :bad_cell(row, column, problem) => "row {row}, column {column} {problem.message}"
+      :bad_cell(cell, problem) => "{cell} {problem.message}"
       :too_many_digits =>
         "its values need more than {max_digits} digits, from the highest place to the finest. "
-          + "Export the grid with 9 decimal places, or as many as fit"
+          + number.export_advice
       :nearly_no_data(word, no_data_word) =>
         "has {word}, which a GIS would take for its NODATA_value. If such cells have no data, "
           + "change them to {no_data_word}. If they're heights, set NODATA_value, and any cells "
@@ -233,8 +233,7 @@ fn parse_piece(
     at += word.size
     found = parse_word(word, head.no_data_word) catch problem {
       if near_values.is_near(word, head.no_data_word) { fail near_value(word, head) }
-      cell = first_cell + i
-      fail Problem.bad_cell(cell / head.columns + 1, cell % head.columns + 1, problem)
+      fail Problem.bad_cell(row_and_column(first_cell + i, head.columns), problem)
     }
 
     some(value) = found else {

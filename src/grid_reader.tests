@@ -38,7 +38,7 @@ test "nan and infinity mark no data in each of their spellings, and only for the
   if declared == used {
     expect parse(file).grid.cells == [no_data]
   } else {
-    expect parse(file) fails Problem.bad_cell(1, 1, :not_a_number)
+    expect parse(file) fails Problem.bad_cell(RowAndColumn { row: 1, column: 1 }, :not_a_number)
   }
 }
 
@@ -137,11 +137,16 @@ test "a mistake in the cells is refused, with its place" {
   expect parse(file_of(2, 2, "1 2 3"), size) fails Problem.wrong_count(3, 2, 2)
   expect parse(file_of(2, 2, "1 2 3 4 5"), size) fails Problem.wrong_count(5, 2, 2)
   expect parse(file_of(1 << 50, 1 << 50, "1"), size) fails Problem.wrong_count(1, _, _)
-  expect parse(file_of(2, 2, "1 2 3,5 4"), size) fails Problem.bad_cell(2, 1, :not_a_number)
-  expect parse(file_of(2, 1, "1 nan"), size) fails Problem.bad_cell(1, 2, :not_a_number)
+  expect parse(file_of(2, 2, "1 2 3,5 4"), size) fails Problem.bad_cell(
+    RowAndColumn { row: 2, column: 1 },
+    :not_a_number,
+  )
+  expect parse(file_of(2, 1, "1 nan"), size) fails Problem.bad_cell(
+    RowAndColumn { row: 1, column: 2 },
+    :not_a_number,
+  )
   expect parse(file_of(1, 1, "12.340000152587890625"), size) fails Problem.bad_cell(
-    1,
-    1,
+    RowAndColumn { row: 1, column: 1 },
     :too_many_digits,
   )
   expect parse(file_of(2, 1, "1234567890 1e-8"), size) fails Problem.too_many_digits
@@ -149,7 +154,10 @@ test "a mistake in the cells is refused, with its place" {
 }
 
 test "of several mistakes, the first is reported, however the file is cut up" {
-  expect parse(file_of(3, 2, "1 x 3 4 y z"), each(1..12)) fails Problem.bad_cell(1, 2, _)
+  expect parse(file_of(3, 2, "1 x 3 4 y z"), each(1..12)) fails Problem.bad_cell(
+    RowAndColumn { row: 1, column: 2 },
+    _,
+  )
 }
 
 table Piece | text: Str {

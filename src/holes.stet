@@ -1,15 +1,15 @@
 // Gives a grid another NODATA_value, unless that would turn some of its land into holes.
 import parallel
 import ./ascii_grid { Raster, has_no_near_value, is_writable }
-import ./grid { Height, no_data }
+import ./grid { Height, RowAndColumn, no_data, row_and_column }
 import ./grid_text { is_word }
 import ./header { Header }
 import ./near_values
 import ./number { Number }
 import ./spelling { means }
 
-// The first height that would be taken for no data. Rows and columns count from 1.
-pub data Clash { row: Size, column: Size, height: Number }
+// The first height that would be taken for no data.
+pub data Clash { cell: RowAndColumn, height: Number }
 
 // Only the NODATA_value differs from `land`'s, and no height would be taken for the new one.
 pub spec fn is_marked_with(marked: Raster, land: Raster, word: Str) -> Bool {
@@ -35,7 +35,7 @@ pub fn mark_with(take raster: Raster, word: Str) -> Raster fails Clash {
   (cells, columns) = (marked.grid.cells, marked.grid.columns)
   if parallel.find_where(cells, cell => cell != no_data and reserved.has(cell)) is some(at) {
     height = Number { units: Height(cells[at]), places: marked.places }
-    fail Clash { row: at / columns + 1, column: at % columns + 1, height }
+    fail Clash { cell: row_and_column(at, columns), height }
   }
 
   marked

@@ -11,7 +11,7 @@ test "a height clashes with its own value, however that's spelled" {
   (word, height) =
     each(("0", Cell(0)), ("-0.0", 0), ("1.5", 150), ("+15e-1", 150), ("-9999", -999_900))
   land = model.raster_of(Grid { columns: 3, cells: [7, no_data, 7, 7, 7, height] }, 2)
-  expect mark_with(land, word) fails Clash { row: 2, column: 3, .. }
+  expect mark_with(land, word) fails Clash { cell: RowAndColumn { row: 2, column: 3 }, .. }
 }
 
 test "a height clashes with a value that's the same 32-bit float" {
@@ -27,7 +27,7 @@ test "a hole never clashes, though it's held as the number just above every heig
 test "the first clash is the one that's named, however large the grid is" {
   cells: List<Cell> = List.filled_by(300_000, at => if at % 70_000 == 69_999 { 0 } else { 1 })
   land = model.raster_of(Grid { columns: 1000, cells })
-  expect mark_with(land, "0") fails Clash { row: 70, column: 1000, .. }
+  expect mark_with(land, "0") fails Clash { cell: RowAndColumn { row: 70, column: 1000 }, .. }
 }
 
 test "a value is refused just if a GIS would see new holes, and otherwise the grid reads back" (
@@ -44,7 +44,7 @@ test "a value is refused just if a GIS would see new holes, and otherwise the gr
   words = text_of(land).lines()[6].words().list()
   first_lost = words.find_where(written => model.looks_like_hole(written, word))
   marked = mark_with(land, word) catch clash {
-    expect first_lost is some(at) and clash.column == at + 1 and "{clash.height}" == words[at]
+    expect first_lost is some(at) and clash.cell.column == at + 1 and "{clash.height}" == words[at]
     return
   }
 

@@ -262,8 +262,8 @@ fn decode(file: cli.File, options: Decode) fails Failure {
     }
 
     fail cant_start(
-      "{file.text()}: {culprit} {word} would make a hole of row {clash.row}, column "
-        + "{clash.column}, whose height is {clash.height}. {cure} a value far from every height"
+      "{file.text()}: {culprit} {word} would make a hole of {clash.cell}, "
+        + "whose height is {clash.height}. {cure} a value far from every height"
     )
   }
 

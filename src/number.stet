@@ -7,9 +7,11 @@ pub type Places = Int where 0 <= it <= max_digits
 // The value is `units` / 10^`places`. `parse` uses as few places as it can.
 pub data Number { units: Height, places: Places }
 
-pub table Problem | message: LogLine {
+pub const export_advice = "Export the grid with 9 decimal places, or as many as fit"
+
+pub table Problem | message: Text {
   not_a_number    | "isn't a number"
-  too_many_digits | "has more than 17 digits. Export the grid with 9 decimal places, or as many as fit"
+  too_many_digits | "has more than {max_digits} digits. {export_advice}"
 }
 
 const powers_of_ten: List<Int> = List.filled_by(max_digits + 1, n => 10.pow(n))

@@ -2,7 +2,7 @@
 import parallel
 import ./ascii_grid { PieceSize, Raster }
 import ./flood { Flood, Spill }
-import ./grid { Side }
+import ./grid { Side, row_and_column }
 import ./number { Number, Places }
 
 pub data SpillList { columns: Side, places: Places, lines: List<Line> }
@@ -53,15 +53,13 @@ pub fn write<E>(list: SpillList, add: fn([u8]) fails E, piece_lines: PieceSize =
 fn text_of(lines: [Line], columns: Side, places: Places) -> Text {
   var text = ""
   for line in lines {
-    (sink_row, sink_column) = row_and_column(line.sink, columns)
-    (row, column) = row_and_column(line.spill.crossing.at, columns)
+    sink = row_and_column(line.sink, columns)
+    spill = row_and_column(line.spill.crossing.at, columns)
     code = line.spill.crossing.direction().code
     level = Number { units: line.spill.level, places }.shortest()
     fills_to = Number { units: line.spill.fills_to, places }.shortest()
-    text.add("{sink_row},{sink_column},{row},{column},{code},{level},{fills_to}\n")
+    text.add("{sink.row},{sink.column},{spill.row},{spill.column},{code},{level},{fills_to}\n")
   }
 
   text
 }
-
-fn row_and_column(at: Size, columns: Side) -> (Int, Int) { (at / columns + 1, at % columns + 1) }
