@@ -1,6 +1,6 @@
 import ./grid { Cell, max_height }
+import ./holes { Reserved }
 import ./near_values
-import ./rounding { Reserved }
 
 fn accepts(take before: List<Cell>, take after: List<Cell>) -> Bool {
   limits = Limits {

@@ -1,8 +1,9 @@
 // Compresses a grid, and checks the very bytes that will be saved.
-import ./ascii_grid { Raster, has_no_near_value, is_writable }
+import ./ascii_grid { Raster }
 import ./audit
 import ./flood { Flood }
 import ./grid { Grid, Side, max_height }
+import ./holes
 import ./number { Number, Places }
 import ./packed { Contents }
 import ./repair
@@ -49,7 +50,7 @@ pub fn limits_for(land: Raster, tolerance: Distance) -> Limits {
   claim result.tolerance * pow10(tolerance.value.places)
     <= tolerance.value.units * pow10(land.places)
 
-  Limits { tolerance: tolerance.in_units(land.places), reserved: ascii_grid.reserved_in(land) }
+  Limits { tolerance: tolerance.in_units(land.places), reserved: holes.reserved_in(land) }
 }
 
 // `decoded` is what unpacking `file` gives. The spills are only counted if they were kept.
@@ -61,8 +62,7 @@ pub spec fn keeps_promises(file: [u8], land: Raster, crests: [Bool], tolerance: 
   packed.unpack(file) returns decoded
     and decoded.raster.header == land.header
     and decoded.raster.places == land.places
-    and (if is_writable(land) { is_writable(decoded.raster) })
-    and (if has_no_near_value(land) { has_no_near_value(decoded.raster) })
+    and (if holes.are_unambiguous(land) { holes.are_unambiguous(decoded.raster) })
     and audit.is_faithful(land.grid, crests, limits_for(land, tolerance), decoded.raster.grid)
 }
 

@@ -2,10 +2,11 @@
 part proofs/grid_reader
 
 import parallel
-import ./ascii_grid { PieceSize, Raster, has_no_near_value, is_writable, reserved_height }
+import ./ascii_grid { PieceSize, Raster }
 import ./grid { Cell, Grid, Height, RowAndColumn, max_digits, max_height, no_data, row_and_column }
 import ./grid_text { are_finer, marks_no_data, spells, spells_cell, word_size, words }
 import ./header { Header, is_gap }
+import ./holes
 import ./near_values { NearValues, are_clear }
 import ./number { Number, Places }
 import ./spelling { are_digits, means }
@@ -42,8 +43,7 @@ pub fn parse(file: [u8], piece_size: PieceSize = 1 << 20) -> Raster {
       and spells(body, head.no_data_word, result.grid.cells, result.places)
   }
 
-  claim if succeeds { is_writable(result) and result.header.reads_back() }
-  claim if succeeds { has_no_near_value(result) }
+  claim if succeeds { holes.are_unambiguous(result) and result.header.reads_back() }
   claim terminates
 
   (head, body) = header.parse(file)
@@ -197,14 +197,10 @@ fn parse_piece(
 
   claim never panics
 
-  var places: Places = 0, reserved = reserved_height(head, 0), at: Size = 0
-  var near_heights = near.in_places(0)
+  var places: Places = 0, reserved = holes.reserved_by(head.no_data_word, near, 0), at: Size = 0
   for i in 0..cells.size {
-    invariant every height: Height {
-      (reserved == height) == means(head.no_data_word, height, places)
-    }
-
-    invariant near_heights == near.in_places(places) and are_clear(near, cells[..i], places)
+    invariant reserved.is_for(head.no_data_word, near, places)
+      and are_clear(near, cells[..i], places)
     invariant at <= text.size and i <= words(text).size and words(text[at..]) == words(text)[i..]
     invariant every j in 0..i {
       spells_cell(words(text)[j], head.no_data_word, cells[j], places)
@@ -222,8 +218,11 @@ fn parse_piece(
     if plain_height(text, at, places) is some((height, end)) {
       prove end == word_end
       proof grid_text.marked_by_value(text[at..end], head.no_data_word, height, places)
-      if near_heights.has(height) and height != reserved { fail near_value(text[at..end], head) }
-      cells[i] = if height == reserved { no_data } else { height }
+      if reserved.near.has(height) and height != reserved.exact {
+        fail near_value(text[at..end], head)
+      }
+
+      cells[i] = if height == reserved.exact { no_data } else { height }
       at = end
       continue
     }
@@ -248,8 +247,7 @@ fn parse_piece(
       proof near_values.still_clear(near, coarse, places, cells[..i], value.places)
 
       places = value.places
-      reserved = reserved_height(head, places)
-      near_heights = near.in_places(places)
+      reserved = holes.reserved_by(head.no_data_word, near, places)
     }
 
     cells[i] = number.scale(value.units, places - value.places) else fail Problem.too_many_digits

@@ -2,9 +2,10 @@
 part proofs/grid_writer
 
 import parallel
-import ./ascii_grid { PieceSize, Raster, is_writable }
+import ./ascii_grid { PieceSize, Raster }
 import ./grid { no_data }
 import ./grid_text { spells }
+import ./holes
 import ./number
 
 // Whether `text` gives the cells in `start..end` exactly, and ends between words.
@@ -29,7 +30,7 @@ pub fn write<E>(raster: Raster, add: fn([u8]) fails E, piece_cells: PieceSize = 
 
 fn batch_text(raster: Raster, start: Size, end: Size, piece_cells: PieceSize) -> List<List<u8>> {
   require start <= end <= raster.grid.cells.size
-  claim if is_writable(raster) {
+  claim if holes.have_own_word(raster) {
     is_text_of(result.flat_map(piece => piece), raster, start, end)
   }
 
@@ -38,13 +39,13 @@ fn batch_text(raster: Raster, start: Size, end: Size, piece_cells: PieceSize) ->
     cells_text(raster, first, min(first + piece_cells, end))
   })
 
-  proof if is_writable(raster) { texts_grow(pieces, raster, start, end, piece_cells) }
+  proof if holes.have_own_word(raster) { texts_grow(pieces, raster, start, end, piece_cells) }
   pieces
 }
 
 fn cells_text(raster: Raster, start: Size, end: Size) -> List<u8> {
   require start <= end <= raster.grid.cells.size
-  claim if is_writable(raster) { is_text_of(result, raster, start, end) }
+  claim if holes.have_own_word(raster) { is_text_of(result, raster, start, end) }
 
   var text = List<u8>(), column = start % raster.grid.columns
   for _done, cell in raster.grid.cells[start..end] {
@@ -57,7 +58,7 @@ fn cells_text(raster: Raster, start: Size, end: Size) -> List<u8> {
 
     column = if column + 1 == raster.grid.columns { 0 } else { column + 1 }
     text.push(if column == 0 { '\n' } else { ' ' })
-    proof if is_writable(raster) {
+    proof if holes.have_own_word(raster) {
       (added, at) = (text[before.size..], start + _done)
       grid_text.one_cell(added, raster.header.no_data_word, cell, raster.places)
       text_grows(before, added, raster, start, at, at + 1)

@@ -155,9 +155,7 @@ fn run(command: Command) fails Failure {
 
   // Whichever version made the file, no decoded height would be taken for a hole, here or in a GIS.
   claim before save_grid(raster, _) {
-    if command is :decode(_, _) {
-      ascii_grid.is_writable(raster) and ascii_grid.has_no_near_value(raster)
-    }
+    if command is :decode(_, _) { holes.are_unambiguous(raster) }
   }
 
   claim before save_spills(list, out) {

@@ -3,6 +3,7 @@ import ./ascii_grid { Raster }
 import ./drainage { Drain, drains_by }
 import ./grid { Cell, Grid, no_data }
 import ./header { Header }
+import ./holes
 import ./packed { Contents }
 import ./rounding { extra_bits, needs_halvings }
 import ./spelling
@@ -58,7 +59,7 @@ spec fn lines_up(map: Raster, land: Raster) -> Bool {
   map.header.placement == land.header.placement
     and map.header.no_data_word == "-9999"
     and map.places == 0
-    and ascii_grid.is_writable(map)
+    and holes.have_own_word(map)
     and map.grid.columns == land.grid.columns
     and map.grid.cells.size == land.grid.cells.size
     and every at in 0..land.grid.cells.size {

@@ -2,18 +2,13 @@
 // them a step at a time. A rounded height's trailing zero bits say how coarse it is, so its
 // precision needn't be kept anywhere else.
 import ./grid { Cell, Height, max_height, no_data }
-import ./near_values { NearHeights }
+import ./holes { Reserved }
 
 // A step of 2^shift. The largest is still a Height.
 pub type Shift = Int where 0 <= it <= max_shift
 pub const max_shift = 56
 
 pub type Tolerance = Int where 0 <= it <= max_height
-
-// The heights that would be read as no data, here or in a GIS.
-pub data Reserved { exact: Height? = none, near: NearHeights = NearHeights {} }
-
-pub fn Reserved.has(self, height: Height) -> Bool { height == @exact or @near.has(height) }
 
 // No height may be rounded to a reserved one.
 pub data Limits { tolerance: Tolerance, reserved: Reserved = Reserved {} }

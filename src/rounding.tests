@@ -1,3 +1,5 @@
+import ./near_values
+
 test "the coarse step is the largest that the tolerance allows" {
   steps = [0, 1, 2, 3, 4, 100].map(n => 1 << Limits { tolerance: n }.coarse_shift())
   expect steps == [1, 2, 4, 4, 8, 128]
