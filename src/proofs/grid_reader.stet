@@ -54,6 +54,54 @@ proof fn pieces_are_clear(
   if count > 0 { pieces_are_clear(near, starts, cells, places, count - 1) }
 }
 
+// Whether `cells` are the first words of `text`, and none is a near value.
+spec fn are_read(
+  text: [u8],
+  no_data_word: [u8],
+  near: NearValues,
+  cells: [Cell],
+  places: Places,
+) -> Bool {
+  cells.size <= words(text).size
+    and are_clear(near, cells, places)
+    and every i in 0..cells.size { spells_cell(words(text)[i], no_data_word, cells[i], places) }
+}
+
+proof fn one_more_height(
+  text: [u8],
+  no_data_word: [u8],
+  near: NearValues,
+  was: [Cell],
+  places: Places,
+  value: Number,
+  now: [Cell],
+) {
+  spec (last, finest) = (was.size, max(places, value.places))
+
+  require are_read(text, no_data_word, near, was, places), last < words(text).size
+  require not marks_no_data(words(text)[last], no_data_word)
+  require means(words(text)[last], value.units, value.places),
+    not near.has(value.units, value.places)
+  require now.size == last + 1, are_finer(was, now[..last], finest - places)
+  require now[last] != no_data, now[last] == value.units * pow10(finest - value.places)
+
+  claim are_read(text, no_data_word, near, now, finest)
+
+  prove every i in 0..last { spells_cell(words(text)[i], no_data_word, now[i], finest) } by {
+    grid_text.finer_is_same(words(text)[i], no_data_word, was[i], places, finest - places)
+  }
+
+  grid_text.finer_is_same(
+    words(text)[last],
+    no_data_word,
+    value.units,
+    value.places,
+    finest - value.places,
+  )
+  near_values.still_clear(near, was, places, now[..last], finest)
+  near_values.same_in_finer_places(near, value.units, value.places, now[last], finest)
+}
+
 spec fn adds_up(digits: [u8], units: Int) -> Bool {
   opaque
 
