@@ -10,51 +10,15 @@ import system
 import tasks
 import unix { FileInfo }
 import ./ascii_grid { Raster }
-import ./coder { Distance }
+import ./coder
+import ./command_line { Command, Decode, Encode }
 import ./grid_reader
 import ./grid_writer
-import ./header
 import ./holes
 import ./maps
 import ./packed { Contents }
 import ./spill_list { SpillList }
 import ./summary
-
-// Compresses land heights without changing where water runs, or the crests of marked dikes.
-data Options { command: Command }
-
-type Command =
-  | encode(grid: cli.File, Encode)    // compress an Esri ASCII grid of heights
-  | decode(packed: cli.File, Decode)  // turn a compressed grid back into an Esri ASCII grid
-  | map(packed: cli.File, Output)     // map where a compressed grid has extra bits of precision
-  | drains(grid: cli.File, Output)    // map the direction in which each cell of a grid drains
-  | spills(grid: cli.File, Output)    // list where each hollow of a grid overflows
-
-data Encode {
-  tolerance: Distance,  // how far a height may move, in the grid's own units
-  dikes: cli.File?,     // a grid of the same cells, which isn't 0 where the height must stay exact
-  keep_spills: Bool,    // also keep where each hollow overflows, and at what level
-  out: cli.File,        // the file to write
-}
-
-// `nodata` is an AnyText so that -inf isn't taken for an option.
-data Decode {
-  nodata: cli.AnyText?,  // write holes as this number, inf or nan, which no height may have
-  out: cli.File,         // the file to write
-}
-
-data Output {
-  out: cli.File,  // the file to write
-}
-
-Options is cli.Cli { command as "COMMAND" }
-
-Encode is cli.Cli {
-  tolerance as "-t --tolerance HEIGHT", dikes as "-d --dikes GRID", out as "-o --out FILE"
-}
-
-Decode is cli.Cli { nodata as "--nodata VALUE", out as "-o --out FILE" }
-Output is cli.Cli { out as "-o --out FILE" }
 
 table Trouble | exit_code: u8 {
   bad_input   | 1
@@ -84,19 +48,8 @@ claim never uses files except [
 claim never uses io.save_or_print except [save_packed, save_grid, save_spills]
 
 fn main() -> u8 {
-  options = cli.read<Options>("drainsafe", reject_repeats: true) catch e {
-    if e.command == "decode" and lacks_nodata_value() { return refuse_nodata() }
-    return cli.report(e)
-  }
-
-  if options.command is :decode(_, given) and not given.is_valid() { return refuse_nodata() }
-
-  // `reject_repeats` only covers the options that take a value.
-  if Env.args().count(word => word == "--keep-spills") > 1 {
-    return cli.report(cli.invalid("drainsafe", "--keep-spills was given twice"))
-  }
-
-  run(options.command) catch failure {
+  command = command_line.read() catch e { return cli.report(e) }
+  run(command) catch failure {
     return io.report(
       failure.trouble.exit_code,
       "drainsafe: {system.unquoted_line(failure.message)}",
@@ -104,23 +57,6 @@ fn main() -> u8 {
   }
 
   0
-}
-
-fn Decode.is_valid(self) -> Bool {
-  some(word) = @nodata else return true
-  header.is_no_data_word(word.text())
-}
-
-// In `--nodata -o FILE`, the -o is taken as the value, so `cli.read` would blame FILE.
-fn lacks_nodata_value() -> Bool {
-  words = Env.args()
-  words.find_where(word => word == "--nodata") is some(at)
-    and words.get(at + 1) is some(next)
-    and not header.is_no_data_word(next)
-}
-
-fn refuse_nodata() -> u8 {
-  cli.report(cli.invalid("drainsafe", "--nodata must be a number, inf or nan, such as -9999"))
 }
 
 fn run(command: Command) fails Failure {
