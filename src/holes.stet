@@ -84,6 +84,10 @@ fn exact_height(no_data_word: Str, places: Places) -> Height? {
 // The first height that's reserved.
 pub data Clash { cell: RowAndColumn, height: Number }
 
+pub Clash is Shown {
+  fn text(self) -> Text { "{@cell}, whose height is {@height}" }
+}
+
 // Only the NODATA_value differs from `land`'s, and no height would be taken for the new one.
 pub spec fn is_marked_with(marked: Raster, land: Raster, word: Str) -> Bool {
   identical(marked, Raster { ..land, header: Header { ..land.header, no_data_word: word } })

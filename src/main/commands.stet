@@ -127,20 +127,22 @@ fn decode(file: cli.File, options: Decode) fails Failure {
 
   out = options.out.path()
   land = read_packed(file, out).raster
-
-  // The file's own value is checked too, since an earlier version could round a height near it.
-  word: Text = if options.nodata is some(given) { given.text() } else { land.header.no_data_word }
-  marked = holes.mark_with(land, word) catch clash {
-    (culprit, cure) = if options.nodata is none {
-      ("its NODATA_value of", "Use --nodata with")
-    } else {
-      ("--nodata", "Choose")
+  marked = if options.nodata is some(given) {
+    holes.mark_with(land, given.text()) catch clash {
+      fail cant_start(
+        "{file.text()}: --nodata {given.text()} would make a hole of {clash}. "
+          + "Choose a value far from every height"
+      )
     }
-
-    fail cant_start(
-      "{file.text()}: {culprit} {word} would make a hole of {clash.cell}, "
-        + "whose height is {clash.height}. {cure} a value far from every height"
-    )
+  } else {
+    // The file's own value is checked too, since an earlier version could round a height near it.
+    own: Text = land.header.no_data_word
+    holes.mark_with(land, own) catch clash {
+      fail cant_start(
+        "{file.text()}: its NODATA_value of {own} would make a hole of {clash}. "
+          + "Use --nodata with a value far from every height"
+      )
+    }
   }
 
   save_grid(marked, out)

@@ -32,27 +32,38 @@ fn read_input(file: cli.File, out: Path) -> List<u8> fails Failure {
   bytes
 }
 
-// A killed save leaves a hidden file in its output's folder, and the next save clears that away.
+// A killed save leaves a hidden file in its output's folder, and the next save clears that away. An
+// input counts as one if it has such a name, once its links are followed, and is in that folder.
 fn is_leftover_beside(input: Path, out: Path) -> Bool fails io.Error {
   claim never uses files except [files.read]
 
   // A pipe has no real path, and nor has a file below a folder that this user can't search.
   real_input = io.real_path(input) catch _ { input.display() }
   name = real_input.cut_last('/').1 else real_input
-  if not file_trees.is_unfinished(name) { return false }
+  file_trees.is_unfinished(name)
+    and folder_saved_in(out) is some(folder)
+    and (holds_by_path(folder, name, real_input) or holds_by_inode(folder, name, input))
+}
 
-  // A save replaces no file behind a link that it won't follow, such as one to standard output.
-  target = file_details.resolve_link(out) catch io.Error { reason: :denied, .. } { return false }
-  out_folder = folder_of(target) else return false
-  if FileInfo.real_path_of(out_folder) is :ok(real_folder)
-      and real_input == "{real_folder.trim_suffix("/")}/{name}" {
-    return true
-  }
+// Returns none for a link that a save won't follow, such as one to standard output, since it
+// replaces no file there.
+fn folder_saved_in(out: Path) -> system.OpenFile? fails io.Error {
+  folder_of(file_details.resolve_link(out) catch io.Error { reason: :denied, .. } { return none })
+}
 
-  // The paths of one folder differ if it's mounted twice, as it may be in a container.
+// Whether `name` in `folder` is at `real_path`. This finds an input that's named through a link,
+// whose real folder the limits don't let this program open.
+fn holds_by_path(folder: system.OpenFile, name: Str, real_path: Str) -> Bool {
+  FileInfo.real_path_of(folder) is :ok(real_folder)
+    and real_path == "{real_folder.trim_suffix("/")}/{name}"
+}
+
+// Whether `input` is `name` in that very folder. This finds an input in a folder that's mounted
+// twice, as it may be in a container, and so has two real paths.
+fn holds_by_inode(folder: system.OpenFile, name: Str, input: Path) -> Bool fails io.Error {
   if not input.display().ends_with(name) { return false }
   input_folder = folder_of(input) else return false
-  (a, b) = (file_details.metadata_of(input_folder), file_details.metadata_of(out_folder))
+  (a, b) = (file_details.metadata_of(input_folder), file_details.metadata_of(folder))
   (a.device, a.inode) == (b.device, b.inode)
 }
 

@@ -10,24 +10,23 @@ fn save_packed(bytes: [u8], out: Path) fails Failure {
 fn save_grid(raster: Raster, out: Path) fails Failure {
   claim before io.save_or_print(path, _) { path == out }
 
-  until_stopped(out, () => io.save_or_print(out, add => grid_writer.write(raster, piece => {
-    fail_if_stopped(out)
-    add(piece)
-  })))
+  save_in_pieces(out, add => grid_writer.write(raster, add))
 }
 
 fn save_spills(list: SpillList, out: Path) fails Failure {
   claim before io.save_or_print(path, _) { path == out }
 
-  until_stopped(out, () => io.save_or_print(out, add => spill_list.write(list, piece => {
-    fail_if_stopped(out)
-    add(piece)
-  })))
+  save_in_pieces(out, add => spill_list.write(list, add))
 }
 
-// A large output takes a while, and a signal is only noticed at a wait.
-fn fail_if_stopped(out: Path) fails io.Error {
-  if not tasks.yield_now() { fail io.error(out, :canceled) }
+// A large output takes a while, and a signal is only noticed at a wait, so this waits at each
+// piece.
+inline fn save_in_pieces(out: Path, write: fn(fn([u8]) fails io.Error) fails io.Error)
+    fails Failure {
+  until_stopped(out, () => io.save_or_print(out, add => write(piece => {
+    if not tasks.yield_now() { fail io.error(out, :canceled) }
+    add(piece)
+  })))
 }
 
 // A signal cancels the save, which then removes its temporary file. A pipe or a terminal has none,
