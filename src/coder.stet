@@ -100,29 +100,31 @@ pub fn encode(
   claim terminates
 
   limits = limits_for(land, tolerance)
-  (windows, spill_count) = spills_to_keep(land.grid, keep_spills)
+  kept: KeptSpills? = if keep_spills { spills_to_keep(land.grid) } else { none }
+  windows: [Window]? = kept?.windows
   file = compress(land, crests, tuning.best_limits(land.grid, crests, limits, windows), windows)
   decoded = packed.unpack(file) catch e { panic("the compressed grid {e.message}") }
   back = decoded.raster
   is_same_place = back.header == land.header and back.places == land.places
   is_faithful = audit.passes(land.grid, crests, limits, back.grid)
-  if not (is_same_place and is_faithful and audit.fits_windows(windows, back.grid)) {
+  is_in_windows = if windows is some(all) { audit.fits_windows(all, back.grid) } else { true }
+  if not (is_same_place and is_faithful and is_in_windows) {
     panic("the compressed grid failed its final check")
   }
 
-  proof if keep_spills { spills_are_kept(land.grid, windows, back.grid) }
-  Encoded { file, decoded, spill_count }
+  proof if windows is some(all) { spills_are_kept(land.grid, all, back.grid) }
+  Encoded { file, decoded, spill_count: kept?.count }
 }
 
-// Returns the windows that keep the spills, and how many spills that is.
-fn spills_to_keep(land: Grid, keep_spills: Bool) -> (List<Window>, Size?) {
-  claim are_windows_for(result.0, land.cells.size)
-  claim every at, window in result.0 { window.has(land.cells[at]) }
-  claim if keep_spills { are_spill_windows(result.0, land) }
+// How many spills the land has, and the windows that keep them.
+data KeptSpills { count: Size, windows: List<Window> }
+
+fn spills_to_keep(land: Grid) -> KeptSpills {
+  claim are_spill_windows(result.windows, land)
+  claim every at, window in result.windows { window.has(land.cells[at]) }
   claim never panics
   claim terminates
 
-  if not keep_spills { return ([], none) }
   found = flood.of(land)
   windows = spill_windows.of(land, found)
   prove every other: Flood {
@@ -131,7 +133,7 @@ fn spills_to_keep(land: Grid, keep_spills: Bool) -> (List<Window>, Size?) {
     flood.only_one_flood(land, other, found)
   }
 
-  (windows, found.basins.sinks.size)
+  KeptSpills { count: found.basins.sinks.size, windows }
 }
 
 spec fn are_spill_windows(windows: [Window], land: Grid) -> Bool {
@@ -154,7 +156,7 @@ proof fn spills_are_kept(land: Grid, windows: [Window], back: Grid) {
   }
 }
 
-fn compress(land: Raster, crests: [Bool], limits: Limits, windows: [Window]) -> List<u8> {
+fn compress(land: Raster, crests: [Bool], limits: Limits, windows: [Window]?) -> List<u8> {
   proved require land.is_whole() and land.header.reads_back()
   proved require crests.size == land.grid.cells.size and are_windows_for(windows, crests.size)
 

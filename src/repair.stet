@@ -20,7 +20,7 @@ data Original {
   drains: [Drain],
   columns: Side,
   limits: Limits,
-  windows: [Window],
+  windows: [Window]?,
   margin: Size = 0,
 }
 
@@ -31,7 +31,7 @@ pub fn round_safely(
   crests: [Bool],
   limits: Limits,
   band_rows: Side,
-  windows: [Window] = [],
+  windows: [Window]? = none,
 ) -> Grid {
   proved require are_windows_for(windows, land.cells.size)
   require crests.size == land.cells.size, land.cells.size % land.columns == 0
@@ -127,13 +127,13 @@ fn round_coarsely(original: Original, crests: [Bool], edit rounded: [Cell]) {
 
 // These two have a separate call for a grid with no windows, which then doesn't pay to test them.
 inline fn Original.round(self, at: Size) -> Height {
-  if @windows.is_empty() { return @limits.round(@cells[at]) }
-  @limits.round(@cells[at], @windows[at])
+  windows = @windows else return @limits.round(@cells[at])
+  @limits.round(@cells[at], windows[at])
 }
 
 inline fn Original.refine(self, at: Size, rounded: Height) -> Height {
-  if @windows.is_empty() { return @limits.refine(@cells[at], rounded) }
-  @limits.refine(@cells[at], rounded, @windows[at])
+  windows = @windows else return @limits.refine(@cells[at], rounded)
+  @limits.refine(@cells[at], rounded, windows[at])
 }
 
 // Checks each unchecked cell between the margins, and all those that its repairs disturb. Cells

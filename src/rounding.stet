@@ -18,19 +18,18 @@ pub data Window { low: Cell = -max_height, high: Cell = no_data }
 
 pub fn Window.has(self, height: Cell) -> Bool { @low <= height <= @high }
 
-// A grid has a window for each cell, or none at all, which leaves every cell free and takes no
-// room.
-pub spec fn are_windows_for(windows: [Window], size: Int) -> Bool {
-  windows.size == 0 or windows.size == size
+// A grid that has windows has one for each cell. Without them, every cell is free.
+pub spec fn are_windows_for(windows: [Window]?, size: Int) -> Bool {
+  if windows is some(all) { all.size == size }
 }
 
 // Whether the cell at `at` is in its window, if it has one.
-pub spec fn fits(windows: [Window], at: Int, height: Cell) -> Bool {
-  if 0 <= at < windows.size { windows[at].has(height) }
+pub spec fn fits(windows: [Window]?, at: Int, height: Cell) -> Bool {
+  if windows is some(all) and 0 <= at < all.size { all[at].has(height) }
 }
 
-pub fn windows_in(windows: [Window], start: Size, end: Size) -> [Window] {
-  if windows.is_empty() { windows } else { windows[start..end] }
+pub fn windows_in(windows: [Window]?, start: Size, end: Size) -> [Window]? {
+  (try windows)[start..end]
 }
 
 // The largest step that can't move a height by more than the tolerance.

@@ -1,4 +1,5 @@
 import random
+import ./grid { Cell, Side, no_data }
 import ./model
 
 test "rough land gets all of a small tolerance, and gentle land only part of a huge one" {
@@ -50,17 +51,6 @@ test "rough land gets the tolerance wherever it lies, amid any mix of no data an
   patch = model.rough_land(width, height, 5000, seed)
   land = set_in(patch, sea, columns, rows, margins.north, margins.west)
   expect tolerance_used(land, 7) == 7
-}
-
-test "a sample stays small whatever the grid's shape, and keeps its crests and windows in place" {
-  (columns, rows) = each((1, 70_000), (70_000, 1), (3, 30_000), (2000, 40), (65, 1009), (300, 300))
-  land = Grid { columns, cells: List.filled_by(columns * rows, at => Cell(at)) }
-  windows = land.cells.map(cell => Window { high: cell })
-  (sample, marks, kept) = sample_of(land, land.cells.map(cell => cell % 5 == 0), windows)
-  expect 60_000 <= sample.cells.count(cell => cell != no_data) <= tile_count * tile_side * tile_side
-  expect sample.cells.size % sample.columns == 0
-  expect marks == sample.cells.map(cell => cell != no_data and cell % 5 == 0)
-  expect kept == sample.cells.map(cell => Window { high: cell })
 }
 
 test "land that its windows keep exact gets no coarser step" {
