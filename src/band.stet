@@ -252,16 +252,24 @@ inline fn shared_rise(a: Rise, b: Rise, c: Rise) -> Rise {
   max(min(a, min(b, c)), min(max(a, max(b, c)), 0))
 }
 
-// A cell is likelier to be refined if its neighbors were, and if they're nearly level.
+// A cell's level has a model for each class of its surroundings. Amid land, there's a class for
+// each pair of how refined and how flat the neighbors are. After those come one each for 1, 2 or 3
+// holes.
+const refinement_classes = 16
+const flatness_classes = 8
+const land_classes = refinement_classes * flatness_classes
+const class_count = land_classes + 3
+
+// A cell is likelier to be refined if its neighbors were, and if they're nearly flat.
 inline fn Context.level_class(self, coarse_shift: Shift) -> Int {
   holes = Int(@west.level == 0) + Int(@north.level == 0) + Int(@north_east.level == 0)
-  if holes > 0 { return 16 * 8 + holes - 1 }
+  if holes > 0 { return land_classes + holes - 1 }
   levels = @west.level + @north.level + (@north_west.level + @north_east.level) / 2
   relief = (@west.height - @north.height).abs()
     + (@north.height - @north_west.height).abs()
     + (@north.height - @north_east.height).abs()
-  flatness = (coarse_shift + 3 - u64(relief).bit_width()).clamp(0, 7)
-  min(levels - 2, 15) * 8 + flatness
+  flatness = (coarse_shift + 3 - u64(relief).bit_width()).clamp(0, flatness_classes - 1)
+  min(levels - 2, refinement_classes - 1) * flatness_classes + flatness
 }
 
 // How far off the prediction has been nearby, as the bit width of 12 times that many rungs.
@@ -303,7 +311,7 @@ inline fn Ladder.height_of(self, code: u64) -> Height? {
 }
 
 data Models {
-  level: [Model; 16 * 8 + 3],
+  level: [Model; class_count],
   high_level: Model,
   residual: [Model; 63],
   outlier_width: Model,
@@ -313,7 +321,7 @@ data Models {
 fn Models.new() -> Models {
   fresh = Model.new()
   Models {
-    level: [fresh; 16 * 8 + 3],
+    level: [fresh; class_count],
     high_level: fresh,
     residual: [fresh; 63],
     outlier_width: fresh,

@@ -8,7 +8,10 @@ import ./grid { Cell, Grid, Height, max_height, no_data }
 pub data Crossing { at: Size, way: Way }
 pub type Way = Int where 0 <= it < 8
 
-const ranks_per_level = 1 << 60
+// A rank has the level in its high bits. The low ones break ties, and have room for 8 directions
+// from each of 2^56 cells.
+const tie_bits = 60
+const ranks_per_level = 1 << tie_bits
 
 pub spec fn Crossing.is_on(self, land: Grid) -> Bool {
   @at < land.cells.size and land.cells[@at] != no_data
@@ -57,7 +60,12 @@ spec fn tie_rank_of(land: Grid, pass: Crossing) -> Int {
 
 pub inline fn Crossing.direction(self) -> Drain { Drain.all[@way] }
 
-inline fn opposite(way: Way) -> Way { way ^ 2 }
+// `Drain` lists the four sides clockwise, and then the four corners, so opposites are two apart.
+inline fn opposite(way: Way) -> Way {
+  claim Drain.all[result].dy == -Drain.all[way].dy and Drain.all[result].dx == -Drain.all[way].dx
+
+  way ^ 2
+}
 
 // Returns the cell that it leads to, or none if that's outside.
 pub inline fn Crossing.target(self, land: Grid) -> Size? {
@@ -100,7 +108,7 @@ pub inline fn Crossing.lowest_level_for(self, land: Grid, rank: i128) -> Cell {
   proved require @is_on(land) and -max_height * i128(ranks_per_level) <= rank <= rank_of(land, self)
   claim result <= level_of(land, self) and rank_at_level(land, self, result) >= rank
 
-  Cell(Int((rank - @tie_rank(land) + ranks_per_level - 1) >> 60))
+  Cell(Int((rank - @tie_rank(land) + ranks_per_level - 1) >> tie_bits))
 }
 
 inline fn Crossing.tie_rank(self, land: Grid) -> Int {

@@ -18,7 +18,9 @@ test "$(wc -w < precision.asc)" = "$(wc -w < land.asc)"
 "$PROGRAM" spills land.asc -o before.csv
 "$PROGRAM" spills kept.asc -o after.csv
 cmp before.csv after.csv
-test "$(wc -l < before.csv)" = 9782
+
+# The list has the column names, and then a line for each of the 9,781 sinks that README.md gives.
+test "$(wc -l < before.csv)" = "$((1 + 9781))"
 
 cat land.asc | "$PROGRAM" encode /dev/stdin -d dikes.asc -t 0.1 -o /dev/stdout | cmp - land.dsh
 "$PROGRAM" decode land.dsh -o /dev/stdout 2> message | head -n 1 | grep -q ncols

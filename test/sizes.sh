@@ -18,9 +18,13 @@ island() {
   }'
 }
 
+# The other places are compared with the middle, so that has to be small itself. This is what it took
+# in version 1 of the format. With the tolerance left unused, the island took 28% more.
+middle_in_version_1=456266
+
 island 900 900 > middle.asc
 middle=$(size_of middle.asc -t 0.1)
-test "$middle" -le 456266
+test "$middle" -le "$middle_in_version_1"
 for place in "1700 0" "0 1800"; do
   island $place > moved.asc
   moved=$(size_of moved.asc -t 0.1)
