@@ -1,8 +1,8 @@
 // Codes a band of rows, in reading order. Bands share nothing, so each can have its own core.
 //
-// A cell is coded as its level and then its residual. Level 0 means no data, level 1 is a height on
-// the coarse step, and each level above halves the step. The residual counts from the predicted
-// height, through only those heights that have that level.
+// A cell is coded as its precision and then its residual. Precision 0 means no data, precision 1 is
+// a height on the coarse step, and each precision above halves the step. The residual counts from
+// the predicted height, through only those heights that have that precision.
 part proofs/band
 
 import leb128
@@ -17,7 +17,7 @@ import ./rounding { Shift, max_shift }
 pub type Version = Int where 1 <= it <= latest_version
 pub const latest_version = 2
 
-type Level = Int where 0 <= it <= max_shift + 1
+type Precision = Int where 0 <= it <= max_shift + 1
 
 // Decoding undoes encoding: `encode` claims to make such a stream, and `decode` to read any.
 pub spec fn is_stream_of(
@@ -51,9 +51,9 @@ pub simd fn encode(
     invariant encoder.spans.size >= _at
 
     context = scan.context()
-    level = level_of(cell, coarse_shift)
-    put_cell(edit encoder, edit models, context, coarse_shift, cell, level)
-    scan.advance(context, cell, level)
+    precision = precision_of(cell, coarse_shift)
+    put_cell(edit encoder, edit models, context, coarse_shift, cell, precision)
+    scan.advance(context, cell, precision)
   }
 
   encoder.finish()
@@ -104,15 +104,15 @@ pub simd fn decode(
     }
 
     context = scan.context()
-    (cell, level) = get_cell(edit decoder, edit models, context, coarse_shift)
+    (cell, precision) = get_cell(edit decoder, edit models, context, coarse_shift)
     cells[at] = cell
-    scan.advance(context, cell, level)
+    scan.advance(context, cell, precision)
   }
 
   decoder.finish()
 }
 
-inline fn level_of(cell: Cell, coarse_shift: Shift) -> Level {
+inline fn precision_of(cell: Cell, coarse_shift: Shift) -> Precision {
   if cell == no_data { 0 } else { 1 + rounding.extra_bits(cell, coarse_shift) }
 }
 
@@ -122,17 +122,17 @@ inline fn put_cell(
   context: Context,
   coarse_shift: Shift,
   cell: Cell,
-  level: Level,
+  precision: Precision,
 ) {
   spec coded = cell_coded(old models, context, coarse_shift, cell)
-  proved require level == level_of(cell, coarse_shift)
+  proved require precision == precision_of(cell, coarse_shift)
   claim encoder.spans == old encoder.spans + coded.spans and models == coded.models
   claim never panics
 
-  class = context.level_class(coarse_shift)
-  put_count(edit encoder, edit models.level[class], edit models.high_level, level)
-  if level > 0 {
-    ladder = Ladder.of(context.prediction, level, coarse_shift)
+  class = context.precision_class(coarse_shift)
+  put_count(edit encoder, edit models.precision[class], edit models.high_precision, precision)
+  if precision > 0 {
+    ladder = Ladder.of(context.prediction, precision, coarse_shift)
     put_residual(edit encoder, edit models, context.spread(ladder), ladder.code_of(cell))
   }
 }
@@ -142,7 +142,7 @@ inline fn get_cell(
   edit models: Models,
   context: Context,
   coarse_shift: Shift,
-) -> (Cell, Level) fails Corrupt {
+) -> (Cell, Precision) fails Corrupt {
   spec start = (old decoder).position()
   claim never panics
   claim terminates
@@ -150,7 +150,7 @@ inline fn get_cell(
     coded = cell_coded(old models, context, coarse_shift, wanted)
     if start.after(coded.spans) is some(next) {
       succeeds
-        and result == (wanted, level_of(wanted, coarse_shift))
+        and result == (wanted, precision_of(wanted, coarse_shift))
         and decoder.position() == next
         and models == coded.models
     }
@@ -164,15 +164,15 @@ inline fn get_cell(
     cell_in_parts(start, models, context, coarse_shift, wanted)
   }
 
-  class = context.level_class(coarse_shift)
-  level = get_count(edit decoder, edit models.level[class], edit models.high_level)
-  if level > coarse_shift + 1 { fail Corrupt {} }
-  if level == 0 { return (no_data, 0) }
-  ladder = Ladder.of(context.prediction, level, coarse_shift)
+  class = context.precision_class(coarse_shift)
+  precision = get_count(edit decoder, edit models.precision[class], edit models.high_precision)
+  if precision > coarse_shift + 1 { fail Corrupt {} }
+  if precision == 0 { return (no_data, 0) }
+  ladder = Ladder.of(context.prediction, precision, coarse_shift)
   prove every wanted: Cell {
     whole = cell_coded(old models, context, coarse_shift, wanted)
     if start.after(whole.spans) is some(next) {
-      level == level_of(wanted, coarse_shift)
+      precision == precision_of(wanted, coarse_shift)
         and wanted != no_data
         and has_height(decoder.position(), next, models, whole.models, context, ladder, wanted)
     }
@@ -180,12 +180,12 @@ inline fn get_cell(
 
   code = get_residual(edit decoder, edit models, context.spread(ladder))
   cell: Cell = ladder.height_of(code) else fail Corrupt {}
-  (cell, level)
+  (cell, precision)
 }
 
 // What's remembered of a coded cell. One with no data takes the height that was predicted for it.
 // `rise` is how far it's above the cell to its north.
-data Seen { height: Height = 0, rise: Rise = 0, miss: Miss = 0, level: Level = 1 }
+data Seen { height: Height = 0, rise: Rise = 0, miss: Miss = 0, precision: Precision = 1 }
 type Rise = Int where -2 * max_height <= it <= 2 * max_height
 type Miss = Int where 0 <= it <= 2 * max_height
 
@@ -214,10 +214,10 @@ inline fn Scan.context(self) -> Context {
   Context { prediction, west: @west, north_west: @north_west, north, north_east }
 }
 
-inline fn Scan.advance(edit self, context: Context, cell: Cell, level: Level) {
+inline fn Scan.advance(edit self, context: Context, cell: Cell, precision: Precision) {
   height = if cell == no_data { context.prediction } else { cell }
   rise = if @is_first_row or @version == 1 { 0 } else { height - context.north.height }
-  @west = Seen { height, rise, miss: (height - context.prediction).abs(), level }
+  @west = Seen { height, rise, miss: (height - context.prediction).abs(), precision }
   @north_west = if @is_first_row { @west } else { context.north }
   @row[@column] = @west
   if @column + 1 < @row.size {
@@ -252,7 +252,7 @@ inline fn shared_rise(a: Rise, b: Rise, c: Rise) -> Rise {
   max(min(a, min(b, c)), min(max(a, max(b, c)), 0))
 }
 
-// A cell's level has a model for each class of its surroundings. Amid land, there's a class for
+// A cell's precision has a model for each class of its surroundings. Amid land, there's a class for
 // each pair of how refined and how flat the neighbors are. After those come one each for 1, 2 or 3
 // holes.
 const refinement_classes = 16
@@ -261,15 +261,15 @@ const land_classes = refinement_classes * flatness_classes
 const class_count = land_classes + 3
 
 // A cell is likelier to be refined if its neighbors were, and if they're nearly flat.
-inline fn Context.level_class(self, coarse_shift: Shift) -> Int {
-  holes = Int(@west.level == 0) + Int(@north.level == 0) + Int(@north_east.level == 0)
+inline fn Context.precision_class(self, coarse_shift: Shift) -> Int {
+  holes = Int(@west.precision == 0) + Int(@north.precision == 0) + Int(@north_east.precision == 0)
   if holes > 0 { return land_classes + holes - 1 }
-  levels = @west.level + @north.level + (@north_west.level + @north_east.level) / 2
+  total = @west.precision + @north.precision + (@north_west.precision + @north_east.precision) / 2
   relief = (@west.height - @north.height).abs()
     + (@north.height - @north_west.height).abs()
     + (@north.height - @north_east.height).abs()
   flatness = (coarse_shift + 3 - u64(relief).bit_width()).clamp(0, flatness_classes - 1)
-  min(levels - 2, refinement_classes - 1) * flatness_classes + flatness
+  min(total - 2, refinement_classes - 1) * flatness_classes + flatness
 }
 
 // How far off the prediction has been nearby, as the bit width of 12 times that many rungs.
@@ -280,20 +280,21 @@ inline fn Context.spread(self, ladder: Ladder) -> Spread {
 
 type Spread = Int where 0 <= it <= 62
 
-// The heights that have one level. They're 2^`shift` apart, and get the codes 0, 1, 2… in order of
-// their distance from the prediction. `sign` is the side that the second nearest is on, negated.
+// The heights that have one precision. They're 2^`shift` apart, and get the codes 0, 1, 2… in order
+// of their distance from the prediction. `sign` is the side that the second nearest is on, negated.
 data Ladder { nearest: Rung, shift: Shift, sign: Sign }
 type Rung = Int where -3 * max_height <= it <= 3 * max_height
 type Sign = Int where -1 <= it <= 1
 
-inline fn Ladder.of(prediction: Height, level: Level, coarse_shift: Shift) -> Ladder {
-  require 1 <= level <= coarse_shift + 1
+inline fn Ladder.of(prediction: Height, precision: Precision, coarse_shift: Shift) -> Ladder {
+  require 1 <= precision <= coarse_shift + 1
   claim never panics
 
-  // An even multiple of a finer step has a coarser level, so only the odd ones are on the ladder.
-  shift = coarse_shift - max(level - 2, 0)
+  // An even multiple of a finer step has a coarser precision, so only the odd ones are on the
+  // ladder.
+  shift = coarse_shift - max(precision - 2, 0)
   spacing = 1 << shift
-  offset = if level == 1 { 0 } else { spacing / 2 }
+  offset = if precision == 1 { 0 } else { spacing / 2 }
   nearest = ((prediction - offset + spacing / 2) & -spacing) + offset
   Ladder { nearest, shift, sign: if prediction > nearest { -1 } else { 1 } }
 }
@@ -311,8 +312,8 @@ inline fn Ladder.height_of(self, code: u64) -> Height? {
 }
 
 data Models {
-  level: [Model; class_count],
-  high_level: Model,
+  precision: [Model; class_count],
+  high_precision: Model,
   residual: [Model; 63],
   outlier_width: Model,
   high_width: Model,
@@ -321,8 +322,8 @@ data Models {
 fn Models.new() -> Models {
   fresh = Model.new()
   Models {
-    level: [fresh; class_count],
-    high_level: fresh,
+    precision: [fresh; class_count],
+    high_precision: fresh,
     residual: [fresh; 63],
     outlier_width: fresh,
     high_width: fresh,

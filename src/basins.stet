@@ -7,7 +7,7 @@ import ./grid { Grid, Side, max_height, no_data }
 // This stands for everything off the grid, and every cell with no data.
 pub const outside = -1
 
-// A basin's number is its sink's place in `sinks`, which are in reading order.
+// A basin's number is its sink's index in `sinks`, which are in reading order.
 pub data Basins { sinks: List<Size>, of_cell: List<Int> }
 
 // Where the water from a cell ends up.

@@ -105,10 +105,10 @@ pub fn encode(
   file = compress(land, crests, tuning.best_limits(land.grid, crests, limits, windows), windows)
   decoded = packed.unpack(file) catch e { panic("the compressed grid {e.message}") }
   back = decoded.raster
-  is_same_place = back.header == land.header and back.places == land.places
+  has_same_header = back.header == land.header and back.places == land.places
   is_faithful = audit.passes(land.grid, crests, limits, back.grid)
   is_in_windows = if windows is some(all) { audit.fits_windows(all, back.grid) } else { true }
-  if not (is_same_place and is_faithful and is_in_windows) {
+  if not (has_same_header and is_faithful and is_in_windows) {
     panic("the compressed grid failed its final check")
   }
 
@@ -138,7 +138,7 @@ fn spills_to_keep(land: Grid) -> KeptSpills {
 
 spec fn are_spill_windows(windows: [Window], land: Grid) -> Bool {
   windows.size == land.cells.size and every found: Flood {
-    if found.is_of(land) { spill_windows.keep_flood(windows, land, found) }
+    if found.is_of(land) { spill_windows.would_keep_flood(windows, land, found) }
   }
 }
 

@@ -4,7 +4,7 @@ import ./basins { Basins, outside }
 import ./drainage { Drain }
 import ./grid { Cell, Grid, Height, max_height, no_data }
 
-// A cell, and one of its eight directions as a place in `Drain.all`.
+// A cell, and one of its eight directions as an index into `Drain.all`.
 pub data Crossing { at: Size, way: Way }
 pub type Way = Int where 0 <= it < 8
 

@@ -13,7 +13,7 @@ import ./grid { Grid, Height, no_data }
 // The crossing's cell is in the basin that overflows.
 pub data Spill { crossing: Crossing, level: Height, fills_to: Height }
 
-// The spills are in the order that the flood took them. A basin's turn is the place of its own.
+// The spills are in the order that the flood took them. A basin's turn is the index of its own.
 pub data Flood { basins: Basins, turns: List<Int>, spills: List<Spill> }
 
 const unreached = Int.max_value()

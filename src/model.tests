@@ -130,7 +130,7 @@ pub fn Marker.units_at(self, offset: Offset) -> Height {
 
 // ## Basins and spills
 
-// Returns the place of the sink that a cell drains to, or none outside.
+// Returns the index of the sink that a cell drains to, or none outside.
 pub fn sink_of(land: Grid, row: Int, column: Int) -> Size? {
   if not (0 <= row < land.rows() and 0 <= column < land.columns) { return none }
   if land.cells[row * land.columns + column] == no_data { return none }
@@ -145,7 +145,7 @@ pub fn sinks(land: Grid) -> List<Size> {
     .filter(at => sink_of(land, at / land.columns, at % land.columns) == at)
 }
 
-// A basin's spill. `way` is a place in the tie order.
+// A basin's spill. `way` is an index into the tie order.
 pub data Overflow { sink: Int, at: Int, way: Int, level: Int, fills_to: Int }
 
 // A crossing, whose sides are named by their sinks, or by none for outside.

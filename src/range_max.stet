@@ -1,7 +1,7 @@
 // Finds the largest number in any stretch of a list, in time that grows with the log of its length.
 
 // The numbers are the second half of `nodes`. Each node before them, but the first, has the larger
-// of its two children, which are at twice its place and just after that.
+// of its two children, which are at twice its index and just after that.
 pub type RangeMax { nodes: List<i128> }
   claim @nodes.size % 2 == 0 and are_parents(@nodes, 1)
 

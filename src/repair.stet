@@ -11,7 +11,8 @@ import ./drainage { Drain, drains_by }
 import ./grid { Cell, Grid, Height, Side, no_data }
 import ./rounding { Limits, Window, are_windows_for, fits, windows_in }
 
-data Place { at: Size, column: Size }
+// Where a cell is. Keeping its column saves dividing to find that.
+data Site { at: Size, column: Size }
 
 // Some whole rows of the grid, with the drain that each cell has to keep. The first and last
 // `margin` cells can't be checked, since they have neighbors in other rows.
@@ -152,7 +153,7 @@ fn settle(original: Original, edit rounded: [Cell], edit unchecked: [Bool]) {
 
   end = rounded.size - original.margin
   prove end % original.columns == 0
-  var queue = Deque<Place>()
+  var queue = Deque<Site>()
   for row_start in original.margin..end by original.columns {
     invariant original.is_settled(old rounded, rounded, unchecked, row_start)
     invariant queue.items().size == 0
@@ -165,41 +166,39 @@ fn settle(original: Original, edit rounded: [Cell], edit unchecked: [Bool]) {
       invariant queue.items().size == 0
 
       if not unchecked[row_start + column] { continue }
-      var place = Place { at: row_start + column, column }
+      var site = Site { at: row_start + column, column }
       prove next % original.columns == column
       spec waiting = unchecked.with_item_at(next, false)
       loop {
         invariant original.allows(rounded) and original.stays_exact(old rounded, rounded)
-        invariant original.has_place(place)
-          and every queued in queue.items() { original.has_place(queued) }
+        invariant original.has_site(site)
+          and every queued in queue.items() { original.has_site(queued) }
         invariant every at in 0..unchecked.size {
-          if unchecked[at] {
-            waiting[at] or at == place.at or is_queued(queue.items(), at)
-          }
+          if unchecked[at] { waiting[at] or at == site.at or is_queued(queue.items(), at) }
         }
 
         decreases (total_error(original.cells, rounded), queue.items().size)
 
-        mend(original, place, edit rounded, edit unchecked, edit queue)
+        mend(original, site, edit rounded, edit unchecked, edit queue)
 
-        place = queue.pop_front() else break
+        site = queue.pop_front() else break
       }
     }
   }
 }
 
-// Refines cells until the one at `place` drains as it should.
+// Refines cells until the one at `site` drains as it should.
 inline fn mend(
   original: Original,
-  place: Place,
+  site: Site,
   edit rounded: [Cell],
   edit unchecked: [Bool],
-  edit queue: Deque<Place>,
+  edit queue: Deque<Site>,
 ) {
   proved require original.allows(rounded) and original.is_sound(rounded, unchecked)
-  proved require original.has_place(place)
+  proved require original.has_site(site)
   claim original.allows(rounded) and original.stays_exact(old rounded, rounded)
-  claim original.is_sound(rounded, unchecked) and not unchecked[place.at]
+  claim original.is_sound(rounded, unchecked) and not unchecked[site.at]
   claim original.is_tracked(old unchecked, old queue.items(), unchecked, queue.items())
   claim total_error(original.cells, rounded) < total_error(original.cells, old rounded)
     or (rounded == old rounded and queue.items() == old queue.items())
@@ -212,9 +211,9 @@ inline fn mend(
       and original.is_tracked(old unchecked, old queue.items(), unchecked, queue.items())
     decreases total_error(original.cells, rounded)
 
-    actual = drainage.drain_at(rounded, original.columns, place.at, place.column)
-    if actual == original.drains[place.at] { break }
-    culprit = most_to_blame(original, rounded, place, actual)
+    actual = drainage.drain_at(rounded, original.columns, site.at, site.column)
+    if actual == original.drains[site.at] { break }
+    culprit = most_to_blame(original, rounded, site, actual)
     before = rounded[culprit.at]
     spec was = rounded
     rounded[culprit.at] = original.refine(culprit.at, before)
@@ -222,33 +221,33 @@ inline fn mend(
     queue_disturbed(original, rounded, culprit, before, edit unchecked, edit queue)
   }
 
-  unchecked[place.at] = false
+  unchecked[site.at] = false
 }
 
 // The wanted drain has lost to `actual`, which only three heights decide: the cell's own, and those
 // of the two neighbors. Returns the one whose rounding error did most to tip the balance.
-fn most_to_blame(original: Original, rounded: [Cell], place: Place, actual: Drain) -> Place {
-  proved require original.allows(rounded) and original.has_place(place)
-  proved require drains_by(rounded, original.columns, place.at, actual)
-    and actual != original.drains[place.at]
+fn most_to_blame(original: Original, rounded: [Cell], site: Site, actual: Drain) -> Site {
+  proved require original.allows(rounded) and original.has_site(site)
+  proved require drains_by(rounded, original.columns, site.at, actual)
+    and actual != original.drains[site.at]
   claim result.at < rounded.size and rounded[result.at] != original.cells[result.at]
   claim result.column == result.at % original.columns
   claim never panics
 
-  wanted = original.drains[place.at]
+  wanted = original.drains[site.at]
   proof {
     drainage.three_heights_decide(
-      original.cells, rounded, original.columns, place.at, wanted, actual,
+      original.cells, rounded, original.columns, site.at, wanted, actual,
     )
   }
 
-  var culprit: Place? = none, most = Int.min_value()
+  var culprit: Site? = none, most = Int.min_value()
   for (drain, leverage) in [
     (wanted, weight(wanted)),
     (actual, -weight(actual)),
     (Drain.sink, weight(actual) - weight(wanted)),
   ] {
-    suspect = place.step(drain, original.columns)
+    suspect = site.step(drain, original.columns)
     error = rounded[suspect.at] - original.cells[suspect.at]
     if error != 0 and error * leverage > most { (culprit, most) = (suspect, error * leverage) }
   }
@@ -266,10 +265,10 @@ fn weight(drain: Drain) -> Int {
 inline fn queue_disturbed(
   original: Original,
   rounded: [Cell],
-  moved: Place,
+  moved: Site,
   before: Cell,
   edit unchecked: [Bool],
-  edit queue: Deque<Place>,
+  edit queue: Deque<Site>,
 ) {
   proved require moved.at < rounded.size and moved.column == moved.at % original.columns
   proved require original.drains.size == rounded.size
@@ -286,7 +285,7 @@ inline fn queue_disturbed(
     is_at_risk = if height > before { is_fed } else { (not is_fed) & (rounded[at] > height) }
     if (is_at_risk | (drain == :sink)) & (not unchecked[at]) {
       unchecked[at] = true
-      queue.push_back(Place { at, column })
+      queue.push_back(Site { at, column })
     }
   }
 
@@ -297,6 +296,6 @@ inline fn queue_disturbed(
   }
 }
 
-fn Place.step(self, drain: Drain, columns: Side) -> Place {
-  Place { at: @at + drain.dy * columns + drain.dx, column: @column + drain.dx }
+fn Site.step(self, drain: Drain, columns: Side) -> Site {
+  Site { at: @at + drain.dy * columns + drain.dx, column: @column + drain.dx }
 }

@@ -14,7 +14,7 @@ import ./range_max { RangeMax }
 import ./rounding { Window }
 
 // Whether land that drains alike, and is within the windows, is sure to have the same flood.
-pub spec fn keep_flood(windows: [Window], land: Grid, found: Flood) -> Bool {
+pub spec fn would_keep_flood(windows: [Window], land: Grid, found: Flood) -> Bool {
   opaque
 
   windows.size == land.cells.size and every pass: Crossing {
@@ -24,7 +24,7 @@ pub spec fn keep_flood(windows: [Window], land: Grid, found: Flood) -> Bool {
 
 pub fn of(land: Grid, found: Flood) -> List<Window> {
   proved require found.is_of(land)
-  claim result.size == land.cells.size and keep_flood(result, land, found)
+  claim result.size == land.cells.size and would_keep_flood(result, land, found)
   claim every at, window in result { window.has(land.cells[at]) }
   claim never panics
   claim terminates
@@ -94,7 +94,7 @@ inline fn narrow(
 }
 
 pub proof fn flood_is_kept(land: Grid, found: Flood, windows: [Window], moved: Grid) {
-  require found.is_of(land), keep_flood(windows, land, found), is_within(windows, land, moved)
+  require found.is_of(land), would_keep_flood(windows, land, found), is_within(windows, land, moved)
   claim found.is_of(moved)
 
   basins.follow_drainage(land, moved, found.basins)

@@ -111,12 +111,17 @@ proof fn residual_in_parts(start: Position, models: Models, spread: Spread, code
 
 // ## A cell
 
-spec fn level_coded(models: Models, context: Context, coarse_shift: Shift, level: Level) -> Coded {
-  class = context.level_class(coarse_shift)
-  count = count_coded(models.level[class], models.high_level, level)
+spec fn precision_coded(
+  models: Models,
+  context: Context,
+  coarse_shift: Shift,
+  precision: Precision,
+) -> Coded {
+  class = context.precision_class(coarse_shift)
+  count = count_coded(models.precision[class], models.high_precision, precision)
   var next = models
-  next.level[class] = count.first
-  next.high_level = count.later
+  next.precision[class] = count.first
+  next.high_precision = count.later
   Coded { spans: count.spans, models: next }
 }
 
@@ -125,10 +130,10 @@ spec fn cell_coded(models: Models, context: Context, coarse_shift: Shift, cell: 
 
   claim result.spans.size > 0
 
-  level = level_of(cell, coarse_shift)
-  front = level_coded(models, context, coarse_shift, level)
-  if level == 0 { return front }
-  ladder = Ladder.of(context.prediction, level, coarse_shift)
+  precision = precision_of(cell, coarse_shift)
+  front = precision_coded(models, context, coarse_shift, precision)
+  if precision == 0 { return front }
+  ladder = Ladder.of(context.prediction, precision, coarse_shift)
   back = residual_coded(front.models, context.spread(ladder), ladder.code_of(cell))
   Coded { spans: front.spans + back.spans, models: back.models }
 }
@@ -141,14 +146,14 @@ spec fn has_cell(
   coarse_shift: Shift,
   cell: Cell,
 ) -> Bool {
-  level = level_of(cell, coarse_shift)
+  precision = precision_of(cell, coarse_shift)
   (front, whole) = (
-    level_coded(models, context, coarse_shift, level),
+    precision_coded(models, context, coarse_shift, precision),
     cell_coded(models, context, coarse_shift, cell),
   )
   middle = start.after(front.spans) else return false
-  if level == 0 { return middle == end and front.models == whole.models }
-  ladder = Ladder.of(context.prediction, level, coarse_shift)
+  if precision == 0 { return middle == end and front.models == whole.models }
+  ladder = Ladder.of(context.prediction, precision, coarse_shift)
   has_height(middle, end, front.models, whole.models, context, ladder, cell)
 }
 
@@ -166,12 +171,18 @@ spec fn has_height(
   ladder.height_of(code) == height and start.after(coded.spans) == end and coded.models == after
 }
 
-// A height is on the ladder for its own level.
+// A height is on the ladder for its own precision.
 proof fn ladder_reads_back(prediction: Height, coarse_shift: Shift, height: Height) {
-  spec ladder = Ladder.of(prediction, level_of(height, coarse_shift), coarse_shift)
+  spec ladder = Ladder.of(prediction, precision_of(height, coarse_shift), coarse_shift)
   claim ladder.code_of(height) < 1 << 63 and ladder.height_of(ladder.code_of(height)) == height
 
-  on_a_rung(prediction, height, ladder.shift, level_of(height, coarse_shift) == 1, ladder.nearest)
+  on_a_rung(
+    prediction,
+    height,
+    ladder.shift,
+    precision_of(height, coarse_shift) == 1,
+    ladder.nearest,
+  )
   rung_reads_back(ladder, height)
 }
 
@@ -215,11 +226,11 @@ proof fn cell_in_parts(
     has_cell(start, end, models, context, coarse_shift, cell)
   }
 
-  level = level_of(cell, coarse_shift)
-  if level > 0 {
+  precision = precision_of(cell, coarse_shift)
+  if precision > 0 {
     ladder_reads_back(context.prediction, coarse_shift, cell)
-    ladder = Ladder.of(context.prediction, level, coarse_shift)
-    front = level_coded(models, context, coarse_shift, level)
+    ladder = Ladder.of(context.prediction, precision, coarse_shift)
+    front = precision_coded(models, context, coarse_shift, precision)
     back = residual_coded(front.models, context.spread(ladder), ladder.code_of(cell))
     entropy.after_both(start, front.spans, back.spans)
   }
@@ -254,7 +265,7 @@ spec fn Progress.then(self, coarse_shift: Shift, cell: Cell) -> Progress {
   context = @scan.context()
   coded = cell_coded(@models, context, coarse_shift, cell)
   var scan = @scan
-  scan.advance(context, cell, level_of(cell, coarse_shift))
+  scan.advance(context, cell, precision_of(cell, coarse_shift))
   Progress { spans: @spans + coded.spans, models: coded.models, scan }
 }
 

@@ -31,8 +31,8 @@ spec fn Original.can_mend(self, at: Int) -> Bool {
   @margin <= at < @drains.size - @margin and drains_by(@cells, @columns, at, @drains[at])
 }
 
-spec fn Original.has_place(self, place: Place) -> Bool {
-  @can_mend(place.at) and place.column == place.at % @columns
+spec fn Original.has_site(self, site: Site) -> Bool {
+  @can_mend(site.at) and site.column == site.at % @columns
 }
 
 spec fn Original.is_mended(self, rounded: [Cell], at: Int) -> Bool {
@@ -45,21 +45,21 @@ spec fn Original.is_sound(self, rounded: [Cell], unchecked: [Bool]) -> Bool {
     and every at in 0..unchecked.size { unchecked[at] or @is_mended(rounded, at) }
 }
 
-spec fn is_queued(queue: [Place], at: Int) -> Bool {
-  any place in queue { place.at == at }
+spec fn is_queued(queue: [Site], at: Int) -> Bool {
+  any site in queue { site.at == at }
 }
 
 // The queue has only grown, by cells that can be mended, and has each that has become unchecked.
 spec fn Original.is_tracked(
   self,
   was_unchecked: [Bool],
-  was_queued: [Place],
+  was_queued: [Site],
   unchecked: [Bool],
-  queued: [Place],
+  queued: [Site],
 ) -> Bool {
   unchecked.size == was_unchecked.size
     and was_queued.is_prefix_of(queued)
-    and (every i in was_queued.size..queued.size { @has_place(queued[i]) })
+    and (every i in was_queued.size..queued.size { @has_site(queued[i]) })
     and every at in 0..unchecked.size {
       if unchecked[at] { was_unchecked[at] or is_queued(queued, at) }
     }
@@ -105,7 +105,7 @@ spec fn Original.is_seen_to(
   self,
   rounded: [Cell],
   unchecked: [Bool],
-  moved: Place,
+  moved: Site,
   before: Cell,
   way: Drain,
 ) -> Bool {
@@ -124,7 +124,7 @@ proof fn still_mended(
   original: Original,
   rounded: [Cell],
   unchecked: [Bool],
-  moved: Place,
+  moved: Site,
   before: Cell,
   at: Int,
 ) {

@@ -47,7 +47,7 @@ proof fn is_largest_between(
 proof fn stays_up(land: Grid, found: Flood, windows: [Window], moved: Grid, pass: Crossing) {
   spec next = target_of(land, pass)
 
-  require keep_flood(windows, land, found), is_within(windows, land, moved), pass.is_on(land)
+  require would_keep_flood(windows, land, found), is_within(windows, land, moved), pass.is_on(land)
 
   claim found.stays_under(land, found.turn_at(pass.at), found.turn_at(next), rank_of(moved, pass))
 
@@ -56,7 +56,7 @@ proof fn stays_up(land: Grid, found: Flood, windows: [Window], moved: Grid, pass
 }
 
 proof fn spill_is_kept(land: Grid, found: Flood, windows: [Window], moved: Grid, turn: Int) {
-  require found.is_of(land), keep_flood(windows, land, found), is_within(windows, land, moved)
+  require found.is_of(land), would_keep_flood(windows, land, found), is_within(windows, land, moved)
   require 0 <= turn < found.spills.size
 
   spec pass = found.spills[turn].crossing
