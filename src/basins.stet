@@ -73,7 +73,6 @@ fn number_sinks(land: Grid, drains: [Drain]) -> Basins {
 
   var sinks = List<Size>(), of_cell = List.filled(land.cells.size, outside)
   for at, cell in land.cells {
-    invariant are_rising(sinks) and of_cell.size == land.cells.size
     invariant every basin, sink in sinks { sink < at and of_cell[sink] == basin }
 
     if cell != no_data and drains[at] == :sink {

@@ -125,9 +125,6 @@ pub proof fn same_both_ways(land: Grid, pass: Crossing) {
   spec back = pass.seen_from(Size(target_of(land, pass)))
   claim back.is_on(land) and target_of(land, back) == pass.at
   claim level_of(land, back) == level_of(land, pass) and rank_of(land, back) == rank_of(land, pass)
-
-  (ahead, behind) = (Drain.all[pass.way], Drain.all[back.way])
-  prove behind.dy == -ahead.dy and behind.dx == -ahead.dx
 }
 
 pub proof fn never_tie(land: Grid, a: Crossing, b: Crossing) {
@@ -135,9 +132,6 @@ pub proof fn never_tie(land: Grid, a: Crossing, b: Crossing) {
   claim a == b or target_of(land, a) == b.at or target_of(land, b) == a.at
 
   prove tie_rank_of(land, a) == tie_rank_of(land, b)
-
-  if target_of(land, a) != outside { same_both_ways(land, a) }
-  if target_of(land, b) != outside { same_both_ways(land, b) }
 }
 
 // So the first of any set of cells has a way out of that set.

@@ -199,8 +199,6 @@ pub proof fn three_heights_decide(
     and leads_to(was.size, columns, at, a, to_a)
     and leads_to(was.size, columns, at, b, to_b)
     and (was[at] != now[at] or was[to_a] != now[to_a] or was[to_b] != now[to_b])
-
-  if a != :sink { only_downhill(was, columns, at, a) }
 }
 
 // A neighbor that gets a cell's water may fall. Any other may rise, or fall as far as that cell.

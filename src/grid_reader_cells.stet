@@ -91,6 +91,7 @@ inline fn plain_height(text: [u8], start: Size, places: Places) -> (Height, Size
   while at < text.size and text[at].is_digit() {
     invariant adds_up(text[first..at], units)
 
+    // The digits before the point add up just as those after it do, below.
     proof one_more_digit(text[first..at], units, text[at])
     units = units *% 10 +% Int(text[at] - '0')
     at += 1

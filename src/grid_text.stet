@@ -65,7 +65,6 @@ pub proof fn marked_by_value(word: [u8], no_data_word: [u8], height: Height, pla
   require means(word, height, places), is_plain(word) or not word.equals_no_case_ascii(no_data_word)
   claim marks_no_data(word, no_data_word) == means(no_data_word, height, places)
 
-  prove not is_no_number(word)
   prove if word.equals_no_case_ascii(no_data_word) { word == no_data_word }
 
   if value_of(word) is some(a) and value_of(no_data_word) is some(b) {

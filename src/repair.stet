@@ -156,18 +156,16 @@ fn settle(original: Original, edit rounded: [Cell], edit unchecked: [Bool]) {
   var queue = Deque<Site>()
   for row_start in original.margin..end by original.columns {
     invariant original.is_settled(old rounded, rounded, unchecked, row_start)
-    invariant queue.items().size == 0
 
     prove row_start % original.columns == 0 and row_start + original.columns <= end
     for column in 0..original.columns {
       spec next = row_start + column
 
       invariant original.is_settled(old rounded, rounded, unchecked, next)
-      invariant queue.items().size == 0
+      invariant queue.items().size == 0  // Each repair is followed through before the next.
 
       if not unchecked[row_start + column] { continue }
       var site = Site { at: row_start + column, column }
-      prove next % original.columns == column
       spec waiting = unchecked.with_item_at(next, false)
       loop {
         invariant original.allows(rounded) and original.stays_exact(old rounded, rounded)

@@ -49,8 +49,6 @@ fn Tiles.stack<T: Plain>(self, items: [T], gap: T) -> List<T> {
 
   var stacked = List<T>()
   for _done, corner in @corners {
-    invariant stacked.size == _done * (@height + 1) * @width
-
     for row in 0..@height {
       invariant stacked.size == (_done * (@height + 1) + row) * @width
 

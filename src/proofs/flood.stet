@@ -103,8 +103,6 @@ proof fn only_one_way_back(land: Grid, way_in: Crossing) {
         and pass.seen_from(way_in.at) == way_in {
       next != outside and pass == way_in.seen_from(Size(next))
     }
-  } by {
-    crossing.same_both_ways(land, pass)
   }
 }
 

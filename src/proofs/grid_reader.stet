@@ -87,6 +87,7 @@ proof fn one_more_height(
 
   claim are_read(text, no_data_word, near, now, finest)
 
+  // Each word means the same in finer places.
   prove every i in 0..last { spells_cell(words(text)[i], no_data_word, now[i], finest) } by {
     grid_text.finer_is_same(words(text)[i], no_data_word, was[i], places, finest - places)
   }
@@ -98,6 +99,8 @@ proof fn one_more_height(
     value.places,
     finest - value.places,
   )
+
+  // Nor does rescaling bring a height any nearer to the NODATA_value.
   near_values.still_clear(near, was, places, now[..last], finest)
   near_values.same_in_finer_places(near, value.units, value.places, now[last], finest)
 }

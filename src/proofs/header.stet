@@ -94,20 +94,11 @@ spec fn place_alike(a: [Line], b: [Line]) -> Bool {
   every key: Key { key == :nodata_value or value_of(a, key) == value_of(b, key) }
 }
 
-proof fn same_edge(a: [Line], b: [Line], corner: Key, center: Key, cell_size: F64) {
-  require value_of(a, corner) == value_of(b, corner), value_of(a, center) == value_of(b, center)
-  claim if edge(a, corner, center, cell_size) returns found {
-    identical(edge(b, corner, center, cell_size), found)
-  }
-}
-
 proof fn same_outline(a: [Line], b: [Line], columns: Side, rows: Side) {
   require place_alike(a, b)
   claim if outline_of(a, columns, rows) returns found {
     identical(outline_of(b, columns, rows), found)
   }
-
-  if float(a, :cellsize) returns cell_size { same_edge(a, b, :xllcorner, :xllcenter, cell_size) }
 }
 
 proof fn rewritten_reads_back(lines: [Line], head: Header) {

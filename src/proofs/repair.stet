@@ -202,6 +202,7 @@ proof fn cell_of_band(
   claim if crests[at] { rounded[at] == whole.cells[at] }
   claim unchecked[at] or drains_by(rounded, whole.columns, at, whole.drains[at])
 
+  // A cell that was checked is away from its band's first and last rows.
   if not unchecked[at] {
     drainage.band_drains_alike(rounded, whole.columns, start, end, at, whole.drains[at])
   }
